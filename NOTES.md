@@ -1,0 +1,22 @@
+# Notes
+
+## Open questions
+SPEC.md leaves these open. Each has the answer that the library gives today.
+
+- **What is reach measured in?** Frets, counting both ends: a reach of 4 covers frets 1 to 4. It's
+  the same all along the neck, though real frets get closer together.
+- **May a named bass be a note that the chord type lacks, as in Am/F#?** Yes, but then only as the
+  lowest pitch. In a higher octave it counts as a note outside the chord.
+- **With a capo, does "D" mean the sound or the shape?** The sound.
+- **Where does the neck end?** The caller says, since a shape past the last fret is of no use.
+
+## Rules that must always hold
+1. Every shape sounds all the notes that my chord requires.
+2. No shape sounds a note outside my chord.
+3. If I name a bass note, it's the lowest pitch that I hear, whichever string it's on.
+4. No shape needs more than my four fingers. A finger laid across strings counts once, and never
+   has to leave a string beneath it open or silent.
+5. No shape is wider than my reach, behind my capo or past the end of my neck.
+6. If I can play a chord, I'm offered a shape for it, and the best shapes come first.
+7. A progression gives me a shape for each chord, in order, and no other choice among the same
+   shapes would move my hand less.
