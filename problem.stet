@@ -1,0 +1,22 @@
+// The reasons for which the library refuses a call.
+
+// Each case holds the suffix or the chord name that's at fault.
+pub type Problem =
+  | no_required_notes(Text)
+  | repeated_suffix(Text)
+  | ambiguous_suffix(Text)
+  | no_root(Text)
+  | unknown_type(Text)
+
+Problem is Shown {
+  fn text(self) -> Text {
+    match self {
+      :no_required_notes(suffix) => "the chord type \"{suffix}\" requires no notes"
+      :repeated_suffix(suffix) => "the chord type \"{suffix}\" is spelled twice"
+      :ambiguous_suffix(suffix) =>
+        "the chord type \"{suffix}\" would be read as part of a root or a bass"
+      :no_root(name) => "\"{name}\" doesn't begin with a note from A to G"
+      :unknown_type(name) => "\"{name}\" isn't a known type of chord"
+    }
+  }
+}
