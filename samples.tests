@@ -1,6 +1,24 @@
 // What the other tests share.
 
-import ./names { Spelling }
+import ./names { Chord, Spelling, read_chord }
+import ./shape { Fret, Finger, Guitar, Pitch, Press, Touch }
+
+pub fn tuned(tuning: [Pitch]) -> Guitar { Guitar { tuning, capo: 0, last_fret: 15, reach: 4 } }
+
+pub fn standard() -> Guitar { tuned([40, 45, 50, 55, 59, 64]) }
+
+pub fn chord(name: Str) -> Chord { read_chord(spellings(), name) }
+
+// Reads a shape as a chord book prints it, with a hex digit for each fret: "x32010", "-32-1-".
+pub fn strings(frets: Str, fingers: Str) -> List<Touch> {
+  List.filled_by(frets.size, s => match frets[s] {
+    'x' => Touch.muted
+    '0' => :open
+    else => :pressed(Press { fret: digit(frets[s]), finger: digit(fingers[s]) })
+  })
+}
+
+fn digit(byte: u8) -> Int { byte.to_digit(16) else panic("not a digit") }
 
 pub fn spellings() -> List<Spelling> {
   [
