@@ -1,0 +1,107 @@
+// Decides which finger presses each string, once the frets are chosen.
+
+import ./shape { Finger, Fret, Press, Touch }
+
+// A string's part in a shape that has no fingers yet.
+pub type Stop = muted | open | fretted(Fret)
+
+pub data Fingering { strings: List<Touch>, effort: Int }
+
+// The least that one finger adds to the effort. The search relies on that to skip hard shapes.
+pub const finger_effort = 2
+
+data Spot { string: Size, fret: Fret }
+
+// How many spots each finger takes, with the spots in order of fret and then of string.
+data Plan { counts: [Size; 4], effort: Int }
+
+// Returns none if four fingers aren't enough.
+pub fn easiest_fingering(stops: [Stop]) -> Fingering? {
+  var spots = List<Spot>()
+  for string, stop in stops {
+    if stop is :fretted(fret) { spots.push(Spot { string, fret }) }
+  }
+
+  spots.sort_by_int(spot => spot.fret)
+  plan = try easiest_plan(stops, spots, 1, none)
+
+  var strings = stops.map(stop => if stop is :open { Touch.open } else { :muted }), done = 0
+  for index, count in plan.counts {
+    for spot in spots[done..done + count] {
+      strings[spot.string] = :pressed(Press { fret: spot.fret, finger: index + 1 })
+    }
+
+    done += count
+  }
+
+  Fingering { strings, effort: plan.effort }
+}
+
+// Whether the finger that presses `fret` on an earlier string can lie across to the next string.
+pub fn extends_barre(earlier: [Stop], fret: Fret) -> Bool {
+  for stop in reverse earlier {
+    :fretted(other) = stop else return false
+    if other <= fret { return other == fret }
+  }
+
+  false
+}
+
+// Shares `spots` among `finger` and those after it. `last` is the nearest finger that's down.
+fn easiest_plan(stops: [Stop], spots: [Spot], finger: Int, last: (Finger, Spot)?) -> Plan? {
+  require 1 <= finger <= 5
+
+  if spots.is_empty() { return Plan { counts: [0; 4], effort: 0 } }
+  if finger == 5 { return none }
+
+  first = spots[0]
+  reaching = if last is some((other, spot)) {
+    stretch_effort(other, spot, finger, first)
+  } else {
+    0
+  }
+
+  pressing = if finger == 4 { finger_effort + 1 } else { finger_effort }
+
+  var best = easiest_plan(stops, spots, finger + 1, last)
+  for index, spot in spots {
+    if index > 0
+        and (spot.fret != first.fret or not extends_barre(stops[..spot.string], spot.fret)) {
+      break
+    }
+
+    var plan = easiest_plan(stops, spots[index + 1..], finger + 1, (finger, first)) else continue
+    plan.counts[finger - 1] = index + 1
+    plan.effort += reaching + pressing + barre_effort(stops, finger, first, spot)
+
+    // A tie goes to the later plan, which uses earlier fingers and fewer of them.
+    if best is not some(known) or plan.effort <= known.effort { best = plan }
+  }
+
+  best
+}
+
+// A relaxed hand has one finger to a fret, or neighboring fingers on the same fret.
+fn stretch_effort(one: Finger, from: Spot, other: Finger, to: Spot) -> Int {
+  frets = to.fret - from.fret
+  fingers = other - one
+  spread = 3 * max(frets - fingers, 0)
+  cramp = max(fingers - 1 - frets, 0)
+
+  // The middle finger can't go far toward the treble while the index stays on a bass string.
+  twist = if other == 2 and frets == 0 { 3 * max(to.string - from.string - 2, 0) } else { 0 }
+  spread + cramp + twist
+}
+
+fn barre_effort(stops: [Stop], finger: Finger, from: Spot, to: Spot) -> Int {
+  width = to.string - from.string
+  if width == 0 { return 0 }
+
+  // The finger has to bend backward to clear a string that rings beyond it from further back.
+  must_bend = stops[to.string + 1..].any(stop => {
+    stop is :open or (stop is :fretted(fret) and fret < to.fret)
+  })
+
+  flat = if finger == 1 { min(width + 1, 3) } else { 5 + width }
+  if must_bend { flat + 6 } else { flat }
+}
