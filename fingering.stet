@@ -50,6 +50,7 @@ pub fn extends_barre(earlier: [Stop], fret: Fret) -> Bool {
 // Shares `spots` among `finger` and those after it. `last` is the nearest finger that's down.
 fn easiest_plan(stops: [Stop], spots: [Spot], finger: Int, last: (Finger, Spot)?) -> Plan? {
   require 1 <= finger <= 5
+  decreases 5 - finger
 
   if spots.is_empty() { return Plan { counts: [0; 4], effort: 0 } }
   if finger == 5 { return none }

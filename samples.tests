@@ -1,7 +1,7 @@
 // What the other tests share.
 
 import ./names { Chord, Spelling, read_chord }
-import ./shape { Fret, Finger, Guitar, Pitch, Press, Touch }
+import ./shape { Fret, Finger, Guitar, Pitch, Press, Shape, Touch }
 
 pub fn tuned(tuning: [Pitch]) -> Guitar { Guitar { tuning, capo: 0, last_fret: 15, reach: 4 } }
 
@@ -32,4 +32,15 @@ pub fn spellings() -> List<Spelling> {
     Spelling { suffix: "6/9", required: [0, 4, 9, 14], optional: [7] },
     Spelling { suffix: "13", required: [4, 10, 21], optional: [0, 7, 14] },
   ]
+}
+
+// Prints a shape's frets in the form that `strings` reads.
+pub fn frets(shape: Shape) -> Text {
+  shape.strings
+    .map(touch => match touch {
+      :muted => "x"
+      :open => "0"
+      :pressed(press) => press.fret.hex(1)
+    })
+    .join("")
 }
