@@ -4,8 +4,54 @@ pub module
 
 import ./names
 import ./problem
+import ./rules
+import ./search
+import ./shape
 
+pub type Finger = shape.Finger
+pub type Fret = shape.Fret
+pub type Guitar = shape.Guitar
 pub type Interval = names.Interval
-
-pub type Spelling = names.Spelling
+pub type Pitch = shape.Pitch
+pub type Press = shape.Press
 pub type Problem = problem.Problem
+pub type Shape = shape.Shape
+pub type Spelling = names.Spelling
+pub type Touch = shape.Touch
+
+// A guitar and the chord types that its player uses. It never changes, so make another when she
+// retunes or moves the capo.
+pub type Chart { guitar: Guitar, spellings: List<Spelling> }
+
+export fn Chart.new(guitar: Guitar, spellings: [Spelling]) -> Chart fails Problem {
+  claim if succeeds { result.guitar == guitar and result.spellings == spellings }
+
+  names.check_spellings(spellings)
+  Chart { guitar, spellings }
+}
+
+// Returns up to `limit` shapes for a name such as "F#m7/E", with the best first. The list is empty
+// if the chord can't be played.
+export fn Chart.shapes(self, name: Str, limit: Int) -> List<Shape> fails Problem {
+  require limit >= 1
+
+  claim if succeeds {
+    every found in result { @plays(name, found) }
+  }
+
+  claim if succeeds { result.size <= limit }
+  claim if succeeds {
+    every i in 1..result.size { result[i - 1].penalty <= result[i].penalty }
+  }
+
+  search.best_shapes(@guitar, names.read_chord(@spellings, name), limit)
+}
+
+// Whether a shape meets all the rules for a chord name.
+spec fn Chart.plays(self, name: Str, found: Shape) -> Bool {
+  chord = names.read_chord(@spellings, name) catch _ { return false }
+  rules.is_right(@guitar, chord, found.strings)
+}
+
+// Says what's wrong, in words for the player.
+export fn describe(problem: Problem) -> Text { "{problem}" }

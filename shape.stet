@@ -20,10 +20,7 @@ pub data Guitar {
   last_fret: Fret,
   // How many frets the hand covers, counting both ends. A reach of 4 covers frets 1 to 4.
   reach: Int,
-}
-  where not tuning.is_empty(), "a guitar needs a string",
-    capo <= last_fret, "the capo is past the last fret",
-    reach >= 1, "the reach has to be at least one fret"
+} where not tuning.is_empty(), capo <= last_fret, reach >= 1
 
 pub data Press { fret: Fret, finger: Finger }
 

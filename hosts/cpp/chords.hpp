@@ -1,0 +1,158 @@
+// The library for C++17 callers. It wraps the generated chords.h in values that free themselves,
+// and turns each way that a call can go wrong into an exception.
+#pragma once
+
+#include <cstdint>
+#include <memory>
+#include <stdexcept>
+#include <string>
+#include <string_view>
+#include <vector>
+
+#include "chords.h"
+
+namespace chords {
+
+struct Guitar {
+  std::vector<int64_t> tuning;  // MIDI notes without the capo, from the thumb's side of the neck.
+  int64_t capo = 0;
+  int64_t reach = 4;  // A reach of 4 covers frets 1 to 4.
+  int64_t last_fret = 15;
+};
+
+// One type of chord. Its notes are in semitones above the root, which is 0.
+struct Spelling {
+  std::string suffix;
+  std::vector<int64_t> required;
+  std::vector<int64_t> optional = {};
+};
+
+// What's done to one string. An open string rings from the capo, if there is one.
+struct Touch {
+  enum Kind { muted, open, pressed } kind;
+  int fret = 0;    // If it's pressed, counted from the nut.
+  int finger = 0;  // If it's pressed, from 1 for the index finger to 4.
+};
+
+// A finger that presses several strings is laid across them.
+struct Shape {
+  std::vector<Touch> strings;  // In the tuning's order.
+  int64_t penalty;             // Lower is better.
+};
+
+// Why a call gave no answer. The chart is still usable.
+struct Error : std::runtime_error {
+  enum Kind {
+    bad_spelling,
+    bad_name,
+    // A number was out of range, text wasn't UTF-8, or memory ran out. Unlike the others, its
+    // message is for the programmer.
+    stopped,
+  } kind;
+
+  Error(Kind why, const std::string &message) : std::runtime_error(message), kind(why) {}
+};
+
+namespace detail {
+
+inline void check(chords_TryStatus status) {
+  if (status != chords_RETURNED) throw Error(Error::stopped, chords_stopped());
+}
+
+inline Error::Kind kind_of(const chords_Problem &problem) {
+  switch (problem.kind) {
+    case chords_Problem_no_root:
+    case chords_Problem_unknown_type: return Error::bad_name;
+    default: return Error::bad_spelling;
+  }
+}
+
+// Frees one of the library's values at the end of a scope.
+template <class T> using Owned = std::unique_ptr<T, void (*)(T *)>;
+
+[[noreturn]] inline void refuse(chords_Problem &problem) {
+  Owned<chords_Problem> owned_problem(&problem, chords_drop_Problem);
+  chords_Text text;
+  check(chords_try_describe(nullptr, &problem, &text));
+  Owned<chords_Text> owned_text(&text, chords_drop_Text);
+  throw Error(kind_of(problem), std::string(text.data, text.size));
+}
+
+// The library only reads a list whose capacity is 0.
+inline chords_IntList lend(const std::vector<int64_t> &numbers) {
+  return {const_cast<int64_t *>(numbers.data()), numbers.size(), 0};
+}
+
+inline Touch to_touch(const chords_Touch &touch) {
+  if (touch.kind == chords_Touch_muted) return {Touch::muted};
+  if (touch.kind == chords_Touch_open) return {Touch::open};
+  return {Touch::pressed, int(touch.pressed.fret), int(touch.pressed.finger)};
+}
+
+inline std::vector<Shape> to_shapes(const chords_ShapeList &list) {
+  std::vector<Shape> shapes;
+  for (size_t i = 0; i < list.size; i++) {
+    const chords_Shape &from = list.data[i];
+    Shape &shape = shapes.emplace_back(Shape{{}, from.penalty});
+    for (size_t s = 0; s < from.strings.size; s++) {
+      shape.strings.push_back(to_touch(from.strings.data[s]));
+    }
+  }
+  return shapes;
+}
+
+}  // namespace detail
+
+// A guitar and the chord types that its player uses. It never changes, so it's cheap to copy and
+// any number of threads may use it at once. Make another when she retunes or moves the capo.
+class Chart {
+ public:
+  Chart(const Guitar &guitar, const std::vector<Spelling> &spellings) {
+    chords_Guitar lent_guitar{};
+    lent_guitar.tuning = detail::lend(guitar.tuning);
+    lent_guitar.capo = guitar.capo;
+    lent_guitar.last_fret = guitar.last_fret;
+    lent_guitar.reach = guitar.reach;
+
+    std::vector<chords_Spelling> lent;
+    for (const Spelling &spelling : spellings) {
+      chords_Spelling &next = lent.emplace_back();
+      next.suffix = {spelling.suffix.data(), spelling.suffix.size(), 0};
+      next.required = detail::lend(spelling.required);
+      next.optional = detail::lend(spelling.optional);
+    }
+
+    auto place = std::make_unique<chords_Chart>();
+    chords_ChartOrProblem made;
+    detail::check(chords_try_Chart_new(nullptr, &lent_guitar, {lent.data(), lent.size()}, &made));
+    if (made.kind == chords_ChartOrProblem_failed) detail::refuse(made.failed);
+    *place = made.ok;
+    handle_.reset(place.release(), [](chords_Chart *chart) {
+      chords_drop_Chart(chart);
+      delete chart;
+    });
+  }
+
+  // Declaring these makes a move copy too, so that no chart is ever left without its handle.
+  Chart(const Chart &) = default;
+  Chart &operator=(const Chart &) = default;
+
+  // Returns up to `limit` shapes for a name such as "F#m7/E", with the best first. There are none
+  // if the chord can't be played.
+  std::vector<Shape> shapes(std::string_view name, int64_t limit = 10) const {
+    chords_ShapeListOrProblem found;
+    detail::check(
+        chords_try_Chart_shapes(nullptr, handle(), {name.data(), name.size()}, limit, &found));
+    if (found.kind == chords_ShapeListOrProblem_failed) detail::refuse(found.failed);
+    detail::Owned<chords_ShapeList> owned(&found.ok, chords_drop_ShapeList);
+    return detail::to_shapes(found.ok);
+  }
+
+ private:
+  const chords_Chart *handle() const { return static_cast<const chords_Chart *>(handle_.get()); }
+
+  // chords.h hides its types from other modules, and GCC warns if a field has such a type.
+  std::shared_ptr<const void> handle_;
+};
+
+}  // namespace chords

@@ -1,0 +1,161 @@
+// Tests the library as a C++ program sees it. The rules are tested here in code that shares nothing
+// with the library's.
+#include <algorithm>
+#include <cstdio>
+#include <cstdlib>
+#include <future>
+#include <random>
+#include <set>
+
+#include "chords.hpp"
+
+using chords::Chart;
+using chords::Error;
+using chords::Guitar;
+using chords::Shape;
+using chords::Spelling;
+using chords::Touch;
+
+#define EXPECT(condition) \
+  ((condition) ? void() : (std::printf("line %d: %s\n", __LINE__, #condition), std::exit(1)))
+
+static const Guitar standard{{40, 45, 50, 55, 59, 64}};
+static const std::vector<Spelling> spellings{
+    {"", {0, 4, 7}},         {"m", {0, 3, 7}},          {"7", {0, 4, 10}, {7}},
+    {"m7", {0, 3, 10}, {7}}, {"6/9", {0, 4, 9, 14}, {7}}, {"13", {4, 10, 21}, {0, 7, 14}},
+};
+static const std::string notes[] = {"C", "Db", "D", "Eb", "E", "F", "F#", "G", "G#", "A", "Bb", "B"};
+
+// Gives each string's fret, with its finger in brackets.
+static std::string text_of(const Shape &shape) {
+  std::string text;
+  for (Touch touch : shape.strings) {
+    if (touch.kind != Touch::pressed) text += touch.kind == Touch::open ? "o" : "x";
+    else text += std::to_string(touch.fret) + "[" + std::to_string(touch.finger) + "]";
+  }
+  return text;
+}
+
+template <class Call> static bool is_refused(Error::Kind kind, const char *reason, Call call) {
+  try {
+    call();
+  } catch (const Error &error) {
+    if (std::string(error.what()).find(reason) != std::string::npos) return error.kind == kind;
+    std::printf("refused with: %s\n", error.what());
+  }
+  return false;
+}
+
+// `bass` is -1 if none was named.
+static void expect_right_notes(const Guitar &guitar, const Shape &shape, int root,
+                               const Spelling &spelling, int bass) {
+  EXPECT(shape.strings.size() == guitar.tuning.size());
+  std::set<int64_t> pitches, sounded, allowed;
+  for (size_t s = 0; s < shape.strings.size(); s++) {
+    Touch touch = shape.strings[s];
+    if (touch.kind == Touch::muted) continue;
+    int64_t pitch = guitar.tuning[s] + (touch.kind == Touch::open ? guitar.capo : touch.fret);
+    pitches.insert(pitch);
+    sounded.insert(pitch % 12);
+  }
+
+  for (int64_t interval : spelling.required) {
+    EXPECT(sounded.count((root + interval) % 12));
+    allowed.insert((root + interval) % 12);
+  }
+  for (int64_t interval : spelling.optional) allowed.insert((root + interval) % 12);
+  if (bass >= 0) {
+    EXPECT(*pitches.begin() % 12 == bass);
+    pitches.erase(pitches.begin());
+  }
+  for (int64_t pitch : pitches) EXPECT(allowed.count(pitch % 12));
+}
+
+static void expect_playable(const Guitar &guitar, const Shape &shape) {
+  for (size_t a = 0; a < shape.strings.size(); a++) {
+    Touch one = shape.strings[a];
+    if (one.kind != Touch::pressed) continue;
+    EXPECT(1 <= one.finger && one.finger <= 4);
+    EXPECT(guitar.capo < one.fret && one.fret <= guitar.last_fret);
+    for (size_t b = a + 1; b < shape.strings.size(); b++) {
+      Touch other = shape.strings[b];
+      if (other.kind != Touch::pressed) continue;
+      EXPECT(std::abs(one.fret - other.fret) < guitar.reach);
+      if (one.finger != other.finger) continue;
+      EXPECT(one.fret == other.fret);
+      for (size_t s = a; s < b; s++) EXPECT(shape.strings[s].fret >= one.fret);
+    }
+  }
+}
+
+static void test_familiar_shapes() {
+  Chart chart(standard, spellings);
+  EXPECT(text_of(chart.shapes("C")[0]) == "x3[3]2[2]o1[1]o");
+  EXPECT(text_of(chart.shapes("F")[0]) == "1[1]3[3]3[4]2[2]1[1]1[1]");
+  EXPECT(chart.shapes("B♭m7", 3).size() == 3);
+  EXPECT(text_of(Chart({standard.tuning, 2}, spellings).shapes("D")[0]) == "x5[3]4[2]o3[1]o");
+  EXPECT(Chart({{40, 45}}, spellings).shapes("C").empty());
+}
+
+static void test_refusals() {
+  auto with = [](Guitar guitar) { return [=] { Chart(guitar, spellings); }; };
+  EXPECT(is_refused(Error::stopped, "valid Guitar", with({{}})));
+  EXPECT(is_refused(Error::stopped, "valid Pitch", with({{40, 128}})));
+  EXPECT(is_refused(Error::stopped, "valid Fret", with({{40}, -1})));
+  EXPECT(is_refused(Error::stopped, "valid Guitar", with({{40}, 16})));
+  EXPECT(is_refused(Error::stopped, "valid Guitar", with({{40}, 0, 0})));
+  EXPECT(is_refused(Error::stopped, "valid Interval", [] { Chart(standard, {{"", {0, -5}}}); }));
+  EXPECT(is_refused(Error::bad_spelling, "\"m\" is spelled twice",
+                    [] { Chart(standard, {{"m", {0}}, {"m", {3}}}); }));
+
+  Chart chart(standard, spellings);
+  EXPECT(is_refused(Error::bad_name, "\"Cdim\" isn't a known", [&] { chart.shapes("Cdim"); }));
+  EXPECT(is_refused(Error::bad_name, "doesn't begin with a note", [&] { chart.shapes({}); }));
+  EXPECT(is_refused(Error::stopped, "isn't of its type", [&] { chart.shapes("C\xff"); }));
+  EXPECT(is_refused(Error::stopped, "limit >= 1", [&] { chart.shapes("C", 0); }));
+  EXPECT(chart.shapes("C").size() == 10);
+}
+
+static void test_rules_in_random_tunings() {
+  std::mt19937 random(1);
+  auto below = [&](size_t n) { return int(random() % n); };
+  size_t total = 0;
+  for (int round = 0; round < 1000; round++) {
+    Guitar guitar{{}, below(6), 1 + below(6), 8 + below(17)};
+    for (int count = 3 + below(6); count > 0; count--) guitar.tuning.push_back(36 + below(30));
+    const Spelling &spelling = spellings[below(spellings.size())];
+    int root = below(12), bass = below(2) ? below(12) : -1;
+    std::string name = notes[root] + spelling.suffix + (bass < 0 ? "" : "/" + notes[bass]);
+
+    for (const Shape &shape : Chart(guitar, spellings).shapes(name, 200)) {
+      expect_right_notes(guitar, shape, root, spelling, bass);
+      expect_playable(guitar, shape);
+      total++;
+    }
+  }
+  EXPECT(total > 10000);
+}
+
+static void test_threads_share_a_chart() {
+  Chart chart(standard, spellings);
+  auto survey = [&] {
+    std::string all;
+    for (const std::string &root : notes) {
+      for (const Shape &shape : chart.shapes(root + "7", 100)) all += text_of(shape);
+      EXPECT(is_refused(Error::stopped, "limit >= 1", [&] { chart.shapes(root, 0); }));
+    }
+    return all;
+  };
+
+  std::vector<std::future<std::string>> threads;
+  for (int i = 0; i < 4; i++) threads.push_back(std::async(std::launch::async, survey));
+  std::string expected = survey();
+  for (auto &thread : threads) EXPECT(thread.get() == expected);
+}
+
+int main() {
+  test_familiar_shapes();
+  test_refusals();
+  test_rules_in_random_tunings();
+  test_threads_share_a_chart();
+}
