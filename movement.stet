@@ -1,0 +1,58 @@
+// Measures how far the hand moves between two shapes.
+
+import ./shape { Fret, Shape }
+
+// Where one finger is down. Its first and last strings differ only if it's laid across several.
+pub data Placement { fret: Fret, first: Size, last: Size }
+
+// A shape by finger, with none for a finger that's lifted.
+pub data Hand { fingers: [Placement?; 4] }
+
+const shift_cost = 2  // For each fret that the whole hand slides.
+const lift_cost = 2   // For lifting a finger, or putting one down.
+
+pub fn hand_of(shape: Shape) -> Hand {
+  var fingers: [Placement?; 4] = [none; 4]
+  for string, touch in shape.strings {
+    :pressed(press) = touch else continue
+    first = fingers[press.finger - 1]?.first else string
+    fingers[press.finger - 1] = Placement { fret: press.fret, first, last: string }
+  }
+
+  Hand { fingers }
+}
+
+pub fn movement(from: Hand, to: Hand) -> Int {
+  claim result >= 0
+  claim if from == to { result == 0 }
+
+  // With only open strings ringing, the hand is free to go anywhere.
+  var total = 0
+  if from.position() is some(old_fret) and to.position() is some(new_fret) {
+    total = shift_cost * (new_fret - old_fret).abs()
+  }
+
+  for finger in 0..4 {
+    total += finger_movement(from.fingers[finger], to.fingers[finger])
+  }
+
+  total
+}
+
+// The fret that the index finger is on, or would be over if it weren't lifted.
+fn Hand.position(self) -> Int? {
+  for finger, placement in @fingers {
+    if placement is some(down) { return down.fret - finger }
+  }
+
+  none
+}
+
+fn finger_movement(from: Placement?, to: Placement?) -> Int {
+  match (from, to) {
+    (none, none) => 0
+    (some(a), some(b)) =>
+      (a.fret - b.fret).abs() + max((a.first - b.first).abs(), (a.last - b.last).abs())
+    else => lift_cost
+  }
+}
