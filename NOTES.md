@@ -9,6 +9,8 @@ SPEC.md leaves these open. Each has the answer that the library gives today.
   lowest pitch. In a higher octave it counts as a note outside the chord.
 - **With a capo, does "D" mean the sound or the shape?** The sound.
 - **Where does the neck end?** The caller says, since a shape past the last fret is of no use.
+- **How much ease should a progression give up for less movement?** The caller says, by
+  `smoothness`. By movement alone it would mute strings just to keep a finger still.
 
 ## Rules that must always hold
 1. Every shape sounds all the notes that my chord requires.
@@ -19,4 +21,4 @@ SPEC.md leaves these open. Each has the answer that the library gives today.
 5. No shape is wider than my reach, behind my capo or past the end of my neck.
 6. If I can play a chord, I'm offered a shape for it, and the best shapes come first.
 7. A progression gives me a shape for each chord, in order, and no other choice among the same
-   shapes would move my hand less.
+   shapes is both as easy and less movement for my hand.

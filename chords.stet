@@ -4,6 +4,7 @@ pub module
 
 import ./names
 import ./problem
+import ./route
 import ./rules
 import ./search
 import ./shape
@@ -16,6 +17,7 @@ pub type Pitch = shape.Pitch
 pub type Press = shape.Press
 pub type Problem = problem.Problem
 pub type Shape = shape.Shape
+pub type Smoothness = route.Smoothness
 pub type Spelling = names.Spelling
 pub type Touch = shape.Touch
 
@@ -45,6 +47,26 @@ export fn Chart.shapes(self, name: Str, limit: Int) -> List<Shape> fails Problem
   }
 
   search.best_shapes(@guitar, names.read_chord(@spellings, name), limit)
+}
+
+// Returns a shape for each name, from among that chord's best `choices`. They have the least cost,
+// which is their penalties plus `smoothness` times the hand's movement. 20 and 2 are good values.
+export fn Chart.progression(
+  self,
+  chords: [Text],
+  choices: Int,
+  smoothness: Smoothness,
+) -> List<Shape> fails Problem {
+  require choices >= 1
+
+  var options = List<List<Shape>>()
+  for name in chords {
+    shapes = @shapes(name, choices)
+    if shapes.is_empty() { fail :unplayable(name) }
+    options.push(shapes)
+  }
+
+  route.smoothest(options, smoothness)
 }
 
 // Whether a shape meets all the rules for a chord name.

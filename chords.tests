@@ -1,3 +1,4 @@
+import ./movement { hand_of, movement }
 import ./samples { frets, spellings, standard }
 
 test "a chart gives ranked shapes with their fingers" {
@@ -16,5 +17,69 @@ test "every type can be played on every root in standard tuning" {
   chart = Chart(standard(), spellings())
   for root in ["C", "Db", "D", "Eb", "E", "F", "F#", "G", "Ab", "A", "Bb", "B"] {
     for spelling in spellings() { expect chart.shapes(root + spelling.suffix, 3).size == 3 }
+  }
+}
+
+fn route_of(chords: [Text], choices: Int, smoothness: Smoothness) -> List<Shape> {
+  Chart(standard(), spellings()).progression(chords, choices, smoothness)
+}
+
+fn total_movement(shapes: [Shape]) -> Int {
+  var total = 0
+  for i in 1..shapes.size {
+    total += movement(hand_of(shapes[i - 1]), hand_of(shapes[i]))
+  }
+
+  total
+}
+
+test "a progression takes the small F, whose fingers are already in place" {
+  expect route_of(["Am", "F", "C"], 20, 0).map(frets) == ["x02210", "133211", "x32010"]
+  expect route_of(["Am", "F", "C"], 20, 2).map(frets) == ["x02210", "xx3211", "x32010"]
+}
+
+test "a progression may be empty, have one chord, or repeat a chord" {
+  expect route_of([], 20, 2).is_empty()
+  expect route_of(["G"], 20, 2).map(frets) == ["320003"]
+  expect route_of(["G", "G", "G"], 20, 2).map(frets) == ["320003", "320003", "320003"]
+}
+
+test "a progression names its first chord that's unknown or can't be played" {
+  chart = Chart(samples.tuned([40, 45]), spellings())
+  expect chart.progression(["E5", "Am", "H"], 5, 2) fails :unplayable("Am")
+  expect chart.progression(["E5", "H", "Am"], 5, 2) fails :no_root("H")
+}
+
+test "more smoothness never moves the hand further" {
+  var previous = Int.max_value()
+  for smoothness in [0, 1, 2, 5, 1_000_000] {
+    moved = total_movement(route_of(["F#", "C#", "Ebm", "B", "F#"], 30, smoothness))
+    expect moved <= previous
+    previous = moved
+  }
+}
+
+type Sample = Int where 0 <= it < 6
+type Samples = List<Sample> where it.size <= 4
+
+test "no other route is cheaper, or as easy with less movement" (
+  picks: Samples,
+  smoothness: Smoothness,
+) {
+  known: List<Text> = ["C", "F#m7", "Bb", "Em", "D/F#", "Ab13"]
+  chords = picks.map(pick => known[pick])
+  chart = Chart(standard(), spellings())
+  options = chords.map(name => chart.shapes(name, 4))
+  found = chart.progression(chords, 4, smoothness)
+  expect found.size == chords.size
+  for at, each_found in found { expect options[at].has(each_found) }
+
+  penalty = found.sum(one => one.penalty)
+  for number in 0..4.pow(chords.size) {
+    other = List.filled_by(chords.size, at => options[at][number / 4.pow(at) % 4])
+    saved_penalty = penalty - other.sum(one => one.penalty)
+    saved_movement = total_movement(found) - total_movement(other)
+    expect saved_penalty + smoothness * saved_movement <= 0
+    if smoothness > 0 and saved_penalty >= 0 { expect saved_movement <= 0 }
   }
 }

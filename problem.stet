@@ -7,6 +7,7 @@ pub type Problem =
   | ambiguous_suffix(Text)
   | no_root(Text)
   | unknown_type(Text)
+  | unplayable(Text)
 
 Problem is Shown {
   fn text(self) -> Text {
@@ -17,6 +18,7 @@ Problem is Shown {
         "the chord type \"{suffix}\" would be read as part of a root or a bass"
       :no_root(name) => "\"{name}\" doesn't begin with a note from A to G"
       :unknown_type(name) => "\"{name}\" isn't a known type of chord"
+      :unplayable(name) => "\"{name}\" can't be played with this tuning, capo and reach"
     }
   }
 }

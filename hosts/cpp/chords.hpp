@@ -45,6 +45,7 @@ struct Error : std::runtime_error {
   enum Kind {
     bad_spelling,
     bad_name,
+    unplayable,  // A progression has a chord with no shape.
     // A number was out of range, text wasn't UTF-8, or memory ran out. Unlike the others, its
     // message is for the programmer.
     stopped,
@@ -63,6 +64,7 @@ inline Error::Kind kind_of(const chords_Problem &problem) {
   switch (problem.kind) {
     case chords_Problem_no_root:
     case chords_Problem_unknown_type: return Error::bad_name;
+    case chords_Problem_unplayable: return Error::unplayable;
     default: return Error::bad_spelling;
   }
 }
@@ -83,16 +85,21 @@ inline chords_IntList lend(const std::vector<int64_t> &numbers) {
   return {const_cast<int64_t *>(numbers.data()), numbers.size(), 0};
 }
 
+inline chords_Text lend(const std::string &text) { return {text.data(), text.size(), 0}; }
+
 inline Touch to_touch(const chords_Touch &touch) {
   if (touch.kind == chords_Touch_muted) return {Touch::muted};
   if (touch.kind == chords_Touch_open) return {Touch::open};
   return {Touch::pressed, int(touch.pressed.fret), int(touch.pressed.finger)};
 }
 
-inline std::vector<Shape> to_shapes(const chords_ShapeList &list) {
+// Copies the library's answer, and frees it.
+inline std::vector<Shape> take_shapes(chords_ShapeListOrProblem &answer) {
+  if (answer.kind == chords_ShapeListOrProblem_failed) refuse(answer.failed);
+  Owned<chords_ShapeList> list(&answer.ok, chords_drop_ShapeList);
   std::vector<Shape> shapes;
-  for (size_t i = 0; i < list.size; i++) {
-    const chords_Shape &from = list.data[i];
+  for (size_t i = 0; i < list->size; i++) {
+    const chords_Shape &from = list->data[i];
     Shape &shape = shapes.emplace_back(Shape{{}, from.penalty});
     for (size_t s = 0; s < from.strings.size; s++) {
       shape.strings.push_back(to_touch(from.strings.data[s]));
@@ -117,7 +124,7 @@ class Chart {
     std::vector<chords_Spelling> lent;
     for (const Spelling &spelling : spellings) {
       chords_Spelling &next = lent.emplace_back();
-      next.suffix = {spelling.suffix.data(), spelling.suffix.size(), 0};
+      next.suffix = detail::lend(spelling.suffix);
       next.required = detail::lend(spelling.required);
       next.optional = detail::lend(spelling.optional);
     }
@@ -143,9 +150,20 @@ class Chart {
     chords_ShapeListOrProblem found;
     detail::check(
         chords_try_Chart_shapes(nullptr, handle(), {name.data(), name.size()}, limit, &found));
-    if (found.kind == chords_ShapeListOrProblem_failed) detail::refuse(found.failed);
-    detail::Owned<chords_ShapeList> owned(&found.ok, chords_drop_ShapeList);
-    return detail::to_shapes(found.ok);
+    return detail::take_shapes(found);
+  }
+
+  // Returns a shape for each name, from among that chord's best `choices`. They have the least sum
+  // of their penalties and `smoothness` times the hand's movement.
+  std::vector<Shape> progression(const std::vector<std::string> &names, int64_t choices = 20,
+                                 int64_t smoothness = 2) const {
+    std::vector<chords_Text> lent;
+    for (const std::string &name : names) lent.push_back(detail::lend(name));
+
+    chords_ShapeListOrProblem found;
+    detail::check(chords_try_Chart_progression(nullptr, handle(), {lent.data(), lent.size()},
+                                               choices, smoothness, &found));
+    return detail::take_shapes(found);
   }
 
  private:

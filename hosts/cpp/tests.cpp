@@ -116,6 +116,19 @@ static void test_refusals() {
   EXPECT(chart.shapes("C").size() == 10);
 }
 
+static void test_progression() {
+  Chart chart(standard, spellings);
+  std::vector<Shape> route = chart.progression({"Am", "F", "C"});
+  EXPECT(route.size() == 3 && text_of(route[1]) == "xx3[3]2[2]1[1]1[1]");
+  EXPECT(chart.progression({}).empty());
+
+  Chart two_strings({{40, 45}}, {{"5", {0, 7}}, {"m", {0, 3, 7}}});
+  EXPECT(is_refused(Error::unplayable, "\"Am\"", [&] { two_strings.progression({"E5", "Am"}); }));
+  EXPECT(is_refused(Error::bad_name, "\"H\"", [&] { chart.progression({"C", "H"}); }));
+  EXPECT(is_refused(Error::stopped, "choices >= 1", [&] { chart.progression({"C"}, 0); }));
+  EXPECT(is_refused(Error::stopped, "Smoothness", [&] { chart.progression({"C"}, 5, -1); }));
+}
+
 static void test_rules_in_random_tunings() {
   std::mt19937 random(1);
   auto below = [&](size_t n) { return int(random() % n); };
@@ -156,6 +169,7 @@ static void test_threads_share_a_chart() {
 int main() {
   test_familiar_shapes();
   test_refusals();
+  test_progression();
   test_rules_in_random_tunings();
   test_threads_share_a_chart();
 }
