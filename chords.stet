@@ -59,8 +59,30 @@ export fn Chart.progression(
 ) -> List<Shape> fails Problem {
   require choices >= 1
 
+  claim if succeeds {
+    result.size == chords.size and every at in 0..chords.size { @plays(chords[at], result[at]) }
+  }
+
+  claim if succeeds { @offers(chords, choices, result) }
+  claim if succeeds {
+    every other: List<Shape> {
+      if @offers(chords, choices, other) {
+        route.cost_from(result, 0, smoothness) <= route.cost_from(other, 0, smoothness)
+      }
+    }
+  }
+
   var options = List<List<Shape>>()
-  for name in chords {
+  for at, name in chords {
+    invariant options.size == at
+    invariant every i in 0..at {
+      options[i].size > 0 and options[i] == @offered(chords[i], choices)
+    }
+
+    invariant every i in 0..at {
+      every found in options[i] { @plays(chords[i], found) }
+    }
+
     shapes = @shapes(name, choices)
     if shapes.is_empty() { fail :unplayable(name) }
     options.push(shapes)
@@ -73,6 +95,17 @@ export fn Chart.progression(
 spec fn Chart.plays(self, name: Str, found: Shape) -> Bool {
   chord = names.read_chord(@spellings, name) catch _ { return false }
   rules.is_right(@guitar, chord, found.strings)
+}
+
+// Whether a route has, for each name, one of the shapes that `shapes` gives.
+spec fn Chart.offers(self, chords: [Text], choices: Int, shapes: [Shape]) -> Bool {
+  shapes.size == chords.size
+    and every at in 0..chords.size { @offered(chords[at], choices).has(shapes[at]) }
+}
+
+spec fn Chart.offered(self, name: Str, choices: Int) -> List<Shape> {
+  if choices < 1 { return [] }
+  @shapes(name, choices) catch _ { [] }
 }
 
 // Says what's wrong, in words for the player.

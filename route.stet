@@ -11,29 +11,84 @@ pub type Smoothness = Int where 0 <= it <= 1_000_000
 // The cheapest way from one candidate to the end, and the next chord's candidate on that way.
 data Way { cost: Int, next: Size }
 
+// Whether a route has one shape from each list.
+pub spec fn is_route(options: [List<Shape>], route: [Shape]) -> Bool {
+  route.size == options.size and every at in 0..options.size { options[at].has(route[at]) }
+}
+
+// The penalties and the weighted movement of a route, from one of its shapes to the end.
+pub spec fn cost_from(route: [Shape], at: Int, smoothness: Int) -> Int {
+  decreases route.size - at
+
+  if at < 0 or at >= route.size { return 0 }
+  if at == route.size - 1 { return route[at].penalty }
+  step_cost(route[at], route[at + 1], smoothness) + cost_from(route, at + 1, smoothness)
+}
+
+spec fn step_cost(from: Shape, to: Shape, smoothness: Int) -> Int {
+  from.penalty + smoothness * movement(hand_of(from), hand_of(to))
+}
+
 // Returns one shape from each list, with the least total of penalties and weighted movement.
 pub fn smoothest(options: [List<Shape>], smoothness: Smoothness) -> List<Shape> {
   require every shapes in options { shapes.size > 0 }
 
+  claim is_route(options, result)
+  claim every other: List<Shape> {
+    if is_route(options, other) {
+      cost_from(result, 0, smoothness) <= cost_from(other, 0, smoothness)
+    }
+  }
+
   ways = best_ways(options, smoothness)
   first = ways.first() else return []
 
-  var route = List<Shape>()
-  var pick = first.find_min_by(way => way.cost) else panic("each chord has a shape")
-  for at, shapes in options {
-    route.push(shapes[pick])
-    pick = ways[at][pick].next
+  start = first.find_min_by(way => way.cost) else panic("each chord has a shape")
+  picks = follow(ways, start)
+  route = List.filled_by(options.size, at => options[at][picks[at]])
+
+  proof costs_its_way(options, ways, smoothness, picks, route, 0)
+  prove every other: List<Shape> {
+    if is_route(options, other) { first[start].cost <= cost_from(other, 0, smoothness) }
+  } by {
+    if is_route(options, other) and options[0].find(other[0]) is some(pick) {
+      no_route_beats_way(options, ways, smoothness, other, 0, pick)
+    }
   }
 
   route
+}
+
+fn follow(ways: [List<Way>], start: Size) -> List<Size> {
+  claim is_followed(ways, result)
+  claim if ways.size > 0 { result[0] == start }
+
+  var picks = List<Size>(), pick = start
+  for at, row in ways {
+    invariant is_followed(ways[..at], picks)
+    invariant if at == 0 {
+      pick == start
+    } else {
+      picks[0] == start and pick == ways[at - 1][picks[at - 1]].next
+    }
+
+    picks.push(pick)
+    pick = row[pick].next
+  }
+
+  picks
 }
 
 // Works back from the last chord, and returns the cheapest way onward from every shape.
 fn best_ways(options: [List<Shape>], smoothness: Smoothness) -> List<List<Way>> {
   require every shapes in options { shapes.size > 0 }
 
+  claim are_best_from(options, result, smoothness, 0)
+
   var ways = List.filled(options.size, List<Way>())
   for at in reverse 0..options.size {
+    invariant are_best_from(options, ways, smoothness, at)
+
     ways[at] = if at == options.size - 1 {
       options[at].map(last => Way { cost: last.penalty, next: 0 })
     } else {
@@ -47,6 +102,9 @@ fn best_ways(options: [List<Shape>], smoothness: Smoothness) -> List<List<Way>> 
 fn ways_from(shapes: [Shape], nexts: [Shape], onward: [Way], smoothness: Smoothness) -> List<Way> {
   require 0 < nexts.size == onward.size
 
+  claim result.size == shapes.size
+  claim every i in 0..shapes.size { is_best_way(result[i], shapes[i], nexts, onward, smoothness) }
+
   hands = nexts.map(hand_of)
   shapes.map(shape => best_way(shape, hands, onward, smoothness))
 }
@@ -54,12 +112,101 @@ fn ways_from(shapes: [Shape], nexts: [Shape], onward: [Way], smoothness: Smoothn
 fn best_way(from: Shape, nexts: [Hand], onward: [Way], smoothness: Smoothness) -> Way {
   require 0 < nexts.size == onward.size
 
+  claim result.next < nexts.size
+  claim result.cost == cost_through(from, nexts[result.next], onward[result.next], smoothness)
+  claim every i in 0..nexts.size {
+    result.cost <= cost_through(from, nexts[i], onward[i], smoothness)
+  }
+
   hand = hand_of(from)
-  var best = Way { cost: Int.max_value(), next: 0 }
+  var best = Way { cost: 0, next: 0 }
   for next, next_hand in nexts {
+    invariant best.next < nexts.size
+    invariant next == 0
+      or best.cost == cost_through(from, nexts[best.next], onward[best.next], smoothness)
+    invariant every i in 0..next {
+      best.cost <= cost_through(from, nexts[i], onward[i], smoothness)
+    }
+
     cost = from.penalty + smoothness * movement(hand, next_hand) + onward[next].cost
-    if cost < best.cost { best = Way { cost, next } }
+    if next == 0 or cost < best.cost { best = Way { cost, next } }
   }
 
   best
+}
+
+spec fn cost_through(from: Shape, to: Hand, onward: Way, smoothness: Int) -> Int {
+  from.penalty + smoothness * movement(hand_of(from), to) + onward.cost
+}
+
+spec fn is_best_way(way: Way, from: Shape, nexts: [Shape], onward: [Way], smoothness: Int) -> Bool {
+  way.next < nexts.size == onward.size
+    and way.cost == step_cost(from, nexts[way.next], smoothness) + onward[way.next].cost
+    and every next in 0..nexts.size {
+      way.cost <= step_cost(from, nexts[next], smoothness) + onward[next].cost
+    }
+}
+
+spec fn are_best_from(
+  options: [List<Shape>],
+  ways: [List<Way>],
+  smoothness: Int,
+  start: Size,
+) -> Bool {
+  ways.size == options.size and every at in start..options.size {
+    ways[at].size == options[at].size and every i in 0..options[at].size {
+      if at == options.size - 1 {
+        ways[at][i].cost == options[at][i].penalty
+      } else {
+        is_best_way(ways[at][i], options[at][i], options[at + 1], ways[at + 1], smoothness)
+      }
+    }
+  }
+}
+
+spec fn is_followed(ways: [List<Way>], picks: [Size]) -> Bool {
+  picks.size == ways.size and every at in 0..ways.size {
+    picks[at] < ways[at].size and (at == ways.size - 1 or picks[at + 1] == ways[at][picks[at]].next)
+  }
+}
+
+// The route that follows the ways costs what they say.
+proof fn costs_its_way(
+  options: [List<Shape>],
+  ways: [List<Way>],
+  smoothness: Int,
+  picks: [Size],
+  route: [Shape],
+  at: Size,
+) {
+  require are_best_from(options, ways, smoothness, 0), is_followed(ways, picks)
+  require at < route.size == options.size
+  require every i in 0..route.size { route[i] == options[i][picks[i]] }
+  decreases route.size - at
+
+  claim cost_from(route, at, smoothness) == ways[at][picks[at]].cost
+
+  if at + 1 < route.size {
+    costs_its_way(options, ways, smoothness, picks, route, at + 1)
+  }
+}
+
+// No route costs less from one of its shapes than that shape's way does.
+proof fn no_route_beats_way(
+  options: [List<Shape>],
+  ways: [List<Way>],
+  smoothness: Int,
+  route: [Shape],
+  at: Size,
+  pick: Size,
+) {
+  require are_best_from(options, ways, smoothness, 0), is_route(options, route)
+  require at < route.size, pick < options[at].size, options[at][pick] == route[at]
+  decreases route.size - at
+
+  claim ways[at][pick].cost <= cost_from(route, at, smoothness)
+
+  if at + 1 < route.size and options[at + 1].find(route[at + 1]) is some(next) {
+    no_route_beats_way(options, ways, smoothness, route, at + 1, next)
+  }
 }
