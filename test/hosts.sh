@@ -13,3 +13,10 @@ build() {
 
 build tests
 dist/tests
+
+build demo
+dist/demo 40,45,50,55,59,64 0 4 Am F > dist/demo.txt
+diff - dist/demo.txt <<'END'
+Am      frets  x  o  2  2  1  o   fingers - - 2 3 1 -
+F       frets  x  x  3  2  1  1   fingers - - 3 2 1 1
+END
