@@ -149,6 +149,32 @@ static void test_rules_in_random_tunings() {
   EXPECT(total > 10000);
 }
 
+static void test_large_inputs() {
+  const Spelling &thirteenth = spellings.back();
+  Guitar twelve_strings{{52, 40, 57, 45, 62, 50, 67, 55, 59, 59, 64, 64}, 0, 5, 24};
+  Guitar longest_neck{{0, 5, 10, 15, 19, 127}, 0, INT64_MAX, 127};
+  for (const Guitar &guitar : {twelve_strings, longest_neck}) {
+    std::vector<Shape> shapes = Chart(guitar, spellings).shapes("Db13/F", 1000);
+    EXPECT(shapes.size() == 1000);
+    for (const Shape &shape : shapes) {
+      expect_right_notes(guitar, shape, 1, thirteenth, 5);
+      expect_playable(guitar, shape);
+    }
+  }
+
+  Chart chart(standard, spellings);
+  EXPECT(chart.shapes("C13", INT64_MAX).size() > 1000);
+
+  std::vector<std::string> names;
+  for (int i = 0; i < 5000; i++) names.push_back(notes[i * 7 % 12] + spellings[i % 5].suffix);
+  std::vector<Shape> route = chart.progression(names, 20, 1000000);
+  EXPECT(route.size() == names.size());
+  for (int i = 0; i < 5000; i++) {
+    expect_right_notes(standard, route[i], i * 7 % 12, spellings[i % 5], -1);
+    expect_playable(standard, route[i]);
+  }
+}
+
 static void test_threads_share_a_chart() {
   Chart chart(standard, spellings);
   auto survey = [&] {
@@ -171,5 +197,6 @@ int main() {
   test_refusals();
   test_progression();
   test_rules_in_random_tunings();
+  test_large_inputs();
   test_threads_share_a_chart();
 }
