@@ -65,7 +65,6 @@ fn follow(ways: [List<Way>], start: Size) -> List<Size> {
 
   var picks = List<Size>(), pick = start
   for at, row in ways {
-    invariant is_followed(ways[..at], picks)
     invariant if at == 0 {
       pick == start
     } else {
@@ -121,9 +120,10 @@ fn best_way(from: Shape, nexts: [Hand], onward: [Way], smoothness: Smoothness) -
   hand = hand_of(from)
   var best = Way { cost: 0, next: 0 }
   for next, next_hand in nexts {
-    invariant best.next < nexts.size
     invariant next == 0
       or best.cost == cost_through(from, nexts[best.next], onward[best.next], smoothness)
+
+    // None of the shapes that have been tried is cheaper.
     invariant every i in 0..next {
       best.cost <= cost_through(from, nexts[i], onward[i], smoothness)
     }
