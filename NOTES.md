@@ -22,3 +22,17 @@ SPEC.md leaves these open. Each has the answer that the library gives today.
 6. If I can play a chord, I'm offered a shape for it, and the best shapes come first.
 7. A progression gives me a shape for each chord, in order, and no other choice among the same
    shapes is both as easy and less movement for my hand.
+
+## Other rules
+- Each set of frets is offered once, with its easiest fingering, in a progression too.
+- A higher-numbered finger is never on a lower fret, and the thumb isn't used.
+- Any string may be muted, even between two that sound, and muting takes no finger.
+- The root isn't implied. A type that leaves 0 out of its required notes may get rootless shapes.
+- A note that's both required and optional is required.
+- A type has to require a note, and no two types may have the same suffix.
+- Names are case-sensitive, and spaces aren't trimmed.
+- Shapes with the same penalty keep their order, however many are asked for.
+- A chord that can't be played has an empty list of shapes. In a progression it's an error, which
+  names the first chord that's unknown or unplayable.
+- While only open strings ring, the hand may go anywhere, and that doesn't count as a slide.
+- A progression doesn't count the move from its last chord back to its first.

@@ -46,7 +46,7 @@ struct Error : std::runtime_error {
     bad_spelling,
     bad_name,
     unplayable,  // A progression has a chord with no shape.
-    // A number was out of range, text wasn't UTF-8, or memory ran out. Unlike the others, its
+    // A number was out of range, text wasn't UTF-8, memory ran out or the library has a bug. Its
     // message is for the programmer.
     stopped,
   } kind;
