@@ -1,6 +1,6 @@
 import ./names { Spelling }
 import ./samples { chord, frets, standard, tuned }
-import ./shape { Pitch }
+import ./shape { Pitch, Press, Touch }
 
 fn best(guitar: Guitar, name: Str) -> Text? {
   frets(try best_shapes(guitar, chord(name), 1).first())
@@ -50,16 +50,25 @@ test "a chord that can't be played has no shapes" {
   expect best(Guitar { ..tuned([48, 48, 48]), reach: 7 }, "C/E") is none
 }
 
+// A shape without its fingers, with -1 for a muted string and 0 for an open one.
+fn pattern(strings: [Touch]) -> List<Int> {
+  strings.map(touch => match touch {
+    :muted => -1
+    :open => 0
+    :pressed(press) => Int(press.fret)
+  })
+}
+
 // Tries every fret on every string, with nothing skipped.
-fn all_patterns(guitar: Guitar, wanted: Chord) -> List<Text> {
-  var options: List<Stop> = [:muted, :open], found = List<Text>()
+fn all_patterns(guitar: Guitar, wanted: Chord) -> List<List<Int>> {
+  var options: List<Stop> = [:muted, :open], found = List<List<Int>>()
   for fret in guitar.capo + 1..=guitar.last_fret { options.push(:fretted(fret)) }
   for number in 0..options.size.pow(guitar.tuning.size) {
     stops =
       List.filled_by(guitar.tuning.size, s => options[number / options.size.pow(s) % options.size])
     fingering = easiest_fingering(stops) else continue
     if rules.passes_check(guitar, wanted, fingering.strings) {
-      found.push(frets(Shape { strings: fingering.strings, penalty: 0 }))
+      found.push(pattern(fingering.strings))
     }
   }
 
@@ -69,7 +78,7 @@ fn all_patterns(guitar: Guitar, wanted: Chord) -> List<Text> {
 // Returns how many shapes there are.
 fn expect_plain_answer(guitar: Guitar, wanted: Chord) -> Int {
   all = best_shapes(guitar, wanted, Int.max_value())
-  expect all.map(frets).sorted() == all_patterns(guitar, wanted).sorted()
+  expect all.map(shape => pattern(shape.strings)).sorted() == all_patterns(guitar, wanted).sorted()
   for limit in [1, 2, 3, 10] {
     expect best_shapes(guitar, wanted, limit) == all.first_items(limit)
   }
@@ -117,4 +126,78 @@ test "every bass is found when the strings are out of order or in unison" {
   }
 
   expect total > 0
+}
+
+test "every shape is found along a whole neck" {
+  set_time_limit(120s)
+  guitar = each(
+    Guitar { tuning: [50, 55, 59], capo: 0, last_fret: 24, reach: 4 },
+    Guitar { tuning: [67, 60, 64], capo: 13, last_fret: 36, reach: 9 },
+    Guitar { tuning: [0, 127], capo: 0, last_fret: 127, reach: Int.max_value() },
+  )
+
+  expect expect_plain_answer(guitar, chord(each("F#5", "A5/E"))) > 0
+}
+
+test "a chord is offered its only shape, whichever fret that's on" {
+  for fret in 1..=127 {
+    // The other string needs the same fret, and the capo rules out the octave below.
+    guitar = Guitar { tuning: [0, 7], capo: max(fret - 4, 0), last_fret: fret, reach: 1 }
+    shapes = best_shapes(guitar, Chord { ..chord("C5"), root: fret % 12 }, 5)
+    expect shapes.map(shape => pattern(shape.strings)) == [[fret, fret]]
+  }
+}
+
+// A string's pitch, and -1 to mute it, 0 to leave it open or else the finger that's on it.
+type Part = Int where -1 <= it <= 4
+type Parts = List<(Pitch, Part)> where 1 <= it.size <= 8
+
+test "a shape that's put anywhere on the neck is found from the notes that it sounds" (
+  parts: Parts,
+  capo: Fret,
+  offset: Small,
+  gaps: [Small; 4],
+  is_bass_named: Bool,
+) {
+  var fret = min(capo, 110) + 1 + offset, presses = List<Press>()
+  for index, gap in gaps {
+    fret += gap
+    presses.push(Press { fret, finger: index + 1 })
+  }
+
+  guitar = Guitar {
+    tuning: parts.map(part => part.0),
+    capo: min(capo, 110),
+    last_fret: fret,
+    reach: fret - presses[0].fret + 1,
+  }
+
+  var strings = List<Touch>(), pitches = List<Int>()
+  for s, (open_pitch, part) in parts {
+    // A finger that's already down can only take another string by lying across to it.
+    can_press = part > 0 and match parts[..s].find_where(earlier => earlier.1 == part) {
+      some(first) => strings[first..].all(touch => touch is :pressed(on) and on.finger >= part)
+      none => true
+    }
+
+    if can_press {
+      strings.push(:pressed(presses[part - 1]))
+      pitches.push(open_pitch + presses[part - 1].fret)
+    } else if part == 0 or s == 0 {
+      strings.push(:open)
+      pitches.push(open_pitch + guitar.capo)
+    } else {
+      strings.push(:muted)
+    }
+  }
+
+  wanted = Chord {
+    root: 0,
+    spelling: Spelling { suffix: "", required: pitches.map(pitch => pitch % 12), optional: [] },
+    bass: if is_bass_named { pitches.min().map(pitch => pitch % 12) } else { none },
+  }
+
+  found = best_shapes(guitar, wanted, Int.max_value())
+  expect found.count(shape => pattern(shape.strings) == pattern(strings)) == 1
+  expect best_shapes(guitar, wanted, 1) == found[..1]
 }
