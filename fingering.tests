@@ -1,4 +1,5 @@
 import ./names { Chord, Spelling }
+import ./plain
 import ./rules { passes_check }
 import ./samples
 import ./shape { Guitar }
@@ -40,31 +41,60 @@ test "a fifth finger is never used, and nor is a barre over an open or a muted s
   expect fingers("111324") == "111324"
 }
 
-// Whether any way of handing out the fingers meets the rules, whatever the notes are.
-fn can_be_fingered(stops: [Stop], done: [Touch]) -> Bool {
-  if done.size == stops.size { return is_playable(done) }
-  match stops[done.size] {
-    :muted => can_be_fingered(stops, done + [Touch.muted])
-    :open => can_be_fingered(stops, done + [Touch.open])
-    :fretted(fret) => [1, 2, 3, 4].any(finger => {
-      can_be_fingered(stops, done + [Touch.pressed(Press { fret, finger })])
-    })
+// Every way of handing out the fingers that meets the rules, whatever the notes are.
+fn all_fingerings(stops: [Stop], done: [Touch]) -> List<List<Touch>> {
+  if done.size == stops.size {
+    return if is_playable(done) { [copy done] } else { [] }
   }
+
+  touches: List<Touch> = match stops[done.size] {
+    :muted => [:muted]
+    :open => [:open]
+    :fretted(fret) => [1, 2, 3, 4].map(finger => Touch.pressed(Press { fret, finger }))
+  }
+
+  touches.flat_map(touch => all_fingerings(stops, done + [touch]))
 }
 
 fn is_playable(strings: [Touch]) -> Bool {
   any_notes = Spelling { suffix: "", required: [], optional: List.filled_by(12, i => i) }
-  guitar = samples.tuned(List.filled(strings.size, 40))
+  guitar = Guitar { ..samples.tuned(List.filled(strings.size, 40)), reach: 15 }
   passes_check(guitar, Chord { root: 0, spelling: any_notes, bass: none }, strings)
 }
 
-test "five strings are fingered exactly when some fingering meets the rules" {
+// On one fret, a higher-numbered finger is never nearer the thumb's side.
+fn is_in_order(strings: [Touch]) -> Bool {
+  presses = strings.filter_map(touch => if touch is :pressed(press) { press } else { none })
+  presses.sorted_by(press => press.fret).map(press => press.finger).is_sorted()
+}
+
+fn expect_easiest(stops: [Stop]) {
+  all = all_fingerings(stops, [])
+  match easiest_fingering(stops) {
+    some(found) => {
+      expect all.has(found.strings) and is_in_order(found.strings)
+      expect found.effort == plain.effort(found.strings)
+      expect all.filter(is_in_order).map(plain.effort).min() == found.effort
+    }
+    none => expect all.is_empty()
+  }
+}
+
+test "five strings get their easiest fingering exactly when some fingering meets the rules" {
+  set_time_limit(120s)
   choices = [Stop.muted, :open, :fretted(1), :fretted(2), :fretted(3)]
   for number in 0..5.pow(5) {
-    stops = List.filled_by(5, s => choices[number / 5.pow(s) % 5])
-    match easiest_fingering(stops) {
-      some(found) => expect is_playable(found.strings)
-      none => expect not can_be_fingered(stops, [])
-    }
+    expect_easiest(List.filled_by(5, s => choices[number / 5.pow(s) % 5]))
   }
+}
+
+// -1 is a muted string, 0 is an open one, and the rest are frets further up the neck.
+type Place = Int where -1 <= it <= 6
+
+test "six strings get their easiest fingering, with a wider stretch" (places: [Place; 6]) {
+  expect_easiest(places.map(place => match place {
+    -1 => Stop.muted
+    0 => :open
+    else => :fretted(place + 8)
+  }))
 }

@@ -1,4 +1,5 @@
 import ./names { Spelling }
+import ./plain
 import ./samples { chord, frets, standard, tuned }
 import ./shape { Pitch, Press, Touch }
 
@@ -44,6 +45,42 @@ test "a name is the chord that sounds, and frets count from the nut" {
   expect best(Guitar { ..standard(), capo: 2 }, "D") == "x54030"
 }
 
+fn penalty_of(capo: Fret, name: Str, wanted: Str) -> Int? {
+  shapes = best_shapes(Guitar { ..standard(), capo }, chord(name), Int.max_value())
+  shapes.first_where(shape => frets(shape) == wanted)?.penalty
+}
+
+// These were added up by hand.
+test penalty_of {
+  // Three fingers at 2 each, three frets at 2 each, and 2 for the muted string.
+  0, "C", "x32010"   => 14
+  // The same shape is no worse above a capo.
+  2, "D", "x54030"   => 14
+  // The low E costs 12 as an inversion, and nothing if it's asked for.
+  0, "C", "032010"   => 24
+  0, "C/E", "032010" => 12
+  // A muted string costs 9 above the others, and 15 between them, where it also frees a finger.
+  0, "C", "x3201x"   => 23
+  0, "C", "x3x010"   => 27
+  // Two muted strings below cost 2 and 4.
+  0, "D", "xx0232"   => 18
+  // The little finger costs 3, and leaving out the fifth costs 1.
+  0, "C7", "x32310"  => 18
+  // Covering four frets costs 3.
+  0, "D", "x54232"   => 27
+}
+
+test "every shape on a whole guitar has the penalty that the plain formula gives" {
+  set_time_limit(120s)
+  guitar = Guitar { ..standard(), capo: each(0, 7), last_fret: 20, reach: 6 }
+  wanted = chord(each("Eb", "C7/Bb", "Am7/F#"))
+  shapes = best_shapes(guitar, wanted, Int.max_value())
+  expect shapes.size > 20 and best_shapes(guitar, wanted, 20) == shapes[..20]
+  for shape in shapes {
+    expect shape.penalty == plain.penalty(guitar, wanted, shape.strings)
+  }
+}
+
 test "a chord that can't be played has no shapes" {
   expect best(tuned([40, 45]), "C") is none
   expect best(Guitar { ..standard(), capo: 15 }, "C") is none
@@ -79,6 +116,10 @@ fn all_patterns(guitar: Guitar, wanted: Chord) -> List<List<Int>> {
 fn expect_plain_answer(guitar: Guitar, wanted: Chord) -> Int {
   all = best_shapes(guitar, wanted, Int.max_value())
   expect all.map(shape => pattern(shape.strings)).sorted() == all_patterns(guitar, wanted).sorted()
+  for shape in all {
+    expect shape.penalty == plain.penalty(guitar, wanted, shape.strings)
+  }
+
   for limit in [1, 2, 3, 10] {
     expect best_shapes(guitar, wanted, limit) == all.first_items(limit)
   }
