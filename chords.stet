@@ -59,6 +59,14 @@ export fn Chart.progression(
 ) -> List<Shape> fails Problem {
   require choices >= 1
 
+  claim succeeds == every name in chords { @offered(name, choices).size > 0 }
+  claim if fails problem {
+    any at in 0..chords.size {
+      @is_refusal(chords[at], choices, problem)
+        and every i in 0..at { @offered(chords[i], choices).size > 0 }
+    }
+  }
+
   claim if succeeds {
     result.size == chords.size and every at in 0..chords.size { @plays(chords[at], result[at]) }
   }
@@ -106,6 +114,13 @@ spec fn Chart.offers(self, chords: [Text], choices: Int, shapes: [Shape]) -> Boo
 spec fn Chart.offered(self, name: Str, choices: Int) -> List<Shape> {
   if choices < 1 { return [] }
   @shapes(name, choices) catch _ { [] }
+}
+
+// Whether a problem is the reason that a name has no shape.
+spec fn Chart.is_refusal(self, name: Str, choices: Int, problem: Problem) -> Bool {
+  if choices < 1 { return false }
+  shapes = @shapes(name, choices) catch its_problem { return problem == its_problem }
+  shapes.is_empty() and problem is :unplayable(named) and named == name
 }
 
 // Says what's wrong, in words for the player.

@@ -50,6 +50,54 @@ test "a progression names its first chord that's unknown or can't be played" {
   expect chart.progression(["E5", "H", "Am"], 5, 2) fails :no_root("H")
 }
 
+test "a chord that has fewer shapes than were asked for is still played" {
+  chart = Chart(Guitar { tuning: [40, 47], capo: 0, last_fret: 12, reach: 1 }, spellings())
+  expect chart.shapes("F5", 20).size == 1 and chart.shapes("E5", 20).size == 4
+
+  choices = each(1, 2, 5, Int.max_value())
+  expect chart.progression(["F5", "E5", "G5"], choices, 2).map(frets) == ["11", "00", "33"]
+}
+
+type Name = Int where 0 <= it < 8
+
+test "a progression is refused only for its first chord that has no shape" (
+  guitar_picks: (Sample, Sample, Sample),
+  picks: List<Name>,
+  extra_choices: Sample,
+  smoothness: Smoothness,
+) {
+  (second, capo, frets_left) = guitar_picks
+  guitar = Guitar {
+    tuning: [40, 43 + second, 50],
+    capo,
+    last_fret: capo + 2 * frets_left,
+    reach: 3,
+  }
+
+  chart = Chart(guitar, spellings())
+  known: List<Text> = ["E5", "G5", "A5", "D5/A", "G", "Em", "Cdim", "H"]
+  chords = picks.map(pick => known[pick])
+
+  var playable = List<Text>(), first_problem: Problem? = none
+  for name in chords {
+    shapes = chart.shapes(name, 1) catch problem {
+      first_problem = first_problem else problem
+      continue
+    }
+
+    if shapes.is_empty() {
+      first_problem = first_problem else Problem.unplayable(name)
+    } else {
+      playable.push(name)
+    }
+  }
+
+  expect chart.progression(playable, 1 + extra_choices, smoothness).size == playable.size
+  if first_problem is some(problem) {
+    expect chart.progression(chords, 1 + extra_choices, smoothness) fails problem
+  }
+}
+
 test "more smoothness never moves the hand further" {
   var previous = Int.max_value()
   for smoothness in [0, 1, 2, 5, 1_000_000] {
