@@ -2,7 +2,7 @@
 
 pub module
 
-import ./names
+import ./names { Chord }
 import ./problem
 import ./route
 import ./rules
@@ -24,8 +24,10 @@ pub type Touch = shape.Touch
 // A guitar and the chord types that its player uses. It never changes, so make another when she
 // retunes or moves the capo.
 pub type Chart { guitar: Guitar, spellings: List<Spelling> }
+  claim names.are_valid(@spellings)
 
 export fn Chart.new(guitar: Guitar, spellings: [Spelling]) -> Chart fails Problem {
+  claim succeeds == names.are_valid(spellings)
   claim if succeeds { result.guitar == guitar and result.spellings == spellings }
 
   names.check_spellings(spellings)
@@ -37,6 +39,7 @@ export fn Chart.new(guitar: Guitar, spellings: [Spelling]) -> Chart fails Proble
 export fn Chart.shapes(self, name: Str, limit: Int) -> List<Shape> fails Problem {
   require limit >= 1
 
+  claim succeeds == any chord: Chord { @means(name, chord) }
   claim if succeeds {
     every found in result { @plays(name, found) }
   }
@@ -99,10 +102,15 @@ export fn Chart.progression(
   route.smoothest(options, smoothness)
 }
 
+spec fn Chart.means(self, name: Str, chord: Chord) -> Bool {
+  names.is_name_of(@spellings, name, chord)
+}
+
 // Whether a shape meets all the rules for a chord name.
 spec fn Chart.plays(self, name: Str, found: Shape) -> Bool {
-  chord = names.read_chord(@spellings, name) catch _ { return false }
-  rules.is_right(@guitar, chord, found.strings)
+  every chord: Chord {
+    if @means(name, chord) { rules.is_right(@guitar, chord, found.strings) }
+  }
 }
 
 // Whether a route has, for each name, one of the shapes that `shapes` gives.
