@@ -1,5 +1,8 @@
 // Decides which finger presses each string, once the frets are chosen.
 
+part proofs/fingering
+
+import ./rules
 import ./shape { Finger, Fret, Press, Touch }
 
 // A string's part in a shape that has no fingers yet.
@@ -15,31 +18,97 @@ data Spot { string: Size, fret: Fret }
 // How many spots each finger takes, with the spots in order of fret and then of string.
 data Plan { counts: [Size; 4], effort: Int }
 
+pub spec fn stop_of(touch: Touch) -> Stop {
+  match touch {
+    :muted => :muted
+    :open => :open
+    :pressed(press) => :fretted(press.fret)
+  }
+}
+
+// Whether a shape has these frets, whatever its fingers are.
+pub spec fn has_stops(strings: [Touch], stops: [Stop]) -> Bool {
+  strings.size == stops.size and every s in 0..stops.size { stop_of(strings[s]) == stops[s] }
+}
+
+// One finger for each fretted string that can't share one with an earlier string.
+pub spec fn fewest_fingers(stops: [Stop]) -> Int {
+  claim result >= 0
+
+  last = stops.last() else return 0
+  earlier = stops[..stops.size - 1]
+  fewest_fingers(earlier) + Int(last is :fretted(fret) and not can_share(earlier, fret))
+}
+
+pub spec fn can_share(earlier: [Stop], fret: Fret) -> Bool {
+  any first in 0..earlier.size {
+    earlier[first] == :fretted(fret)
+      and every s in first..earlier.size { is_at_or_above(earlier[s], fret) }
+  }
+}
+
+spec fn is_at_or_above(stop: Stop, fret: Int) -> Bool { stop is :fretted(its) and its >= fret }
+
 // Returns none if four fingers aren't enough.
 pub fn easiest_fingering(stops: [Stop]) -> Fingering? {
+  claim if fewest_fingers(stops) <= 4 { result is not none }
+  claim if result is some(found) {
+    has_stops(found.strings, stops) and rules.fits_four_fingers(found.strings)
+  }
+
+  claim if result is some(found) { found.effort >= finger_effort * fewest_fingers(stops) }
+
   var spots = List<Spot>()
   for string, stop in stops {
+    invariant are_spots(stops, spots, string)
+    invariant every j in 0..spots.size {
+      every i in 0..j { spots[i].string < spots[j].string }
+    }
+
+    invariant count_starts(stops, spots) == fewest_fingers(stops[..string])
+
+    prove stops[..string + 1][..string] == stops[..string]
     if stop is :fretted(fret) { spots.push(Spot { string, fret }) }
   }
 
   spots.sort_by_int(spot => spot.fret)
+  prove are_spots(stops, spots, stops.size)
+  prove are_in_order(spots)
+  prove count_starts(stops, spots) == fewest_fingers(stops)
+  prove every j in 0..spots.size {
+    starts_finger(stops, spots[j]) or (j > 0 and spots[j].fret == spots[j - 1].fret)
+  } by {
+    shares_with_previous(stops, spots, j)
+  }
+
   plan = try easiest_plan(stops, spots, 1, none)
 
   var strings = stops.map(stop => if stop is :open { Touch.open } else { :muted }), done = 0
   for index, count in plan.counts {
-    for spot in spots[done..done + count] {
+    invariant done == taken(plan.counts, index)
+    invariant is_placed(stops, spots, plan.counts, strings, done)
+
+    for at, spot in spots[done..done + count] {
+      invariant is_placed(stops, spots, plan.counts, strings, done + at)
+
+      prove spot == spots[done + at] and finger_at(plan.counts, done + at) == index + 1
       strings[spot.string] = :pressed(Press { fret: spot.fret, finger: index + 1 })
     }
 
     done += count
   }
 
+  proof plan_fits(stops, spots, plan, strings)
   Fingering { strings, effort: plan.effort }
 }
 
 // Whether the finger that presses `fret` on an earlier string can lie across to the next string.
 pub fn extends_barre(earlier: [Stop], fret: Fret) -> Bool {
-  for stop in reverse earlier {
+  claim result == can_share(earlier, fret)
+
+  for at, stop in reverse earlier {
+    invariant every s in at..earlier.size { is_at_or_above(earlier[s], fret + 1) }
+
     :fretted(other) = stop else return false
     if other <= fret { return other == fret }
   }
@@ -50,7 +119,15 @@ pub fn extends_barre(earlier: [Stop], fret: Fret) -> Bool {
 // Shares `spots` among `finger` and those after it. `last` is the nearest finger that's down.
 fn easiest_plan(stops: [Stop], spots: [Spot], finger: Int, last: (Finger, Spot)?) -> Plan? {
   require 1 <= finger <= 5
+  proved require are_in_order(spots)
   decreases 5 - finger
+
+  claim if result is some(plan) { is_plan(stops, spots, finger, plan) }
+  claim if are_chained(stops, spots)
+      and (spots.is_empty() or starts_finger(stops, spots[0]))
+      and count_starts(stops, spots) <= 5 - finger {
+    result is not none
+  }
 
   if spots.is_empty() { return Plan { counts: [0; 4], effort: 0 } }
   if finger == 5 { return none }
@@ -66,6 +143,24 @@ fn easiest_plan(stops: [Stop], spots: [Spot], finger: Int, last: (Finger, Spot)?
 
   var best = easiest_plan(stops, spots, finger + 1, last)
   for index, spot in spots {
+    invariant if best is some(known) { is_plan(stops, spots, finger, known) }
+    invariant every i in 1..index {
+      spots[i].fret == first.fret and not starts_finger(stops, spots[i])
+    }
+
+    invariant count_starts(stops, spots[..index]) == Int(index > 0 and starts_finger(stops, first))
+    invariant if index > 0
+        and are_chained(stops, spots)
+        and (index == spots.size or starts_finger(stops, spots[index]))
+        and count_starts(stops, spots[index..]) <= 4 - finger {
+      best is not none
+    }
+
+    prove count_starts(stops, spots)
+      == count_starts(stops, spots[..index]) + count_starts(stops, spots[index..])
+    prove count_starts(stops, spots)
+      == count_starts(stops, spots[..index + 1]) + count_starts(stops, spots[index + 1..])
+    prove if are_chained(stops, spots) { are_chained(stops, spots[index + 1..]) }
     if index > 0
         and (spot.fret != first.fret or not extends_barre(stops[..spot.string], spot.fret)) {
       break

@@ -38,7 +38,7 @@ spec fn has_bass_lowest(guitar: Guitar, chord: Chord, strings: [Touch]) -> Bool 
 
 // **Four fingers.** A Finger is from 1 to 4. One that's on two strings lies flat along one fret, so
 // each string between them is pressed there or higher up. Fingers don't pass each other.
-spec fn fits_four_fingers(strings: [Touch]) -> Bool {
+pub spec fn fits_four_fingers(strings: [Touch]) -> Bool {
   every a in 0..strings.size {
     every b in 0..strings.size {
       if strings[a] is :pressed(one) and strings[b] is :pressed(other) {
