@@ -4,6 +4,7 @@ pub module
 
 import ./names { Chord }
 import ./problem
+import ./ranking
 import ./route
 import ./rules
 import ./search
@@ -106,10 +107,12 @@ spec fn Chart.means(self, name: Str, chord: Chord) -> Bool {
   names.is_name_of(@spellings, name, chord)
 }
 
-// Whether a shape meets all the rules for a chord name.
+// Whether a shape meets all the rules for a chord name, and has the right penalty.
 spec fn Chart.plays(self, name: Str, found: Shape) -> Bool {
   every chord: Chord {
-    if @means(name, chord) { rules.is_right(@guitar, chord, found.strings) }
+    if @means(name, chord) {
+      rules.is_right(@guitar, chord, found.strings) and ranking.is_scored(@guitar, chord, found)
+    }
   }
 }
 

@@ -13,14 +13,14 @@ pub spec fn is_right(guitar: Guitar, chord: Chord, strings: [Touch]) -> Bool {
 }
 
 // **Required notes.**
-spec fn sounds_required_notes(guitar: Guitar, chord: Chord, strings: [Touch]) -> Bool {
+pub spec fn sounds_required_notes(guitar: Guitar, chord: Chord, strings: [Touch]) -> Bool {
   every interval in chord.spelling.required {
     any s in 0..strings.size { sounds_note(guitar, strings, s, chord.root + interval) }
   }
 }
 
 // **No other notes.** A named bass that the type lacks is in the chord only as its lowest pitch.
-spec fn sounds_only_chord(guitar: Guitar, chord: Chord, strings: [Touch]) -> Bool {
+pub spec fn sounds_only_chord(guitar: Guitar, chord: Chord, strings: [Touch]) -> Bool {
   every s in 0..strings.size {
     strings[s] is :muted
       or (any i in chord.spelling.required { sounds_note(guitar, strings, s, chord.root + i) })
@@ -30,7 +30,7 @@ spec fn sounds_only_chord(guitar: Guitar, chord: Chord, strings: [Touch]) -> Boo
 }
 
 // **Bass.**
-spec fn has_bass_lowest(guitar: Guitar, chord: Chord, strings: [Touch]) -> Bool {
+pub spec fn has_bass_lowest(guitar: Guitar, chord: Chord, strings: [Touch]) -> Bool {
   if chord.bass is some(bass) {
     any s in 0..strings.size { sounds_as_bass(guitar, strings, s, bass) }
   }
@@ -52,7 +52,7 @@ pub spec fn fits_four_fingers(strings: [Touch]) -> Bool {
 }
 
 // **Reach.**
-spec fn is_within_reach(guitar: Guitar, strings: [Touch]) -> Bool {
+pub spec fn is_within_reach(guitar: Guitar, strings: [Touch]) -> Bool {
   every a in strings {
     if a is :pressed(one) {
       guitar.capo < one.fret <= guitar.last_fret and every b in strings {
@@ -72,7 +72,7 @@ spec fn sounds_note(guitar: Guitar, strings: [Touch], s: Int, note: Int) -> Bool
   strings.get(s) is some(:open | :pressed(_)) and pitch_of(guitar, strings, s) % 12 == note % 12
 }
 
-spec fn pitch_of(guitar: Guitar, strings: [Touch], s: Int) -> Int {
+pub spec fn pitch_of(guitar: Guitar, strings: [Touch], s: Int) -> Int {
   fret = if strings.get(s) is some(:pressed(press)) { press.fret } else { guitar.capo }
   (guitar.tuning.get(s) else 0) + fret
 }

@@ -1,10 +1,15 @@
 // Finds the best shapes for a chord. It chooses what each string does in turn, and drops a branch
 // as soon as it can't meet the rules or can't beat the shapes that it already has.
 
-import ./fingering { Stop, easiest_fingering, extends_barre, finger_effort }
+part proofs/search
+
+import ./fingering {
+  Stop, easiest_fingering, extends_barre, fewest_fingers, finger_effort, has_stops,
+}
 import ./names { Chord, Interval, Note }
+import ./ranking
 import ./rules
-import ./shape { Fret, Guitar, Shape }
+import ./shape { Fret, Guitar, Shape, Touch }
 
 // What counts against a shape, besides its fingers' effort. These are tuned so that the shapes in a
 // chord book come first in standard tuning.
@@ -38,6 +43,8 @@ data Goal {
   is_bass_named: Bool,
   // One for each string, and an empty one after the last.
   outlooks: List<Outlook>,
+  guitar: ProofOnly<Guitar>,
+  chord: ProofOnly<Chord>,
 }
 
 // What the strings that have been chosen so far add up to.
@@ -67,12 +74,18 @@ pub fn best_shapes(guitar: Guitar, chord: Chord, limit: Int) -> List<Shape> {
   require limit >= 1
 
   claim every shape in result { rules.is_right(guitar, chord, shape.strings) }
+  claim every shape in result { ranking.is_scored(guitar, chord, shape) }
   claim result.size <= limit
   claim every i in 1..result.size { result[i - 1].penalty <= result[i].penalty }
 
   var shortlist = Shortlist { limit }, stops = List<Stop>()
-  explore(goal_for(guitar, chord), Draft {}, edit stops, edit shortlist)
+  goal = goal_for(guitar, chord)
+  proof empty_draft_is_right(goal)
+  explore(goal, Draft {}, edit stops, edit shortlist)
   shortlist.trim()
+
+  // So the check below never fails. It's cheap, and still guards a build that skips the proofs.
+  prove every shape in shortlist.shapes { rules.is_right(guitar, chord, shape.strings) }
   for shape in shortlist.shapes {
     if not rules.passes_check(guitar, chord, shape.strings) { panic("a shape breaks the rules") }
   }
@@ -81,34 +94,28 @@ pub fn best_shapes(guitar: Guitar, chord: Chord, limit: Int) -> List<Shape> {
 }
 
 fn goal_for(guitar: Guitar, chord: Chord) -> Goal {
+  claim result.guitar == guitar and result.chord == chord and result.is_valid()
+
   required = notes_above(chord.root, chord.spelling.required)
-  spelled = required | notes_above(chord.root, chord.spelling.optional)
+  optional = notes_above(chord.root, chord.spelling.optional)
+  spelled = required | optional
   bass: Notes = if chord.bass is some(note) { only(note) } else { 0 }
 
-  var outlooks = List<Outlook>()
-  var notes: Notes = 0, lowest_pitch = Int.max_value()
-  outlooks.push(Outlook { choices: [], notes, lowest_pitch })
-  for open_pitch in reverse guitar.tuning {
-    var choices = List<Choice>()
-    for fret in guitar.capo..=guitar.last_fret {
-      pitch = open_pitch + fret
-      note = pitch % 12
-      if (only(note) & (spelled | bass)) == 0 { continue }
+  proof has_only(chord.bass else 0)
+  proof has_none(0)
+  proof has_either(required, optional)
+  proof has_either(required, bass)
+  proof has_either(spelled, bass)
 
-      choices.push(Choice {
-        stop: if fret == guitar.capo { :open } else { :fretted(fret) },
-        pitch,
-        note,
-      })
+  past_last = Outlook { choices: [], notes: 0, lowest_pitch: Int.max_value() }
+  var outlooks = List.filled(guitar.tuning.size + 1, past_last)
+  for string in reverse 0..guitar.tuning.size {
+    invariant has_outlooks(guitar, chord, outlooks, string)
 
-      notes |= only(note)
-      lowest_pitch = min(lowest_pitch, pitch)
-    }
-
-    outlooks.push(Outlook { choices, notes, lowest_pitch })
+    outlooks[string] =
+      outlook_for(guitar, proof_only(chord), string, spelled | bass, outlooks[string + 1])
   }
 
-  outlooks.reverse()
   Goal {
     reach: guitar.reach,
     capo: guitar.capo,
@@ -117,36 +124,121 @@ fn goal_for(guitar: Guitar, chord: Chord) -> Goal {
     bottom: chord.bass else chord.root,
     is_bass_named: chord.bass is not none,
     outlooks,
+    guitar: proof_only(guitar),
+    chord: proof_only(chord),
   }
+}
+
+fn outlook_for(
+  guitar: Guitar,
+  chord: ProofOnly<Chord>,
+  string: Size,
+  wanted: Notes,
+  after: Outlook,
+) -> Outlook {
+  require string < guitar.tuning.size
+  proved require every n in 0..12 { has(wanted, n) == is_wanted(chord, n) }
+
+  claim is_outlook(guitar, chord, string, result, after)
+
+  var choices = List<Choice>(), notes = after.notes, lowest_pitch = after.lowest_pitch
+  for fret in guitar.capo..guitar.last_fret + 1 {
+    invariant every choice in choices {
+      is_choice(guitar, chord, string, choice)
+        and has(notes, choice.note)
+        and lowest_pitch <= choice.pitch
+    }
+
+    invariant every stop: Stop {
+      if can_sound(guitar, chord, string, stop)
+          and ranking.pitch_on(guitar, string, stop) < guitar.tuning[string] + fret {
+        any choice in choices { choice.stop == stop }
+      }
+    }
+
+    invariant every n in 0..12 {
+      if has(after.notes, n) { has(notes, n) }
+    }
+
+    invariant lowest_pitch <= after.lowest_pitch
+
+    pitch = guitar.tuning[string] + fret
+    note = pitch % 12
+    proof has_note(wanted, note)
+    if (only(note) & wanted) == 0 { continue }
+
+    choices.push(Choice {
+      stop: if fret == guitar.capo { :open } else { :fretted(fret) },
+      pitch,
+      note,
+    })
+
+    proof has_only(note)
+    proof has_either(notes, only(note))
+    notes |= only(note)
+    lowest_pitch = min(lowest_pitch, pitch)
+  }
+
+  Outlook { choices, notes, lowest_pitch }
 }
 
 fn only(note: Note) -> Notes { u16(1) << note }
 
 fn notes_above(root: Note, intervals: [Interval]) -> Notes {
+  claim result < 4096
+  claim every n in 0..12 {
+    has(result, n) == any i in intervals { (root + i) % 12 == n }
+  }
+
   var notes: Notes = 0
-  for interval in intervals { notes |= only((root + interval) % 12) }
+  proof has_none(0)
+  for at, interval in intervals {
+    invariant notes < 4096
+    invariant every n in 0..12 {
+      has(notes, n) == any i in 0..at { (root + intervals[i]) % 12 == n }
+    }
+
+    proof has_only((root + interval) % 12)
+    proof has_either(notes, only((root + interval) % 12))
+    notes |= only((root + interval) % 12)
+  }
+
   notes
 }
 
 // Offers the shortlist each shape that begins with `stops` and could be among the best.
 fn explore(goal: Goal, draft: Draft, edit stops: List<Stop>, edit shortlist: Shortlist) {
   require stops.size < goal.outlooks.size
+  proved require goal.is_valid() and draft.sums_up(goal, stops) and can_begin(goal, stops)
+  proved require every shape in shortlist.shapes { is_ranked(goal.guitar, goal.chord, shape) }
 
   decreases goal.outlooks.size - stops.size
-  claim stops.size == old stops.size
+  claim stops == old stops and shortlist.limit == old shortlist.limit
+  claim every shape in shortlist.shapes { is_ranked(goal.guitar, goal.chord, shape) }
 
   strings_left = goal.outlooks.size - 1 - stops.size
   penalty = least_penalty(goal, draft, goal.outlooks[stops.size], strings_left) else return
   if penalty + finger_effort * draft.fingers >= shortlist.cutoff { return }
 
   if strings_left == 0 {
+    proof last_penalty_is_exact(goal, draft, stops)
+
+    // So there is a fingering.
+    prove fewest_fingers(stops) <= 4
     fingering =
       easiest_fingering(stops) else panic("the draft was counted at four fingers or fewer")
-    shortlist.offer(Shape { strings: fingering.strings, penalty: penalty + fingering.effort })
+    shape = Shape { strings: fingering.strings, penalty: penalty + fingering.effort }
+    proof playable_is_right(goal, stops, shape.strings)
+    prove is_ranked(goal.guitar, goal.chord, shape)
+    shortlist.offer(shape)
     return
   }
 
   for choice in goal.outlooks[stops.size].choices {
+    invariant stops == old stops and shortlist.limit == old shortlist.limit
+    invariant every shape in shortlist.shapes { is_ranked(goal.guitar, goal.chord, shape) }
+
+    proof sounding_is_summed(goal, draft, stops, choice)
     next = draft.sounding(goal, stops, choice) else continue
     stops.push(choice.stop)
 
@@ -155,6 +247,7 @@ fn explore(goal: Goal, draft: Draft, edit stops: List<Stop>, edit shortlist: Sho
     _ = stops.pop()
   }
 
+  proof muting_is_summed(goal, draft, stops)
   stops.push(:muted)
   explore(goal, draft.muted(), edit stops, edit shortlist)
   _ = stops.pop()
