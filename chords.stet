@@ -45,6 +45,11 @@ export fn Chart.shapes(self, name: Str, limit: Int) -> List<Shape> fails Problem
     every found in result { @plays(name, found) }
   }
 
+  claim (succeeds and result.size > 0) == @is_playable(name)
+  claim every chord: Chord {
+    if @means(name, chord) { succeeds and ranking.are_best(@guitar, chord, result, limit) }
+  }
+
   claim if succeeds { result.size <= limit }
   claim if succeeds {
     every i in 1..result.size { result[i - 1].penalty <= result[i].penalty }
@@ -63,11 +68,10 @@ export fn Chart.progression(
 ) -> List<Shape> fails Problem {
   require choices >= 1
 
-  claim succeeds == every name in chords { @offered(name, choices).size > 0 }
+  claim succeeds == every name in chords { @is_playable(name) }
   claim if fails problem {
     any at in 0..chords.size {
-      @is_refusal(chords[at], choices, problem)
-        and every i in 0..at { @offered(chords[i], choices).size > 0 }
+      @is_refusal(chords[at], choices, problem) and every i in 0..at { @is_playable(chords[i]) }
     }
   }
 
@@ -87,6 +91,7 @@ export fn Chart.progression(
   var options = List<List<Shape>>()
   for at, name in chords {
     invariant options.size == at
+    invariant every i in 0..at { @is_playable(chords[i]) }
     invariant every i in 0..at {
       options[i].size > 0 and options[i] == @offered(chords[i], choices)
     }
@@ -105,6 +110,13 @@ export fn Chart.progression(
 
 spec fn Chart.means(self, name: Str, chord: Chord) -> Bool {
   names.is_name_of(@spellings, name, chord)
+}
+
+// Whether a name is known, and any shape at all meets the rules for it.
+spec fn Chart.is_playable(self, name: Str) -> Bool {
+  any chord: Chord {
+    @means(name, chord) and any strings: List<Touch> { rules.is_right(@guitar, chord, strings) }
+  }
 }
 
 // Whether a shape meets all the rules for a chord name, and has the right penalty.

@@ -1,9 +1,10 @@
 // What a set of frets costs. This is the formula that the search is proved to rank by. It has its
 // own numbers and shares no code with the search, so a change of weight has to be made in both.
 
-import ./fingering { Stop, easiest_fingering, has_stops }
+import ./fingering { Stop, easiest_fingering, has_stops, stop_of }
 import ./names { Chord }
-import ./shape { Guitar, Shape }
+import ./rules
+import ./shape { Guitar, Shape, Touch }
 
 // Whether a shape has the fingers that `easiest_fingering` gives its frets, and the right penalty.
 pub spec fn is_scored(guitar: Guitar, chord: Chord, shape: Shape) -> Bool {
@@ -13,6 +14,58 @@ pub spec fn is_scored(guitar: Guitar, chord: Chord, shape: Shape) -> Bool {
       and shape.strings == fingering.strings
       and shape.penalty == fingering.effort + frets_penalty(guitar, chord, stops)
   }
+}
+
+// Whether a set of frets, with the fingers that it would be given, has at least this penalty.
+pub spec fn costs_at_least(guitar: Guitar, chord: Chord, stops: List<Stop>, penalty: Int) -> Bool {
+  if easiest_fingering(stops) is some(fingering) {
+    penalty <= fingering.effort + frets_penalty(guitar, chord, stops)
+  }
+}
+
+// Whether a list has every playable set of frets, or else is full of shapes that are no worse.
+pub spec fn are_best(guitar: Guitar, chord: Chord, shapes: [Shape], limit: Int) -> Bool {
+  every stops: List<Stop> {
+    if can_play(guitar, chord, stops) {
+      (any shape in shapes { has_stops(shape.strings, stops) })
+        or (shapes.size == limit
+          and every shape in shapes { costs_at_least(guitar, chord, stops, shape.penalty) })
+    }
+  }
+}
+
+// Whether a set of frets meets the rules with any fingers at all.
+pub spec fn can_play(guitar: Guitar, chord: Chord, stops: [Stop]) -> Bool {
+  any strings: List<Touch> {
+    has_stops(strings, stops) and rules.is_right(guitar, chord, strings)
+  }
+}
+
+// However the best are ranked, a chord that can be played has one.
+pub proof fn playable_is_offered(guitar: Guitar, chord: Chord, shapes: [Shape], limit: Int) {
+  require are_best(guitar, chord, shapes, limit), limit >= 1
+
+  claim every strings: List<Touch> {
+    if rules.is_right(guitar, chord, strings) { shapes.size > 0 }
+  } by {
+    has_a_shape(guitar, chord, shapes, limit, strings, strings.map(stop_of))
+  }
+}
+
+proof fn has_a_shape(
+  guitar: Guitar,
+  chord: Chord,
+  shapes: [Shape],
+  limit: Int,
+  strings: List<Touch>,
+  stops: List<Stop>,
+) {
+  require are_best(guitar, chord, shapes, limit), limit >= 1
+  require has_stops(strings, stops), rules.is_right(guitar, chord, strings)
+
+  claim shapes.size > 0
+
+  prove can_play(guitar, chord, stops)
 }
 
 // The part of the penalty that's the same whichever fingers are used.

@@ -1,7 +1,7 @@
 // Finds the best shapes for a chord. It chooses what each string does in turn, and drops a branch
 // as soon as it can't meet the rules or can't beat the shapes that it already has.
 
-part proofs/search
+part proofs/pruning, proofs/search
 
 import ./fingering {
   Stop, easiest_fingering, extends_barre, fewest_fingers, finger_effort, has_stops,
@@ -66,7 +66,7 @@ data Shortlist {
   limit: Int,
   shapes: List<Shape> = [],
   // A shape has to have a lower penalty than this to be of any use.
-  cutoff: Int = Int.max_value(),
+  cutoff: Int? = none,
 }
 
 // Returns the best `limit` shapes, or all of them if there are fewer.
@@ -75,6 +75,11 @@ pub fn best_shapes(guitar: Guitar, chord: Chord, limit: Int) -> List<Shape> {
 
   claim every shape in result { rules.is_right(guitar, chord, shape.strings) }
   claim every shape in result { ranking.is_scored(guitar, chord, shape) }
+  claim ranking.are_best(guitar, chord, result, limit)
+  claim every strings: List<Touch> {
+    if rules.is_right(guitar, chord, strings) { result.size > 0 }
+  }
+
   claim result.size <= limit
   claim every i in 1..result.size { result[i - 1].penalty <= result[i].penalty }
 
@@ -82,7 +87,25 @@ pub fn best_shapes(guitar: Guitar, chord: Chord, limit: Int) -> List<Shape> {
   goal = goal_for(guitar, chord)
   proof empty_draft_is_right(goal)
   explore(goal, Draft {}, edit stops, edit shortlist)
+  spec untrimmed = shortlist
   shortlist.trim()
+
+  proof stays_covered(goal, untrimmed, shortlist)
+  prove every wanted: List<Stop> {
+    if ranking.can_play(guitar, chord, wanted) { shortlist.covers(goal, wanted) }
+  } by {
+    prove every strings: List<Touch> {
+      if has_stops(strings, wanted) and rules.is_right(guitar, chord, strings) {
+        leads_to(goal, [], wanted)
+      }
+    } by {
+      right_is_playable(goal, strings, wanted)
+    }
+
+    prove leads_to(goal, [], wanted)
+  }
+
+  proof ranking.playable_is_offered(guitar, chord, shortlist.shapes, limit)
 
   // So the check below never fails. It's cheap, and still guards a build that skips the proofs.
   prove every shape in shortlist.shapes { rules.is_right(guitar, chord, shape.strings) }
@@ -210,15 +233,36 @@ fn notes_above(root: Note, intervals: [Interval]) -> Notes {
 fn explore(goal: Goal, draft: Draft, edit stops: List<Stop>, edit shortlist: Shortlist) {
   require stops.size < goal.outlooks.size
   proved require goal.is_valid() and draft.sums_up(goal, stops) and can_begin(goal, stops)
+  proved require shortlist.is_valid()
   proved require every shape in shortlist.shapes { is_ranked(goal.guitar, goal.chord, shape) }
 
   decreases goal.outlooks.size - stops.size
-  claim stops == old stops and shortlist.limit == old shortlist.limit
+  claim stops == old stops and shortlist.limit == old shortlist.limit and shortlist.is_valid()
   claim every shape in shortlist.shapes { is_ranked(goal.guitar, goal.chord, shape) }
+  claim every wanted: List<Stop> {
+    if (old shortlist).covers(goal, wanted) or leads_to(goal, old stops, wanted) {
+      shortlist.covers(goal, wanted)
+    }
+  }
 
   strings_left = goal.outlooks.size - 1 - stops.size
-  penalty = least_penalty(goal, draft, goal.outlooks[stops.size], strings_left) else return
-  if penalty + finger_effort * draft.fingers >= shortlist.cutoff { return }
+  least = least_penalty(goal, draft, goal.outlooks[stops.size], strings_left)
+  prove every wanted: List<Stop> {
+    if leads_to(goal, stops, wanted) {
+      least is some(bound)
+        and ranking.costs_at_least(
+          goal.guitar,
+          goal.chord,
+          wanted,
+          bound + finger_effort * draft.fingers,
+        )
+    }
+  } by {
+    least_penalty_is_a_bound(goal, draft, stops, wanted)
+  }
+
+  penalty = least else return
+  if not shortlist.has_room_for(penalty + finger_effort * draft.fingers) { return }
 
   if strings_left == 0 {
     proof last_penalty_is_exact(goal, draft, stops)
@@ -230,15 +274,35 @@ fn explore(goal: Goal, draft: Draft, edit stops: List<Stop>, edit shortlist: Sho
     shape = Shape { strings: fingering.strings, penalty: penalty + fingering.effort }
     proof playable_is_right(goal, stops, shape.strings)
     prove is_ranked(goal.guitar, goal.chord, shape)
+    spec offered = shape
     shortlist.offer(shape)
+    proof stays_covered(goal, old shortlist, shortlist)
+    proof accounted_is_covered(goal, shortlist, offered, stops)
+    prove every wanted: List<Stop> {
+      if leads_to(goal, stops, wanted) { wanted == stops }
+    }
+
     return
   }
 
-  for choice in goal.outlooks[stops.size].choices {
-    invariant stops == old stops and shortlist.limit == old shortlist.limit
+  choices = goal.outlooks[stops.size].choices
+  for at, choice in choices {
+    invariant stops == old stops and shortlist.limit == old shortlist.limit and shortlist.is_valid()
     invariant every shape in shortlist.shapes { is_ranked(goal.guitar, goal.chord, shape) }
+    invariant every wanted: List<Stop> {
+      if (old shortlist).covers(goal, wanted)
+          or any i in 0..at { leads_to(goal, old stops + [choices[i].stop], wanted) } {
+        shortlist.covers(goal, wanted)
+      }
+    }
 
     proof sounding_is_summed(goal, draft, stops, choice)
+    prove every wanted: List<Stop> {
+      if leads_to(goal, stops + [choice.stop], wanted) { can_begin(goal, stops + [choice.stop]) }
+    } by {
+      start_can_begin(goal, stops + [choice.stop], wanted)
+    }
+
     next = draft.sounding(goal, stops, choice) else continue
     stops.push(choice.stop)
 
@@ -251,6 +315,11 @@ fn explore(goal: Goal, draft: Draft, edit stops: List<Stop>, edit shortlist: Sho
   stops.push(:muted)
   explore(goal, draft.muted(), edit stops, edit shortlist)
   _ = stops.pop()
+  prove every wanted: List<Stop> {
+    if leads_to(goal, old stops, wanted) { shortlist.covers(goal, wanted) }
+  } by {
+    next_stop_is_tried(goal, old stops, wanted)
+  }
 }
 
 // Returns a penalty that no shape from this draft can beat, leaving out its fingers' effort. That's
@@ -310,14 +379,31 @@ fn Draft.muted(self) -> Draft {
   Draft { ..self, muting: @muting + penalty, muted_since_sound: run }
 }
 
+fn Shortlist.has_room_for(self, penalty: Int) -> Bool {
+  @cutoff is not some(cutoff) or penalty < cutoff
+}
+
 fn Shortlist.offer(edit self, take shape: Shape) {
-  if shape.penalty >= @cutoff { return }
+  proved require @is_valid()
+
+  claim @is_valid() and @limit == old @limit
+  claim @follows(old self) and @accounts_for(old shape)
+  claim every kept in @shapes { kept == old shape or (old @shapes).has(kept) }
+
+  if not @has_room_for(shape.penalty) { return }
   @shapes.push(shape)
   if @shapes.size / 2 >= @limit { @trim() }
 }
 
 // The sort is stable, so a tie goes to the shape that was found first, whatever the limit is.
 fn Shortlist.trim(edit self) {
+  proved require @is_valid()
+
+  claim @is_valid() and @limit == old @limit and @shapes.size <= @limit
+  claim @follows(old self)
+  claim every kept in @shapes { (old @shapes).has(kept) }
+  claim every i in 1..@shapes.size { @shapes[i - 1].penalty <= @shapes[i].penalty }
+
   @shapes.sort_by_int(shape => shape.penalty)
   @shapes.truncate(@limit)
   if @shapes.size == @limit and @shapes.last() is some(worst) { @cutoff = worst.penalty }
