@@ -50,7 +50,7 @@ export fn Chart.shapes(self, name: Str, limit: Int) -> List<Shape> fails Problem
     if @means(name, chord) { succeeds and ranking.are_best(@guitar, chord, result, limit) }
   }
 
-  claim if succeeds { result.size <= limit }
+  claim if succeeds { result.size <= limit and ranking.are_distinct(result) }
   claim if succeeds {
     every i in 1..result.size { result[i - 1].penalty <= result[i].penalty }
   }

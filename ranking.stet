@@ -34,6 +34,17 @@ pub spec fn are_best(guitar: Guitar, chord: Chord, shapes: [Shape], limit: Int) 
   }
 }
 
+// Whether no two shapes have the same frets.
+pub spec fn are_distinct(shapes: [Shape]) -> Bool {
+  every i in 0..shapes.size {
+    every j in 0..shapes.size { i == j or differ(shapes[i].strings, shapes[j].strings) }
+  }
+}
+
+pub spec fn differ(a: [Touch], b: [Touch]) -> Bool {
+  any s in 0..min(a.size, b.size) { stop_of(a[s]) != stop_of(b[s]) }
+}
+
 // Whether a set of frets meets the rules with any fingers at all.
 pub spec fn can_play(guitar: Guitar, chord: Chord, stops: [Stop]) -> Bool {
   any strings: List<Touch> {

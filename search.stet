@@ -80,6 +80,7 @@ pub fn best_shapes(guitar: Guitar, chord: Chord, limit: Int) -> List<Shape> {
     if rules.is_right(guitar, chord, strings) { result.size > 0 }
   }
 
+  claim ranking.are_distinct(result)
   claim result.size <= limit
   claim every i in 1..result.size { result[i - 1].penalty <= result[i].penalty }
 
@@ -184,6 +185,8 @@ fn outlook_for(
     }
 
     invariant lowest_pitch <= after.lowest_pitch
+    invariant are_rising(choices)
+      and every choice in choices { choice.pitch < guitar.tuning[string] + fret }
 
     pitch = guitar.tuning[string] + fret
     note = pitch % 12
@@ -233,12 +236,18 @@ fn notes_above(root: Note, intervals: [Interval]) -> Notes {
 fn explore(goal: Goal, draft: Draft, edit stops: List<Stop>, edit shortlist: Shortlist) {
   require stops.size < goal.outlooks.size
   proved require goal.is_valid() and draft.sums_up(goal, stops) and can_begin(goal, stops)
-  proved require shortlist.is_valid()
+  proved require shortlist.is_valid() and ranking.are_distinct(shortlist.shapes)
+  proved require every shape in shortlist.shapes { not begins_with(shape.strings, stops) }
   proved require every shape in shortlist.shapes { is_ranked(goal.guitar, goal.chord, shape) }
 
   decreases goal.outlooks.size - stops.size
   claim stops == old stops and shortlist.limit == old shortlist.limit and shortlist.is_valid()
   claim every shape in shortlist.shapes { is_ranked(goal.guitar, goal.chord, shape) }
+  claim ranking.are_distinct(shortlist.shapes)
+  claim every shape in shortlist.shapes {
+    (old shortlist.shapes).has(shape) or begins_with(shape.strings, old stops)
+  }
+
   claim every wanted: List<Stop> {
     if (old shortlist).covers(goal, wanted) or leads_to(goal, old stops, wanted) {
       shortlist.covers(goal, wanted)
@@ -269,12 +278,15 @@ fn explore(goal: Goal, draft: Draft, edit stops: List<Stop>, edit shortlist: Sho
 
     // So there is a fingering.
     prove fewest_fingers(stops) <= 4
-    fingering =
-      easiest_fingering(stops) else panic("the draft was counted at four fingers or fewer")
-    shape = Shape { strings: fingering.strings, penalty: penalty + fingering.effort }
+    easiest = easiest_fingering(stops) else panic("the draft was counted at four fingers or fewer")
+    shape = Shape { strings: easiest.strings, penalty: penalty + easiest.effort }
     proof playable_is_right(goal, stops, shape.strings)
     prove is_ranked(goal.guitar, goal.chord, shape)
     spec offered = shape
+    prove every other in shortlist.shapes {
+      ranking.differ(other.strings, shape.strings) and ranking.differ(shape.strings, other.strings)
+    }
+
     shortlist.offer(shape)
     proof stays_covered(goal, old shortlist, shortlist)
     proof accounted_is_covered(goal, shortlist, offered, stops)
@@ -289,6 +301,16 @@ fn explore(goal: Goal, draft: Draft, edit stops: List<Stop>, edit shortlist: Sho
   for at, choice in choices {
     invariant stops == old stops and shortlist.limit == old shortlist.limit and shortlist.is_valid()
     invariant every shape in shortlist.shapes { is_ranked(goal.guitar, goal.chord, shape) }
+    invariant ranking.are_distinct(shortlist.shapes)
+    invariant every shape in shortlist.shapes {
+      (old shortlist.shapes).has(shape)
+        or (begins_with(shape.strings, old stops)
+          and stops.size < shape.strings.size
+          and any i in 0..at {
+            fingering.stop_of(shape.strings[stops.size]) == choices[i].stop
+          })
+    }
+
     invariant every wanted: List<Stop> {
       if (old shortlist).covers(goal, wanted)
           or any i in 0..at { leads_to(goal, old stops + [choices[i].stop], wanted) } {
@@ -304,6 +326,8 @@ fn explore(goal: Goal, draft: Draft, edit stops: List<Stop>, edit shortlist: Sho
     }
 
     next = draft.sounding(goal, stops, choice) else continue
+    proof longer_start(stops, choice.stop)
+    prove every i in 0..at { choices[i].stop != choice.stop }
     stops.push(choice.stop)
 
     // allow(deep-input): it goes one level deeper for each of the instrument's strings.
@@ -312,6 +336,7 @@ fn explore(goal: Goal, draft: Draft, edit stops: List<Stop>, edit shortlist: Sho
   }
 
   proof muting_is_summed(goal, draft, stops)
+  proof longer_start(stops, :muted)
   stops.push(:muted)
   explore(goal, draft.muted(), edit stops, edit shortlist)
   _ = stops.pop()
@@ -388,6 +413,7 @@ fn Shortlist.offer(edit self, take shape: Shape) {
 
   claim @is_valid() and @limit == old @limit
   claim @follows(old self) and @accounts_for(old shape)
+  claim if ranking.are_distinct(old @shapes + [old shape]) { ranking.are_distinct(@shapes) }
   claim every kept in @shapes { kept == old shape or (old @shapes).has(kept) }
 
   if not @has_room_for(shape.penalty) { return }
@@ -401,6 +427,7 @@ fn Shortlist.trim(edit self) {
 
   claim @is_valid() and @limit == old @limit and @shapes.size <= @limit
   claim @follows(old self)
+  claim if ranking.are_distinct(old @shapes) { ranking.are_distinct(@shapes) }
   claim every kept in @shapes { (old @shapes).has(kept) }
   claim every i in 1..@shapes.size { @shapes[i - 1].penalty <= @shapes[i].penalty }
 

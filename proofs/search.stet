@@ -101,6 +101,12 @@ spec fn is_choice(guitar: Guitar, chord: Chord, s: Int, choice: Choice) -> Bool 
     and choice.note == choice.pitch % 12
 }
 
+spec fn are_rising(choices: [Choice]) -> Bool {
+  every j in 0..choices.size {
+    every i in 0..j { choices[i].pitch < choices[j].pitch }
+  }
+}
+
 spec fn is_outlook(guitar: Guitar, chord: Chord, s: Int, outlook: Outlook, after: Outlook) -> Bool {
   (every choice in outlook.choices {
     is_choice(guitar, chord, s, choice)
@@ -116,6 +122,7 @@ spec fn is_outlook(guitar: Guitar, chord: Chord, s: Int, outlook: Outlook, after
       if has(after.notes, n) { has(outlook.notes, n) }
     })
     and outlook.lowest_pitch <= after.lowest_pitch
+    and are_rising(outlook.choices)
 }
 
 spec fn has_outlooks(guitar: Guitar, chord: Chord, outlooks: [Outlook], start: Int) -> Bool {
@@ -291,4 +298,23 @@ proof fn playable_is_right(goal: Goal, stops: [Stop], strings: [Touch]) {
   prove rules.has_bass_lowest(guitar, chord, strings)
   prove rules.sounds_only_chord(guitar, chord, strings)
   prove rules.is_within_reach(guitar, strings)
+}
+
+// Repeats.
+
+spec fn begins_with(strings: [Touch], stops: [Stop]) -> Bool {
+  stops.size <= strings.size
+    and every s in 0..stops.size { fingering.stop_of(strings[s]) == stops[s] }
+}
+
+proof fn longer_start(stops: [Stop], stop: Stop) {
+  claim every strings: List<Touch> {
+    begins_with(strings, stops + [stop])
+      == (begins_with(strings, stops)
+        and stops.size < strings.size
+        and fingering.stop_of(strings[stops.size]) == stop)
+  }
+
+  prove (stops + [stop])[stops.size] == stop
+  prove every s in 0..stops.size { (stops + [stop])[s] == stops[s] }
 }
