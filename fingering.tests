@@ -4,14 +4,16 @@ import ./rules { passes_check }
 import ./samples
 import ./shape { Guitar }
 
-fn fingers(frets: Str) -> Text? {
-  stops = frets.bytes.map(byte => match byte {
+fn stops_of(frets: Str) -> List<Stop> {
+  frets.bytes.map(byte => match byte {
     'x' => Stop.muted
     '0' => :open
     else => :fretted(Int(byte - '0'))
   })
+}
 
-  fingering = try easiest_fingering(stops)
+fn fingers(frets: Str) -> Text? {
+  fingering = try easiest_fingering(stops_of(frets))
   fingering.strings
     .map(touch => if touch is :pressed(press) { "{press.finger}" } else { "-" })
     .join("")
@@ -97,4 +99,9 @@ test "six strings get their easiest fingering, with a wider stretch" (places: [P
     0 => :open
     else => :fretted(place + 8)
   }))
+}
+
+test "the middle finger is skipped when it would have to twist past a barre" {
+  expect fingers("111xx1") == "111--3"
+  expect_easiest(stops_of(each("111xx1", "111001", "1111xx1", "111xx12")))
 }

@@ -1,4 +1,6 @@
+import ./plain
 import ./samples
+import ./shape { Finger, Press, Touch }
 
 // Each shape is its frets and then its fingers.
 fn between(from: Str, to: Str) -> Int { movement(hand(from), hand(to)) }
@@ -21,10 +23,33 @@ test between {
   "133211 134211", "355433 134211" => 12
   // The barre lets go of four strings, the ring finger crosses one, and the little finger lifts.
   "133211 134211", "xx3211 --3211" => 7
+  // The barre gives up its top three strings.
+  "555555 111111", "555xxx 111---" => 3
+  // The ring finger lifts and the little finger lands a fret up, so the hand stays where it was.
+  "5xxxxx 3-----", "x6xxxx -4----" => 4
   "000000 ------", "cccccc 111111" => 2
 }
 
 test "it's as far there as back, and only the same hand is no distance" (a: Hand, b: Hand) {
   expect movement(a, b) == movement(b, a)
   expect (movement(a, b) == 0) == (a == b)
+}
+
+test "movement is what the plain formula gives, for any fingers on any frets" (
+  from: [Finger?; 6],
+  from_frets: [Fret; 4],
+  to: [Finger?; 6],
+  to_frets: [Fret; 4],
+) {
+  (a, b) = (shape_of(from, from_frets), shape_of(to, to_frets))
+  expect movement(hand_of(a), hand_of(b)) == plain.movement(a.strings, b.strings)
+}
+
+fn shape_of(fingers: [Finger?], frets: [Fret; 4]) -> Shape {
+  strings = fingers.map(on_string => match on_string {
+    some(finger) => Touch.pressed(Press { fret: frets[finger - 1], finger })
+    none => :open
+  })
+
+  Shape { strings, penalty: 0 }
 }

@@ -1,5 +1,5 @@
-// The penalty of a finished shape, worked out the slow way. It shares no code and no constants with
-// the library, so that a slip in either one shows.
+// A finished shape's penalty, and the movement between two, worked out the slow way. These share no
+// code and no constants with the library, so that a slip in either one shows.
 
 import ./names { Chord }
 import ./shape { Guitar, Touch }
@@ -38,28 +38,58 @@ fn muting(strings: [Touch], s: Size) -> Int {
 pub fn effort(strings: [Touch]) -> Int {
   var total = 0, previous: (Int, Int, Int)? = none
   for finger in 1..=4 {
-    first = strings.find_where(touch => is_under(touch, finger)) else continue
-    last = strings.find_last_where(touch => is_under(touch, finger)) else continue
-    :pressed(press) = strings[first] else continue
-
+    (fret, first, last) = place_of(strings, finger) else continue
     total += if finger == 4 { 3 } else { 2 }
     if last > first {
       covered = last - first + 1
       total += if finger == 1 { min(covered, 3) } else { 4 + covered }
-      if strings[last + 1..].any(touch => rings_from_behind(touch, press.fret)) { total += 6 }
+      if strings[last + 1..].any(touch => rings_from_behind(touch, fret)) { total += 6 }
     }
 
     if previous is some((its_finger, its_fret, its_string)) {
-      slack = (finger - its_finger) - (press.fret - its_fret)
+      slack = (finger - its_finger) - (fret - its_fret)
       if slack < 0 { total += 3 * -slack }
       if slack > 1 { total += slack - 1 }
-      if finger == 2 and press.fret == its_fret { total += 3 * max(first - its_string - 2, 0) }
+      if finger == 2 and fret == its_fret { total += 3 * max(first - its_string - 2, 0) }
     }
 
-    previous = (finger, Int(press.fret), Int(first))
+    previous = (finger, fret, first)
   }
 
   total
+}
+
+pub fn movement(from: [Touch], to: [Touch]) -> Int {
+  var total = 0
+  if index_fret(from) is some(old_fret) and index_fret(to) is some(new_fret) {
+    total += 2 * (new_fret - old_fret).abs()
+  }
+
+  for finger in 1..=4 {
+    total += match (place_of(from, finger), place_of(to, finger)) {
+      (some((fret, first, last)), some((new_fret, new_first, new_last))) =>
+        (new_fret - fret).abs() + max((new_first - first).abs(), (new_last - last).abs())
+      (none, none) => 0
+      else => 2
+    }
+  }
+
+  total
+}
+
+// Where the index finger is, if the hand has one finger to a fret behind the first that's down.
+fn index_fret(strings: [Touch]) -> Int? {
+  presses = strings.filter_map(touch => if touch is :pressed(press) { press } else { none })
+  first = try presses.min_by(press => press.finger)
+  first.fret - (first.finger - 1)
+}
+
+// A finger's fret, and its first and last strings.
+fn place_of(strings: [Touch], finger: Int) -> (Int, Int, Int)? {
+  first = try strings.find_where(touch => is_under(touch, finger))
+  last = try strings.find_last_where(touch => is_under(touch, finger))
+  :pressed(press) = strings[first] else return none
+  (Int(press.fret), Int(first), Int(last))
 }
 
 fn is_under(touch: Touch, finger: Int) -> Bool {
