@@ -13,6 +13,14 @@ test "bad spellings and bad names are refused, with a reason" {
   expect describe(:unknown_type("Cdim")) == `"Cdim" isn't a known type of chord`
 }
 
+test describe {
+  :no_required_notes("x") => `the chord type "x" requires no notes`
+  :repeated_suffix("m")   => `the chord type "m" is spelled twice`
+  :ambiguous_suffix("b5") => `the chord type "b5" would be read as part of a root or a bass`
+  :no_root("H")           => `"H" doesn't begin with a note from A to G`
+  :unplayable("Am")       => `"Am" can't be played with this tuning, capo and reach`
+}
+
 test "every type can be played on every root in standard tuning" {
   chart = Chart(standard(), spellings())
   for root in ["C", "Db", "D", "Eb", "E", "F", "F#", "G", "Ab", "A", "Bb", "B"] {

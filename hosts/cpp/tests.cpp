@@ -97,6 +97,33 @@ static void test_familiar_shapes() {
   EXPECT(Chart({{40, 45}}, spellings).shapes("C").empty());
 }
 
+// The proofs stop at the C interface. Each of these needs one value to cross it intact.
+static void test_every_value_is_passed_on() {
+  auto fifths = [](Guitar guitar, const char *name) {
+    std::string all;
+    Chart chart(guitar, {{"5", {0, 7}}});
+    for (const Shape &shape : chart.shapes(name)) all += text_of(shape) + " ";
+    return all;
+  };
+
+  // The last fret, the capo and the reach, each on both sides of the only shape that needs it.
+  EXPECT(fifths({{40, 47}, 12, 1, 19}, "C5") == "");
+  EXPECT(fifths({{40, 47}, 12, 1, 20}, "C5") == "20[1]20[1] ");
+  EXPECT(fifths({{40, 47}, 20, 1, 24}, "C5") == "oo ");
+  EXPECT(fifths({{40, 47}, 21, 1, 24}, "C5") == "");
+  EXPECT(fifths({{40, 42}, 0, 5, 6}, "F5") == "");
+  EXPECT(fifths({{40, 42}, 0, 6, 6}, "F5") == "1[1]6[4] ");
+
+  Chart chart(standard, spellings);
+  std::vector<Shape> best = chart.shapes("C", 2);
+  EXPECT(best[0].penalty == 14 && best[1].penalty == 17);
+
+  // With no smoothness or no choice, the F isn't the small one.
+  std::string barre = text_of(chart.shapes("F")[0]);
+  EXPECT(text_of(chart.progression({"Am", "F", "C"}, 20, 0)[1]) == barre);
+  EXPECT(text_of(chart.progression({"Am", "F", "C"}, 1, 2)[1]) == barre);
+}
+
 static void test_refusals() {
   auto with = [](Guitar guitar) { return [=] { Chart(guitar, spellings); }; };
   EXPECT(is_refused(Error::stopped, "valid Guitar", with({{}})));
@@ -107,6 +134,8 @@ static void test_refusals() {
   EXPECT(is_refused(Error::stopped, "valid Interval", [] { Chart(standard, {{"", {0, -5}}}); }));
   EXPECT(is_refused(Error::bad_spelling, "\"m\" is spelled twice",
                     [] { Chart(standard, {{"m", {0}}, {"m", {3}}}); }));
+  EXPECT(is_refused(Error::bad_spelling, "no notes", [] { Chart(standard, {{"m", {}, {0}}}); }));
+  EXPECT(is_refused(Error::bad_spelling, "\"b5\"", [] { Chart(standard, {{"b5", {0}}}); }));
 
   Chart chart(standard, spellings);
   EXPECT(is_refused(Error::bad_name, "\"Cdim\" isn't a known", [&] { chart.shapes("Cdim"); }));
@@ -194,6 +223,7 @@ static void test_threads_share_a_chart() {
 
 int main() {
   test_familiar_shapes();
+  test_every_value_is_passed_on();
   test_refusals();
   test_progression();
   test_rules_in_random_tunings();
