@@ -88,6 +88,12 @@ export fn Chart.progression(
     }
   }
 
+  claim if succeeds {
+    every other: List<Shape> {
+      if @offers(chords, choices, other) { not route.beats(other, result) }
+    }
+  }
+
   var options = List<List<Shape>>()
   for at, name in chords {
     invariant options.size == at

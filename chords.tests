@@ -46,6 +46,13 @@ test "a progression takes the small F, whose fingers are already in place" {
   expect route_of(["Am", "F", "C"], 20, 2).map(frets) == ["x02210", "xx3211", "x32010"]
 }
 
+test "with no smoothness, movement still decides between shapes that are equally easy" {
+  tied = Chart(standard(), spellings()).shapes("Fmaj7", 2)
+  expect tied.map(frets) == ["132211", "xx3210"] and tied[0].penalty == tied[1].penalty
+  expect route_of(["C", "Fmaj7"], 20, 0).map(frets) == ["x32010", "xx3210"]
+  expect route_of(["F", "Fmaj7"], 20, 0).map(frets) == ["133211", "132211"]
+}
+
 test "a progression may be empty, have one chord, or repeat a chord" {
   expect route_of([], 20, 2).is_empty()
   expect route_of(["G"], 20, 2).map(frets) == ["320003"]
@@ -116,13 +123,13 @@ test "more smoothness never moves the hand further" {
 }
 
 type Sample = Int where 0 <= it < 6
-type Samples = List<Sample> where it.size <= 4
+type Samples = List<Name> where it.size <= 4
 
 test "no other route is cheaper, or as easy with less movement" (
   picks: Samples,
   smoothness: Smoothness,
 ) {
-  known: List<Text> = ["C", "F#m7", "Bb", "Em", "D/F#", "Ab13"]
+  known: List<Text> = ["C", "F#m7", "Bb", "Em", "D/F#", "Ab13", "Fmaj7", "G5"]
   chords = picks.map(pick => known[pick])
   chart = Chart(standard(), spellings())
   options = chords.map(name => chart.shapes(name, 4))
@@ -136,6 +143,6 @@ test "no other route is cheaper, or as easy with less movement" (
     saved_penalty = penalty - other.sum(one => one.penalty)
     saved_movement = total_movement(found) - total_movement(other)
     expect saved_penalty + smoothness * saved_movement <= 0
-    if smoothness > 0 and saved_penalty >= 0 { expect saved_movement <= 0 }
+    if saved_penalty >= 0 { expect saved_movement <= 0 }
   }
 }

@@ -29,8 +29,84 @@ spec fn step_cost(from: Shape, to: Shape, smoothness: Int) -> Int {
   from.penalty + smoothness * movement(hand_of(from), hand_of(to))
 }
 
+// Whether another route is as easy as this one, and has less movement.
+pub spec fn beats(other: [Shape], route: [Shape]) -> Bool {
+  penalties_from(other, 0) <= penalties_from(route, 0)
+    and movement_from(other, 0) < movement_from(route, 0)
+}
+
+spec fn penalties_from(route: [Shape], at: Int) -> Int {
+  decreases route.size - at
+
+  if at < 0 or at >= route.size { 0 } else { route[at].penalty + penalties_from(route, at + 1) }
+}
+
+spec fn movement_from(route: [Shape], at: Int) -> Int {
+  decreases route.size - at
+
+  if at < 0 or at >= route.size - 1 { return 0 }
+  movement(hand_of(route[at]), hand_of(route[at + 1])) + movement_from(route, at + 1)
+}
+
 // Returns one shape from each list, with the least total of penalties and weighted movement.
 pub fn smoothest(options: [List<Shape>], smoothness: Smoothness) -> List<Shape> {
+  require every shapes in options { shapes.size > 0 }
+
+  claim is_route(options, result)
+  claim every other: List<Shape> {
+    if is_route(options, other) {
+      cost_from(result, 0, smoothness) <= cost_from(other, 0, smoothness)
+        and not beats(other, result)
+    }
+  }
+
+  // When movement costs nothing, it still has to decide between shapes that are equally easy.
+  if smoothness == 0 {
+    easiest = options.map(easiest_of)
+    route = cheapest(easiest, 1)
+    prove every other: List<Shape> {
+      if is_route(options, other) {
+        cost_from(route, 0, 0) <= cost_from(other, 0, 0) and not beats(other, route)
+      }
+    } by {
+      penalties_compare(route, other, 0)
+      prove if penalties_from(other, 0) <= penalties_from(route, 0) { is_route(easiest, other) }
+      cost_splits(route, 0, 0)
+      cost_splits(other, 0, 0)
+      cost_splits(route, 0, 1)
+      cost_splits(other, 0, 1)
+    }
+
+    return route
+  }
+
+  route = cheapest(options, smoothness)
+  prove every other: List<Shape> {
+    if is_route(options, other) { not beats(other, route) }
+  } by {
+    cost_splits(route, 0, smoothness)
+    cost_splits(other, 0, smoothness)
+  }
+
+  route
+}
+
+// The shapes that have the least penalty.
+fn easiest_of(shapes: List<Shape>) -> List<Shape> {
+  claim if shapes.size > 0 { result.size > 0 }
+  claim every shape in result {
+    shapes.has(shape) and every other in shapes { shape.penalty <= other.penalty }
+  }
+
+  claim every shape in shapes {
+    result.has(shape) or every kept in result { kept.penalty < shape.penalty }
+  }
+
+  best = shapes.min_by(shape => shape.penalty) else return []
+  shapes.filter(shape => shape.penalty == best.penalty)
+}
+
+fn cheapest(options: [List<Shape>], smoothness: Smoothness) -> List<Shape> {
   require every shapes in options { shapes.size > 0 }
 
   claim is_route(options, result)
@@ -209,4 +285,27 @@ proof fn no_route_beats_way(
   if at + 1 < route.size and options[at + 1].find(route[at + 1]) is some(next) {
     no_route_beats_way(options, ways, smoothness, route, at + 1, next)
   }
+}
+
+proof fn cost_splits(route: [Shape], at: Size, smoothness: Int) {
+  decreases route.size - at
+
+  claim cost_from(route, at, smoothness)
+    == penalties_from(route, at) + smoothness * movement_from(route, at)
+
+  if at < route.size { cost_splits(route, at + 1, smoothness) }
+}
+
+// If no shape of a route is easier than this one's, the totals only tie when each shape does.
+proof fn penalties_compare(route: [Shape], other: [Shape], at: Size) {
+  require route.size == other.size,
+    every i in 0..route.size { route[i].penalty <= other[i].penalty }
+  decreases route.size - at
+
+  claim penalties_from(route, at) <= penalties_from(other, at)
+  claim if penalties_from(route, at) == penalties_from(other, at) {
+    every i in at..route.size { route[i].penalty == other[i].penalty }
+  }
+
+  if at < route.size { penalties_compare(route, other, at + 1) }
 }
