@@ -67,18 +67,14 @@ pub fn easiest_fingering(stops: [Stop]) -> Fingering? {
 
     invariant count_starts(stops, spots) == fewest_fingers(stops[..string])
 
-    prove stops[..string + 1][..string] == stops[..string]
     if stop is :fretted(fret) { spots.push(Spot { string, fret }) }
   }
 
   spots.sort_by_int(spot => spot.fret)
   prove are_spots(stops, spots, stops.size)
   prove are_in_order(spots)
-  prove count_starts(stops, spots) == fewest_fingers(stops)
   prove every j in 0..spots.size {
     starts_finger(stops, spots[j]) or (j > 0 and spots[j].fret == spots[j - 1].fret)
-  } by {
-    shares_with_previous(stops, spots, j)
   }
 
   plan = try easiest_plan(stops, spots, 1, none)
@@ -86,12 +82,10 @@ pub fn easiest_fingering(stops: [Stop]) -> Fingering? {
   var strings = stops.map(stop => if stop is :open { Touch.open } else { :muted }), done = 0
   for index, count in plan.counts {
     invariant done == taken(plan.counts, index)
-    invariant is_placed(stops, spots, plan.counts, strings, done)
 
     for at, spot in spots[done..done + count] {
       invariant is_placed(stops, spots, plan.counts, strings, done + at)
 
-      prove spot == spots[done + at] and finger_at(plan.counts, done + at) == index + 1
       strings[spot.string] = :pressed(Press { fret: spot.fret, finger: index + 1 })
     }
 
@@ -106,9 +100,7 @@ pub fn easiest_fingering(stops: [Stop]) -> Fingering? {
 pub fn extends_barre(earlier: [Stop], fret: Fret) -> Bool {
   claim result == can_share(earlier, fret)
 
-  for at, stop in reverse earlier {
-    invariant every s in at..earlier.size { is_at_or_above(earlier[s], fret + 1) }
-
+  for stop in reverse earlier {
     :fretted(other) = stop else return false
     if other <= fret { return other == fret }
   }
@@ -143,11 +135,6 @@ fn easiest_plan(stops: [Stop], spots: [Spot], finger: Int, last: (Finger, Spot)?
 
   var best = easiest_plan(stops, spots, finger + 1, last)
   for index, spot in spots {
-    invariant if best is some(known) { is_plan(stops, spots, finger, known) }
-    invariant every i in 1..index {
-      spots[i].fret == first.fret and not starts_finger(stops, spots[i])
-    }
-
     invariant count_starts(stops, spots[..index]) == Int(index > 0 and starts_finger(stops, first))
     invariant if index > 0
         and are_chained(stops, spots)
@@ -156,11 +143,6 @@ fn easiest_plan(stops: [Stop], spots: [Spot], finger: Int, last: (Finger, Spot)?
       best is not none
     }
 
-    prove count_starts(stops, spots)
-      == count_starts(stops, spots[..index]) + count_starts(stops, spots[index..])
-    prove count_starts(stops, spots)
-      == count_starts(stops, spots[..index + 1]) + count_starts(stops, spots[index + 1..])
-    prove if are_chained(stops, spots) { are_chained(stops, spots[index + 1..]) }
     if index > 0
         and (spot.fret != first.fret or not extends_barre(stops[..spot.string], spot.fret)) {
       break

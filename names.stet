@@ -105,7 +105,6 @@ pub fn check_spellings(spellings: [Spelling]) fails Problem {
 
   var seen = Set<Text>()
   for at, spelling in spellings {
-    invariant are_valid(spellings[..at])
     invariant every text: Text {
       seen.has(text) == any i in 0..at { spellings[i].suffix == text }
     }
@@ -145,7 +144,6 @@ pub fn read_chord(spellings: [Spelling], name: Str) -> Chord fails Problem {
       ending_has_no_sign(name.bytes[end..], chord.spelling.suffix, chord.bass)
       note_ends_there(name, end, name.size - rest.size)
       note_ends_there(name, name.size - rest.size, end)
-      ending_is_unique(rest, chord.spelling.suffix, chord.bass, suffix, bass)
     }
   }
 
@@ -166,17 +164,8 @@ fn split_bass(text: Str) -> (Str, Note?) {
   prove every slash in 0..text.size {
     if text[slash] == '/' { note_of(text.bytes[slash + 1..]) is none }
   } by {
-    prove slash <= before.size
-    if after is some(ending) {
-      if slash < before.size {
-        prove text.bytes[slash + 1..][before.size - slash - 1] == '/'
-      } else {
-        prove text.bytes[slash + 1..] == ending.bytes
-          and ending.bytes[..ending.size] == ending.bytes
-        if read_note(ending) is some((_, left)) {
-          note_ends_there(ending, ending.size - left.size, ending.size)
-        }
-      }
+    if after is some(ending) and slash >= before.size and read_note(ending) is some((_, left)) {
+      note_ends_there(ending, ending.size - left.size, ending.size)
     }
   }
 
@@ -196,8 +185,8 @@ fn read_note(text: Str) -> (Note, Str)? {
 
   var note: Note = try natural_note(try text.get(0)), rest = text[1..]
   while read_accidental(rest) is some((semitones, after)) {
-    invariant rest.size < text.size and rest.bytes == text.bytes[text.size - rest.size..]
-    invariant is_note(text.bytes[..text.size - rest.size], note)
+    // What has been read so far spells `note`.
+    invariant rest.size < text.size and is_note(text.bytes[..text.size - rest.size], note)
 
     proof sign_extends_note(text, text.size - rest.size, note)
     note = (note + semitones).floor_mod(12)

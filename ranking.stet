@@ -75,8 +75,6 @@ proof fn has_a_shape(
   require has_stops(strings, stops), rules.is_right(guitar, chord, strings)
 
   claim shapes.size > 0
-
-  prove can_play(guitar, chord, stops)
 }
 
 // The part of the penalty that's the same whichever fingers are used.

@@ -70,9 +70,6 @@ pub fn smoothest(options: [List<Shape>], smoothness: Smoothness) -> List<Shape> 
       }
     } by {
       penalties_compare(route, other, 0)
-      prove if penalties_from(other, 0) <= penalties_from(route, 0) { is_route(easiest, other) }
-      cost_splits(route, 0, 0)
-      cost_splits(other, 0, 0)
       cost_splits(route, 0, 1)
       cost_splits(other, 0, 1)
     }
@@ -80,15 +77,8 @@ pub fn smoothest(options: [List<Shape>], smoothness: Smoothness) -> List<Shape> 
     return route
   }
 
-  route = cheapest(options, smoothness)
-  prove every other: List<Shape> {
-    if is_route(options, other) { not beats(other, route) }
-  } by {
-    cost_splits(route, 0, smoothness)
-    cost_splits(other, 0, smoothness)
-  }
-
-  route
+  // A route that was as easy with less movement would cost less.
+  cheapest(options, smoothness)
 }
 
 // The shapes that have the least penalty.

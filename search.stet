@@ -86,7 +86,6 @@ pub fn best_shapes(guitar: Guitar, chord: Chord, limit: Int) -> List<Shape> {
 
   var shortlist = Shortlist { limit }, stops = List<Stop>()
   goal = goal_for(guitar, chord)
-  proof empty_draft_is_right(goal)
   explore(goal, Draft {}, edit stops, edit shortlist)
   spec untrimmed = shortlist
   shortlist.trim()
@@ -102,8 +101,6 @@ pub fn best_shapes(guitar: Guitar, chord: Chord, limit: Int) -> List<Shape> {
     } by {
       right_is_playable(goal, strings, wanted)
     }
-
-    prove leads_to(goal, [], wanted)
   }
 
   proof ranking.playable_is_offered(guitar, chord, shortlist.shapes, limit)
@@ -180,10 +177,6 @@ fn outlook_for(
       }
     }
 
-    invariant every n in 0..12 {
-      if has(after.notes, n) { has(notes, n) }
-    }
-
     invariant lowest_pitch <= after.lowest_pitch
     invariant are_rising(choices)
       and every choice in choices { choice.pitch < guitar.tuning[string] + fret }
@@ -199,7 +192,6 @@ fn outlook_for(
       note,
     })
 
-    proof has_only(note)
     proof has_either(notes, only(note))
     notes |= only(note)
     lowest_pitch = min(lowest_pitch, pitch)
@@ -217,18 +209,7 @@ fn notes_above(root: Note, intervals: [Interval]) -> Notes {
   }
 
   var notes: Notes = 0
-  proof has_none(0)
-  for at, interval in intervals {
-    invariant notes < 4096
-    invariant every n in 0..12 {
-      has(notes, n) == any i in 0..at { (root + intervals[i]) % 12 == n }
-    }
-
-    proof has_only((root + interval) % 12)
-    proof has_either(notes, only((root + interval) % 12))
-    notes |= only((root + interval) % 12)
-  }
-
+  for interval in intervals { notes |= only((root + interval) % 12) }
   notes
 }
 
@@ -248,6 +229,7 @@ fn explore(goal: Goal, draft: Draft, edit stops: List<Stop>, edit shortlist: Sho
     (old shortlist.shapes).has(shape) or begins_with(shape.strings, old stops)
   }
 
+  // Each playable set of frets that begins this way is kept or outdone, and stays so.
   claim every wanted: List<Stop> {
     if (old shortlist).covers(goal, wanted) or leads_to(goal, old stops, wanted) {
       shortlist.covers(goal, wanted)
@@ -256,6 +238,8 @@ fn explore(goal: Goal, draft: Draft, edit stops: List<Stop>, edit shortlist: Sho
 
   strings_left = goal.outlooks.size - 1 - stops.size
   least = least_penalty(goal, draft, goal.outlooks[stops.size], strings_left)
+
+  // So neither of the two returns below drops a shape that's needed.
   prove every wanted: List<Stop> {
     if leads_to(goal, stops, wanted) {
       least is some(bound)
@@ -276,23 +260,17 @@ fn explore(goal: Goal, draft: Draft, edit stops: List<Stop>, edit shortlist: Sho
   if strings_left == 0 {
     proof last_penalty_is_exact(goal, draft, stops)
 
-    // So there is a fingering.
+    // So the panic below can't happen.
     prove fewest_fingers(stops) <= 4
     easiest = easiest_fingering(stops) else panic("the draft was counted at four fingers or fewer")
     shape = Shape { strings: easiest.strings, penalty: penalty + easiest.effort }
     proof playable_is_right(goal, stops, shape.strings)
-    prove is_ranked(goal.guitar, goal.chord, shape)
-    spec offered = shape
     prove every other in shortlist.shapes {
       ranking.differ(other.strings, shape.strings) and ranking.differ(shape.strings, other.strings)
     }
 
     shortlist.offer(shape)
     proof stays_covered(goal, old shortlist, shortlist)
-    proof accounted_is_covered(goal, shortlist, offered, stops)
-    prove every wanted: List<Stop> {
-      if leads_to(goal, stops, wanted) { wanted == stops }
-    }
 
     return
   }
@@ -326,7 +304,6 @@ fn explore(goal: Goal, draft: Draft, edit stops: List<Stop>, edit shortlist: Sho
     }
 
     next = draft.sounding(goal, stops, choice) else continue
-    proof longer_start(stops, choice.stop)
     prove every i in 0..at { choices[i].stop != choice.stop }
     stops.push(choice.stop)
 

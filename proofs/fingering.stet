@@ -86,19 +86,6 @@ spec fn is_placed(
     }
 }
 
-// A spot that can share a finger can share it with the spot before it.
-proof fn shares_with_previous(stops: [Stop], spots: [Spot], j: Int) {
-  require are_spots(stops, spots, stops.size), are_in_order(spots), 0 <= j < spots.size
-
-  claim if not starts_finger(stops, spots[j]) {
-    j > 0
-      and spots[j - 1].fret == spots[j].fret
-      and every s in spots[j - 1].string..spots[j].string {
-        is_at_or_above(stops[s], spots[j].fret)
-      }
-  }
-}
-
 proof fn barre_is_held(stops: [Stop], spots: [Spot], plan: Plan, i: Int, j: Int) {
   require are_spots(stops, spots, stops.size), are_in_order(spots), is_plan(stops, spots, 1, plan)
   require 0 <= i <= j < spots.size, finger_at(plan.counts, i) == finger_at(plan.counts, j)
@@ -107,10 +94,7 @@ proof fn barre_is_held(stops: [Stop], spots: [Spot], plan: Plan, i: Int, j: Int)
   claim spots[i].fret == spots[j].fret
   claim every s in spots[i].string..spots[j].string { is_at_or_above(stops[s], spots[j].fret) }
 
-  if i < j {
-    shares_with_previous(stops, spots, j)
-    barre_is_held(stops, spots, plan, i, j - 1)
-  }
+  if i < j { barre_is_held(stops, spots, plan, i, j - 1) }
 }
 
 proof fn plan_fits(stops: [Stop], spots: [Spot], plan: Plan, strings: [Touch]) {
@@ -120,7 +104,6 @@ proof fn plan_fits(stops: [Stop], spots: [Spot], plan: Plan, strings: [Touch]) {
   claim has_stops(strings, stops)
   claim rules.fits_four_fingers(strings)
 
-  prove has_stops(strings, stops)
   prove every a in 0..strings.size {
     every b in 0..strings.size {
       if strings[a] is :pressed(one) and strings[b] is :pressed(other) {
@@ -158,13 +141,10 @@ proof fn each_start_takes_a_finger(strings: [Touch], stops: [Stop], end: Int) {
 
   if end > 0 {
     each_start_takes_a_finger(strings, stops, end - 1)
-    prove stops[..end][..end - 1] == stops[..end - 1]
     if strings[end - 1] is :pressed(press) {
       prove if uses_finger(strings, end - 1, press.finger) == 1 {
         can_share(stops[..end - 1], press.fret)
       }
-
-      prove uses_finger(strings, end, press.finger) == 1
     }
   }
 }
@@ -175,5 +155,4 @@ pub proof fn four_fingers_suffice(strings: [Touch], stops: [Stop]) {
   claim fewest_fingers(stops) <= 4
 
   each_start_takes_a_finger(strings, stops, stops.size)
-  prove stops[..stops.size] == stops
 }

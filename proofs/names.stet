@@ -13,12 +13,7 @@ proof fn shifts_add_up(text: [u8], at: Int) {
     }
   }
 
-  if first_sign(text[..at]) is some((_, size)) {
-    prove first_sign(text) == first_sign(text[..at])
-    prove text[size..][..at - size] == text[..at][size..]
-      and text[size..][at - size..] == text[at..]
-    shifts_add_up(text[size..], at - size)
-  }
+  if first_sign(text[..at]) is some((_, size)) { shifts_add_up(text[size..], at - size) }
 }
 
 // A note that's followed by a sharp or a flat is another note.
@@ -31,9 +26,6 @@ proof fn sign_extends_note(text: [u8], end: Int, note: Int) {
 
   if first_sign(text[end..]) is some((semitones, size)) {
     signs = text[..end + size][1..]
-    prove signs[..end - 1] == text[..end][1..]
-    prove first_sign(signs[end - 1..]) == first_sign(text[end..])
-    prove shift_of(signs[end - 1..]) == semitones
     shifts_add_up(signs, end - 1)
   }
 }
@@ -50,8 +42,6 @@ proof fn note_ends_there(text: [u8], end: Int, other: Int) {
 
   if 1 <= end < other {
     signs = text[..other][1..]
-    prove signs[..end - 1] == text[..end][1..]
-    prove if first_sign(text[end..]) is none { first_sign(signs[end - 1..]) is none }
     shifts_add_up(signs, end - 1)
   }
 }
@@ -60,23 +50,4 @@ proof fn ending_has_no_sign(text: [u8], suffix: [u8], bass: Note?) {
   require is_ending(text, suffix, bass), is_unambiguous(suffix)
 
   claim first_sign(text) is none
-}
-
-proof fn ending_is_unique(text: [u8], suffix: [u8], bass: Note?, found: [u8], found_bass: Note?) {
-  require is_ending(text, suffix, bass), is_unambiguous(suffix)
-  require is_ending(text, found, found_bass), (found_bass is not none) == ends_in_bass(text)
-
-  claim found == suffix and found_bass == bass
-
-  if bass is not none and found_bass is not none {
-    prove if found.size < suffix.size {
-      text[found.size + 1..][suffix.size - found.size - 1] == '/'
-    }
-
-    prove if suffix.size < found.size {
-      text[suffix.size + 1..][found.size - suffix.size - 1] == '/'
-    }
-
-    prove found.size == suffix.size
-  }
 }

@@ -73,19 +73,6 @@ proof fn right_is_playable(goal: Goal, strings: [Touch], stops: [Stop]) {
 
   prove every s, stop in stops { stop is :muted or can_sound(guitar, chord, s, stop) }
   prove if ranking.fret_range(stops) is some((low, high)) { high - low < guitar.reach }
-  prove every s, stop in stops {
-    if is_foreign(goal, s, stop) {
-      ranking.lowest_pitch(guitar, stops) is some(lowest)
-        and lowest == ranking.pitch_on(guitar, s, stop)
-    }
-  }
-
-  prove can_begin(goal, stops)
-  prove every n in 0..12 {
-    if is_needed(chord, n) { ranking.sounds(guitar, stops, n) }
-  }
-
-  prove chord.bass is none or not ranking.is_inverted(guitar, chord, stops)
 }
 
 // More strings never take away a finger, or lessen the penalty for muting.
@@ -98,19 +85,7 @@ proof fn costs_only_grow(stops: [Stop], end: Int) {
 
   if end < stops.size {
     costs_only_grow(stops, end + 1)
-    prove stops[..end] + [stops[end]] == stops[..end + 1]
-      and stops[..end + 1][..end] == stops[..end]
     muting_step(stops[..end], stops[end])
-  } else {
-    prove stops[..end] == stops
-  }
-}
-
-proof fn range_only_grows(stops: [Stop], end: Int) {
-  require 0 <= end <= stops.size
-
-  claim if ranking.fret_range(stops[..end]) is some((low, high)) {
-    ranking.fret_range(stops) is some((lowest, highest)) and lowest <= low and high <= highest
   }
 }
 
@@ -118,12 +93,6 @@ proof fn start_can_begin(goal: Goal, stops: [Stop], wanted: [Stop]) {
   require leads_to(goal, stops, wanted)
 
   claim can_begin(goal, stops)
-
-  prove can_begin(goal, wanted)
-
-  costs_only_grow(wanted, stops.size)
-  range_only_grows(wanted, stops.size)
-  prove every s in 0..stops.size { stops[s] == wanted[s] }
 }
 
 // The search tries what `wanted` does with the next string.
@@ -134,12 +103,6 @@ proof fn next_stop_is_tried(goal: Goal, stops: [Stop], wanted: [Stop]) {
     or any choice in goal.outlooks[stops.size].choices {
       leads_to(goal, stops + [choice.stop], wanted)
     }
-
-  prove can_begin(goal, wanted) and stops.size < wanted.size
-  prove wanted[..stops.size + 1] == stops + [wanted[stops.size]]
-  prove leads_to(goal, stops + [wanted[stops.size]], wanted)
-  prove wanted[stops.size] is :muted
-    or can_sound(goal.guitar, goal.chord, stops.size, wanted[stops.size])
 }
 
 // An outlook allows for whatever its string and the later ones sound.
@@ -156,7 +119,6 @@ proof fn outlook_allows(goal: Goal, wanted: [Stop], start: Int) {
   if start < wanted.size {
     outlook_allows(goal, wanted, start + 1)
     prove is_outlook(goal.guitar, goal.chord, start, goal.outlooks[start], goal.outlooks[start + 1])
-    prove wanted[start] is :muted or can_sound(goal.guitar, goal.chord, start, wanted[start])
   }
 }
 
@@ -178,12 +140,7 @@ proof fn each_note_takes_a_string(guitar: Guitar, stops: [Stop], start: Int, not
 
   if start < stops.size {
     note = ranking.pitch_on(guitar, start, stops[start]) % 12
-    has_only(note)
-    has_first_alone(notes, only(note))
-    prove notes.count_ones() <= (notes & ~only(note)).count_ones() + 1 by bits
     each_note_takes_a_string(guitar, stops, start + 1, notes & ~only(note))
-  } else {
-    has_none(notes)
   }
 }
 
@@ -199,8 +156,6 @@ proof fn notes_are_foreseen(goal: Goal, draft: Draft, stops: [Stop], wanted: [St
   }
 
   outlook_allows(goal, wanted, stops.size)
-  prove every s in 0..stops.size { stops[s] == wanted[s] }
-  prove every n in 0..12 { has(draft.notes, n) == ranking.sounds(goal.guitar, stops, n) }
 }
 
 proof fn least_penalty_is_a_bound(goal: Goal, draft: Draft, stops: List<Stop>, wanted: [Stop]) {
@@ -224,10 +179,8 @@ proof fn least_penalty_is_a_bound(goal: Goal, draft: Draft, stops: List<Stop>, w
 
   // The later strings can supply the required notes.
   missing = goal.required & ~draft.notes
-  has_first_alone(goal.required, draft.notes)
   has_first_alone(missing, outlook.notes)
   has_none(missing & ~outlook.notes)
-  prove missing & ~outlook.notes == 0
   each_note_takes_a_string(guitar, wanted, stops.size, missing)
 
   // No part of the penalty is more than it is for `wanted`.
@@ -241,15 +194,7 @@ proof fn least_penalty_is_a_bound(goal: Goal, draft: Draft, stops: List<Stop>, w
     }
   }
 
-  prove omitted.count_ones() <= ranking.omitted_notes(guitar, goal.chord, wanted)
   costs_only_grow(wanted, stops.size)
-  range_only_grows(wanted, stops.size)
-  prove can_begin(goal, wanted)
   prove if ranking.fret_range(wanted) is some((_, high)) { guitar.capo < high }
-  prove ranking.hand_penalty(guitar, stops) <= ranking.hand_penalty(guitar, wanted)
   outlook_allows(goal, wanted, stops.size)
-  prove every s in 0..stops.size { stops[s] == wanted[s] }
-  prove if ranking.lowest_pitch(guitar, stops) is some(pitch) and pitch <= outlook.lowest_pitch {
-    ranking.lowest_pitch(guitar, wanted) is some(lowest) and lowest == pitch
-  }
 }

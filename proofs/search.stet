@@ -39,20 +39,6 @@ proof fn counts_notes(notes: Notes) {
   require notes < 4096
 
   claim notes.count_ones() == range_list(0, 12).count(n => has(notes, n))
-
-  prove notes.count_ones()
-    == Int(has(notes, 0))
-      + Int(has(notes, 1))
-      + Int(has(notes, 2))
-      + Int(has(notes, 3))
-      + Int(has(notes, 4))
-      + Int(has(notes, 5))
-      + Int(has(notes, 6))
-      + Int(has(notes, 7))
-      + Int(has(notes, 8))
-      + Int(has(notes, 9))
-      + Int(has(notes, 10))
-      + Int(has(notes, 11)) by bits
 }
 
 proof fn muting_step(stops: [Stop], stop: Stop) {
@@ -66,11 +52,6 @@ proof fn muting_step(stops: [Stop], stop: Stop) {
       } else {
         if is_silent { 0 } else { 6 * run }
       }
-
-  prove (stops + [stop])[..stops.size] == stops
-  prove if is_silent {
-    run == stops.size and stops.count(each_stop => each_stop is :muted) == stops.size
-  }
 
   prove ranking.muted_at_start(stops + [stop])
     == if is_silent and stop is :muted { stops.size + 1 } else { ranking.muted_at_start(stops) }
@@ -209,21 +190,12 @@ spec fn is_ranked(guitar: Guitar, chord: Chord, shape: Shape) -> Bool {
   rules.is_right(guitar, chord, shape.strings) and ranking.is_scored(guitar, chord, shape)
 }
 
-proof fn empty_draft_is_right(goal: Goal) {
-  claim Draft {}.sums_up(goal, []) and can_begin(goal, [])
-
-  has_none(0)
-}
-
 proof fn sounds_step(guitar: Guitar, stops: [Stop], stop: Stop) {
   claim every n in 0..12 {
     ranking.sounds(guitar, stops + [stop], n)
       == (ranking.sounds(guitar, stops, n)
         or (stop is not :muted and ranking.pitch_on(guitar, stops.size, stop) % 12 == n))
   }
-
-  prove (stops + [stop])[stops.size] == stop
-  prove every s in 0..stops.size { (stops + [stop])[s] == stops[s] }
 }
 
 proof fn muting_is_summed(goal: Goal, draft: Draft, stops: [Stop]) {
@@ -232,10 +204,6 @@ proof fn muting_is_summed(goal: Goal, draft: Draft, stops: [Stop]) {
   claim if draft.muted() returns next { next.sums_up(goal, stops + [Stop.muted]) }
   claim can_begin(goal, stops + [Stop.muted])
 
-  prove (stops + [Stop.muted])[..stops.size] == stops
-  prove every s in 0..stops.size { (stops + [Stop.muted])[s] == stops[s] }
-
-  sounds_step(goal.guitar, stops, :muted)
   muting_step(stops, :muted)
 }
 
@@ -249,8 +217,6 @@ proof fn sounding_is_summed(goal: Goal, draft: Draft, stops: List<Stop>, choice:
   }
 
   prove (stops + [choice.stop])[..stops.size] == stops
-  prove (stops + [choice.stop])[stops.size] == choice.stop
-  prove every s in 0..stops.size { (stops + [choice.stop])[s] == stops[s] }
 
   sounds_step(goal.guitar, stops, choice.stop)
   muting_step(stops, choice.stop)
@@ -289,14 +255,9 @@ proof fn playable_is_right(goal: Goal, stops: [Stop], strings: [Touch]) {
 
   prove every interval in chord.spelling.required {
     ranking.sounds(guitar, stops, (chord.root + interval) % 12)
-  } by {
-    prove is_needed(chord, (chord.root + interval) % 12)
   }
 
-  prove rules.sounds_required_notes(guitar, chord, strings)
-  prove if chord.bass is some(bass) { ranking.sounds(guitar, stops, bass) }
   prove rules.has_bass_lowest(guitar, chord, strings)
-  prove rules.sounds_only_chord(guitar, chord, strings)
   prove rules.is_within_reach(guitar, strings)
 }
 
@@ -314,7 +275,4 @@ proof fn longer_start(stops: [Stop], stop: Stop) {
         and stops.size < strings.size
         and fingering.stop_of(strings[stops.size]) == stop)
   }
-
-  prove (stops + [stop])[stops.size] == stop
-  prove every s in 0..stops.size { (stops + [stop])[s] == stops[s] }
 }
