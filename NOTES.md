@@ -26,6 +26,8 @@ SPEC.md leaves these open. Each has the answer that the library gives today.
 ## Other rules
 - Each set of frets is offered once, with its easiest fingering, in a progression too.
 - A higher-numbered finger is never on a lower fret, and the thumb isn't used.
+- On one fret, a higher-numbered finger is never nearer the thumb's side. The easiest fingering is
+  chosen from those that keep to this.
 - Any string may be muted, even between two that sound, and muting takes no finger.
 - The root isn't implied. A type that leaves 0 out of its required notes may get rootless shapes.
 - A note that's both required and optional is required.

@@ -62,7 +62,8 @@ B/D#    frets  x  6  4  4  6  4   fingers - 3 1 1 4 1
   optional notes left out, and a lowest note that isn't the root or the named bass.
 - **A progression** considers each chord's best `choices` shapes, and has the least sum of penalties
   and `smoothness` times movement. Movement counts the frets and strings that each finger crosses,
-  the hand's slides, and fingers lifted or put down. Raise `smoothness` to move less.
+  the hand's slides, and fingers lifted or put down. Raise `smoothness` to move less. At 0, movement
+  only decides between shapes that are equally easy.
 
 An ordinary chord's best 20 shapes take under a millisecond on six strings, and under 0.1 s on
 twelve. A progression of 10,000 chords takes about 2 s, and longer with the square of `choices`. The
@@ -71,14 +72,35 @@ about 1 s on 16 strings, and 10 s on 20.
 
 ## What's proved
 
-- **Checked on every call, by a check that's proved:** each shape that's returned sounds all the
-  required notes and none outside the chord, and has a named bass as its lowest pitch. It needs at
-  most four fingers, with no open or muted string under a barre, and stays within the reach, above
-  the capo and on the neck. The search itself isn't proved. If it proposed a bad shape, the call
-  would throw, and not return it.
-- **Proved:** shapes come in order of penalty, and there are no more than you asked for. A
-  progression that's returned has one of each chord's offered shapes, in order, and no other choice
-  among them has a lower sum.
-- **Only tested:** reading a name's root, suffix and bass; which calls are refused; that the search
-  finds every playable set of frets and keeps the best; the formulas for penalty and movement; and
-  the C++ wrapper. Indexes, overflow and the ranges of arguments are checked at run time.
+These hold for every tuning, capo, reach and set of spellings. The claims are in
+[chords.stet](chords.stet).
+
+- **Names.** A name that's a root, one of your suffixes and perhaps a bass is read as just that
+  chord, and any other name is refused. Spellings are refused only if a type requires no notes, or
+  its suffix is repeated or would be read as part of a root or a bass.
+- **Shapes.** Each shape sounds all the required notes and none outside the chord, and has a named
+  bass as its lowest pitch. It needs at most four fingers, with no open or muted string under a
+  barre, and stays within the reach, above the capo and on the neck. These rules are in
+  [rules.stet](rules.stet). Each call checks them too, and that check is proved never to fail.
+- **Nothing is missed.** If any shape meets those rules, you're offered one. A playable set of frets
+  is left out only when you already have as many shapes as you asked for, and none of them has a
+  higher penalty than it would get. No set of frets is offered twice.
+- **Ranking.** Shapes come in order of penalty, and there are no more than you asked for. What a
+  shape pays for muted strings, high frets, a wide span, notes left out and its lowest note is
+  exactly what [ranking.stet](ranking.stet) says.
+- **Progressions.** One is refused only if a chord is unknown or can't be played, and the error
+  names the first such chord. Otherwise it has one of each chord's offered shapes, in order. No
+  other choice among them has a lower sum, or is as easy with less movement.
+
+### Where the proofs stop
+
+- **The fingers' part of the penalty, and the formula for movement, are only tested.** The proofs
+  above use whatever those give. Both are compared with the plain formulas in
+  [plain.tests](plain.tests). That a shape has its easiest fingers is tested against every
+  fingering, mostly on five and six strings.
+- **Also only tested:** that shapes with the same penalty keep their order; which reason a bad name
+  or spelling is given, and its words; the C++ wrapper; and sharing a chart between threads.
+- **The proofs cover calls that return.** They say nothing of time, memory or stack. Indexes,
+  overflow and the ranges of arguments are checked at run time, and throw `Error::stopped`.
+
+`stet prove --thorough` checks the proofs, and `stet test --thorough --scripts` runs the tests.

@@ -1,5 +1,6 @@
-// What a set of frets costs. This is the formula that the search is proved to rank by. It has its
-// own numbers and shares no code with the search, so a change of weight has to be made in both.
+// What a set of frets costs, and what it means to offer the best. The search is proved against it.
+// It takes the fingers' effort from `easiest_fingering`. The rest has its own code and numbers, so
+// a weight has to be changed here, in search.stet and in plain.tests.
 
 import ./fingering { Stop, easiest_fingering, has_stops, stop_of }
 import ./names { Chord }
