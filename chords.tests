@@ -53,6 +53,14 @@ test "with no smoothness, movement still decides between shapes that are equally
   expect route_of(["F", "Fmaj7"], 20, 0).map(frets) == ["133211", "132211"]
 }
 
+test "a chord of open strings doesn't hide a slide along the neck" {
+  open_d = Chart(samples.tuned([38, 45, 50, 54, 57, 62]), spellings())
+  expect open_d.shapes("C", 1).map(frets) == ["aaaaaa"]
+  expect open_d.progression(["C", "D", "Eb"], 20, 2).map(frets) == ["x3213x", "000000", "111111"]
+  expect open_d.progression(["Eb", "D", "D", "C"], 20, 2).map(frets)
+    == ["111111", "000000", "000000", "x3213x"]
+}
+
 test "a progression may be empty, have one chord, or repeat a chord" {
   expect route_of([], 20, 2).is_empty()
   expect route_of(["G"], 20, 2).map(frets) == ["320003"]
