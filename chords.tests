@@ -1,4 +1,4 @@
-import ./movement { hand_of, movement }
+import ./plain
 import ./samples { frets, spellings, standard }
 
 test "a chart gives ranked shapes with their fingers" {
@@ -30,15 +30,6 @@ test "every type can be played on every root in standard tuning" {
 
 fn route_of(chords: [Text], choices: Int, smoothness: Smoothness) -> List<Shape> {
   Chart(standard(), spellings()).progression(chords, choices, smoothness)
-}
-
-fn total_movement(shapes: [Shape]) -> Int {
-  var total = 0
-  for i in 1..shapes.size {
-    total += movement(hand_of(shapes[i - 1]), hand_of(shapes[i]))
-  }
-
-  total
 }
 
 test "a progression takes the small F, whose fingers are already in place" {
@@ -124,7 +115,7 @@ test "a progression is refused only for its first chord that has no shape" (
 test "more smoothness never moves the hand further" {
   var previous = Int.max_value()
   for smoothness in [0, 1, 2, 5, 1_000_000] {
-    moved = total_movement(route_of(["F#", "C#", "Ebm", "B", "F#"], 30, smoothness))
+    moved = plain.movement(route_of(["F#", "C#", "Ebm", "B", "F#"], 30, smoothness))
     expect moved <= previous
     previous = moved
   }
@@ -138,8 +129,33 @@ test "no other route is cheaper, or as easy with less movement" (
   smoothness: Smoothness,
 ) {
   known: List<Text> = ["C", "F#m7", "Bb", "Em", "D/F#", "Ab13", "Fmaj7", "G5"]
-  chords = picks.map(pick => known[pick])
-  chart = Chart(standard(), spellings())
+  expect_best_route(standard(), picks.map(pick => known[pick]), smoothness)
+}
+
+test "no other route is better in an open tuning, wherever its open chords fall" (
+  picks: [Name?; 5],
+  tuning: Sample,
+  smoothness: Sample,
+) {
+  // Each comes with the chord that its open strings sound.
+  tunings: List<(List<Pitch>, Text)> = [
+    ([38, 45, 50, 54, 57, 62], "D"),
+    ([38, 45, 50, 53, 57, 62], "Dm"),
+    ([38, 45, 50, 55, 57, 62], "Dsus4"),
+    ([38, 43, 50, 55, 59, 62], "G"),
+    ([36, 43, 48, 55, 60, 64], "C"),
+    ([40, 47, 50, 56, 59, 64], "E7"),
+  ]
+
+  (pitches, open_chord) = tunings[tuning]
+  known: List<Text> = ["C", "Db", "Eb", "E", "F#", "Ab", "Bm", "A7"]
+  chords = picks.map(pick => if pick is some(name) { known[name] } else { open_chord })
+  expect_best_route(samples.tuned(pitches), chords, [0, 1, 2, 3, 10, 1_000_000][smoothness])
+}
+
+// Compares a progression with every other choice among each chord's best four shapes.
+fn expect_best_route(guitar: Guitar, chords: [Text], smoothness: Smoothness) {
+  chart = Chart(guitar, spellings())
   options = chords.map(name => chart.shapes(name, 4))
   found = chart.progression(chords, 4, smoothness)
   expect found.size == chords.size
@@ -149,7 +165,7 @@ test "no other route is cheaper, or as easy with less movement" (
   for number in 0..4.pow(chords.size) {
     other = List.filled_by(chords.size, at => options[at][number / 4.pow(at) % 4])
     saved_penalty = penalty - other.sum(one => one.penalty)
-    saved_movement = total_movement(found) - total_movement(other)
+    saved_movement = plain.movement(found) - plain.movement(other)
     expect saved_penalty + smoothness * saved_movement <= 0
     if saved_penalty >= 0 { expect saved_movement <= 0 }
   }

@@ -40,7 +40,7 @@ pub fn movement(from: Hand, to: Hand) -> Int {
 }
 
 // The fret that the index finger is on, or would be over if it weren't lifted.
-fn Hand.position(self) -> Int? {
+pub fn Hand.position(self) -> Int? {
   for finger, placement in @fingers {
     if placement is some(down) { return down.fret - finger }
   }

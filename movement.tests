@@ -42,7 +42,7 @@ test "movement is what the plain formula gives, for any fingers on any frets" (
   to_frets: [Fret; 4],
 ) {
   (a, b) = (shape_of(from, from_frets), shape_of(to, to_frets))
-  expect movement(hand_of(a), hand_of(b)) == plain.movement(a.strings, b.strings)
+  expect movement(hand_of(a), hand_of(b)) == plain.movement([a, b])
 }
 
 fn shape_of(fingers: [Finger?], frets: [Fret; 4]) -> Shape {

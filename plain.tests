@@ -1,8 +1,8 @@
-// A finished shape's penalty, and the movement between two, worked out the slow way. These share no
+// A finished shape's penalty, and a route's movement, worked out the slow way. These share no
 // code and no constants with the library, so that a slip in either one shows.
 
 import ./names { Chord }
-import ./shape { Guitar, Touch }
+import ./shape { Guitar, Shape, Touch }
 
 pub fn penalty(guitar: Guitar, chord: Chord, strings: [Touch]) -> Int {
   var pitches = List<Int>(), frets = List<Int>()
@@ -59,12 +59,21 @@ pub fn effort(strings: [Touch]) -> Int {
   total
 }
 
-pub fn movement(from: [Touch], to: [Touch]) -> Int {
+// The hand visits each place where a finger is down, whatever rings in between.
+pub fn movement(route: [Shape]) -> Int {
+  places = route.filter_map(shape => index_fret(shape.strings))
+
   var total = 0
-  if index_fret(from) is some(old_fret) and index_fret(to) is some(new_fret) {
-    total += 2 * (new_fret - old_fret).abs()
+  for i in 1..places.size { total += 2 * (places[i] - places[i - 1]).abs() }
+  for i in 1..route.size {
+    total += fingers_moved(route[i - 1].strings, route[i].strings)
   }
 
+  total
+}
+
+fn fingers_moved(from: [Touch], to: [Touch]) -> Int {
+  var total = 0
   for finger in 1..=4 {
     total += match (place_of(from, finger), place_of(to, finger)) {
       (some((fret, first, last)), some((new_fret, new_first, new_last))) =>

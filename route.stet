@@ -48,6 +48,16 @@ spec fn movement_from(route: [Shape], at: Int) -> Int {
   movement(hand_of(route[at]), hand_of(route[at + 1])) + movement_from(route, at + 1)
 }
 
+// Whatever is played between two shapes, a route's movement covers the frets from one to the other.
+pub proof fn no_slide_is_free(route: [Shape], from: Size, to: Size) {
+  require from <= to < route.size
+
+  claim if hand_of(route[from]).position() is some(start)
+      and hand_of(route[to]).position() is some(end) {
+    movement_from(route, from) >= (end - start).abs()
+  }
+}
+
 // Returns one shape from each list, with the least total of penalties and weighted movement.
 pub fn smoothest(options: [List<Shape>], smoothness: Smoothness) -> List<Shape> {
   require every shapes in options { shapes.size > 0 }
