@@ -36,5 +36,5 @@ SPEC.md leaves these open. Each has the answer that the library gives today.
 - Shapes with the same penalty keep their order, however many are asked for.
 - A chord that can't be played has an empty list of shapes. In a progression it's an error, which
   names the first chord that's unknown or unplayable.
-- While only open strings ring, the hand may go anywhere, and that doesn't count as a slide.
+- A slide counts even if it's made while only open strings ring. The hand may start anywhere.
 - A progression doesn't count the move from its last chord back to its first.

@@ -90,14 +90,15 @@ These hold for every tuning, capo, reach and set of spellings. The claims are in
   exactly what [ranking.stet](ranking.stet) says.
 - **Progressions.** One is refused only if a chord is unknown or can't be played, and the error
   names the first such chord. Otherwise it has one of each chord's offered shapes, in order. No
-  other choice among them has a lower sum, or is as easy with less movement.
+  other choice among them has a lower sum, or is as easy with less movement. No slide along the
+  neck is free, even across chords of open strings ([route.stet](route.stet)).
 
 ### Where the proofs stop
 
-- **The fingers' part of the penalty, and the formula for movement, are only tested.** The proofs
-  above use whatever those give. Both are compared with the plain formulas in
-  [plain.tests](plain.tests). That a shape has its easiest fingers is tested against every
-  fingering, mostly on five and six strings.
+- **The fingers' part of the penalty, and the formula for movement, are only tested.** That
+  includes where a shape puts the hand. The proofs above use whatever those give. Both are compared
+  with the plain formulas in [plain.tests](plain.tests). That a shape has its easiest fingers is
+  tested against every fingering that keeps them in order, mostly on five and six strings.
 - **Also only tested:** that shapes with the same penalty keep their order; which reason a bad name
   or spelling is given, and its words; the C++ wrapper; and sharing a chart between threads.
 - **The proofs cover calls that return.** They say nothing of time, memory or stack. Indexes,

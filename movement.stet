@@ -5,11 +5,28 @@ import ./shape { Fret, Shape }
 // Where one finger is down. Its first and last strings differ only if it's laid across several.
 pub data Placement { fret: Fret, first: Size, last: Size }
 
-// A shape by finger, with none for a finger that's lifted.
-pub data Hand { fingers: [Placement?; 4] }
+// The fret that the index finger is on, or would be over if it weren't lifted. That may be behind
+// the nut.
+pub type Position = Int where -3 <= it <= 127
+
+pub data Hand {
+  // A lifted finger has none.
+  fingers: [Placement?; 4],
+  // None if the hand may be anywhere.
+  position: Position?,
+}
 
 const shift_cost = 2  // For each fret that the whole hand slides.
 const lift_cost = 2   // For lifting a finger, or putting one down.
+
+// The first finger that's down says where the hand is.
+fn Hand.new(fingers: [Placement?; 4]) -> Hand {
+  for finger, placement in fingers {
+    if placement is some(down) { return Hand { fingers, position: down.fret - finger } }
+  }
+
+  Hand { fingers, position: none }
+}
 
 pub fn hand_of(shape: Shape) -> Hand {
   var fingers: [Placement?; 4] = [none; 4]
@@ -19,16 +36,25 @@ pub fn hand_of(shape: Shape) -> Hand {
     fingers[press.finger - 1] = Placement { fret: press.fret, first, last: string }
   }
 
-  Hand { fingers }
+  Hand(fingers)
+}
+
+// While only open strings ring, the hand goes to where it's needed next.
+pub fn Hand.ready_for(self, next: Hand) -> Hand {
+  Hand { ..self, position: @position else next.position }
 }
 
 pub fn movement(from: Hand, to: Hand) -> Int {
+  claim never panics
+  claim terminates
   claim result >= 0
   claim if from == to { result == 0 }
+  claim if from.position is some(start) and to.position is some(end) {
+    result >= (end - start).abs()
+  }
 
-  // With only open strings ringing, the hand is free to go anywhere.
   var total = 0
-  if from.position() is some(old_fret) and to.position() is some(new_fret) {
+  if from.position is some(old_fret) and to.position is some(new_fret) {
     total = shift_cost * (new_fret - old_fret).abs()
   }
 
@@ -37,15 +63,6 @@ pub fn movement(from: Hand, to: Hand) -> Int {
   }
 
   total
-}
-
-// The fret that the index finger is on, or would be over if it weren't lifted.
-pub fn Hand.position(self) -> Int? {
-  for finger, placement in @fingers {
-    if placement is some(down) { return down.fret - finger }
-  }
-
-  none
 }
 
 fn finger_movement(from: Placement?, to: Placement?) -> Int {

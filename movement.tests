@@ -30,7 +30,11 @@ test between {
   "000000 ------", "cccccc 111111" => 2
 }
 
-test "it's as far there as back, and only the same hand is no distance" (a: Hand, b: Hand) {
+test "it's as far there as back, and only the same hand is no distance" (
+  from: [Placement?; 4],
+  to: [Placement?; 4],
+) {
+  (a, b) = (Hand(from), Hand(to))
   expect movement(a, b) == movement(b, a)
   expect (movement(a, b) == 0) == (a == b)
 }

@@ -8,8 +8,9 @@ import ./shape { Shape }
 // overflowing.
 pub type Smoothness = Int where 0 <= it <= 1_000_000
 
-// The cheapest way from one candidate to the end, and the next chord's candidate on that way.
-data Way { cost: Int, next: Size }
+// A way from one chord to the end. It plays that chord's shape `pick` with `hand`, and goes on by
+// the next chord's way `next`.
+data Way { pick: Size, hand: Hand, cost: Int, next: Size }
 
 // Whether a route has one shape from each list.
 pub spec fn is_route(options: [List<Shape>], route: [Shape]) -> Bool {
@@ -22,11 +23,18 @@ pub spec fn cost_from(route: [Shape], at: Int, smoothness: Int) -> Int {
 
   if at < 0 or at >= route.size { return 0 }
   if at == route.size - 1 { return route[at].penalty }
-  step_cost(route[at], route[at + 1], smoothness) + cost_from(route, at + 1, smoothness)
+  route[at].penalty
+    + smoothness * movement(hand_at(route, at), hand_at(route, at + 1))
+    + cost_from(route, at + 1, smoothness)
 }
 
-spec fn step_cost(from: Shape, to: Shape, smoothness: Int) -> Int {
-  from.penalty + smoothness * movement(hand_of(from), hand_of(to))
+// The hand that plays one of a route's shapes.
+spec fn hand_at(route: [Shape], at: Int) -> Hand {
+  require 0 <= at < route.size
+  decreases route.size - at
+
+  hand = hand_of(route[at])
+  if at == route.size - 1 { hand } else { hand.ready_for(hand_at(route, at + 1)) }
 }
 
 // Whether another route is as easy as this one, and has less movement.
@@ -43,19 +51,22 @@ spec fn penalties_from(route: [Shape], at: Int) -> Int {
 
 spec fn movement_from(route: [Shape], at: Int) -> Int {
   decreases route.size - at
+  claim result >= 0
 
   if at < 0 or at >= route.size - 1 { return 0 }
-  movement(hand_of(route[at]), hand_of(route[at + 1])) + movement_from(route, at + 1)
+  movement(hand_at(route, at), hand_at(route, at + 1)) + movement_from(route, at + 1)
 }
 
 // Whatever is played between two shapes, a route's movement covers the frets from one to the other.
 pub proof fn no_slide_is_free(route: [Shape], from: Size, to: Size) {
   require from <= to < route.size
 
-  claim if hand_of(route[from]).position() is some(start)
-      and hand_of(route[to]).position() is some(end) {
+  claim if hand_of(route[from]).position is some(start)
+      and hand_of(route[to]).position is some(end) {
     movement_from(route, from) >= (end - start).abs()
   }
+
+  slides_add_up(route, from, to)
 }
 
 // Returns one shape from each list, with the least total of penalties and weighted movement.
@@ -120,16 +131,14 @@ fn cheapest(options: [List<Shape>], smoothness: Smoothness) -> List<Shape> {
   first = ways.first() else return []
 
   start = first.find_min_by(way => way.cost) else panic("each chord has a shape")
-  picks = follow(ways, start)
-  route = List.filled_by(options.size, at => options[at][picks[at]])
+  steps = follow(ways, start)
+  route = List.filled_by(options.size, at => options[at][ways[at][steps[at]].pick])
 
-  proof costs_its_way(options, ways, smoothness, picks, route, 0)
+  proof costs_its_way(options, ways, smoothness, steps, route, 0)
   prove every other: List<Shape> {
     if is_route(options, other) { first[start].cost <= cost_from(other, 0, smoothness) }
   } by {
-    if is_route(options, other) and options[0].find(other[0]) is some(pick) {
-      no_route_beats_way(options, ways, smoothness, other, 0, pick)
-    }
+    no_route_beats_ways(options, ways, smoothness, other, 0)
   }
 
   route
@@ -139,25 +148,24 @@ fn follow(ways: [List<Way>], start: Size) -> List<Size> {
   claim is_followed(ways, result)
   claim if ways.size > 0 { result[0] == start }
 
-  var picks = List<Size>(), pick = start
+  var steps = List<Size>(), step = start
   for at, row in ways {
     invariant if at == 0 {
-      pick == start
+      step == start
     } else {
-      picks[0] == start and pick == ways[at - 1][picks[at - 1]].next
+      steps[0] == start and step == ways[at - 1][steps[at - 1]].next
     }
 
-    picks.push(pick)
-    pick = row[pick].next
+    steps.push(step)
+    step = row[step].next
   }
 
-  picks
+  steps
 }
 
-// Works back from the last chord, and returns the cheapest way onward from every shape.
+// Works back from the last chord, and returns the cheapest way onward for each hand that could
+// play each chord. A shape of open strings has a hand for each place that might be needed next.
 fn best_ways(options: [List<Shape>], smoothness: Smoothness) -> List<List<Way>> {
-  require every shapes in options { shapes.size > 0 }
-
   claim are_best_from(options, result, smoothness, 0)
 
   var ways = List.filled(options.size, List<Way>())
@@ -165,62 +173,106 @@ fn best_ways(options: [List<Shape>], smoothness: Smoothness) -> List<List<Way>> 
     invariant are_best_from(options, ways, smoothness, at)
 
     ways[at] = if at == options.size - 1 {
-      options[at].map(last => Way { cost: last.penalty, next: 0 })
+      List.filled_by(options[at].size, pick => last_way(options[at], pick))
     } else {
-      ways_from(options[at], options[at + 1], ways[at + 1], smoothness)
+      ways_from(options[at], ways[at + 1], smoothness)
     }
   }
 
   ways
 }
 
-fn ways_from(shapes: [Shape], nexts: [Shape], onward: [Way], smoothness: Smoothness) -> List<Way> {
-  require 0 < nexts.size == onward.size
-
-  claim result.size == shapes.size
-  claim every i in 0..shapes.size { is_best_way(result[i], shapes[i], nexts, onward, smoothness) }
-
-  hands = nexts.map(hand_of)
-  shapes.map(shape => best_way(shape, hands, onward, smoothness))
+fn last_way(shapes: [Shape], pick: Size) -> Way {
+  Way { pick, hand: hand_of(shapes[pick]), cost: shapes[pick].penalty, next: 0 }
 }
 
-fn best_way(from: Shape, nexts: [Hand], onward: [Way], smoothness: Smoothness) -> Way {
-  require 0 < nexts.size == onward.size
+fn ways_from(shapes: [Shape], onward: [Way], smoothness: Smoothness) -> List<Way> {
+  claim are_best_ways(result, shapes, onward, smoothness)
 
-  claim result.next < nexts.size
-  claim result.cost == cost_through(from, nexts[result.next], onward[result.next], smoothness)
-  claim every i in 0..nexts.size {
-    result.cost <= cost_through(from, nexts[i], onward[i], smoothness)
+  var ways = List<Way>()
+  for pick, shape in shapes {
+    invariant every way in ways { is_way(way, shapes, onward, smoothness) }
+    invariant every i in 0..pick { covers(ways, shapes[i], onward, smoothness) }
+
+    ways.append(ways_through(shape, pick, onward, smoothness))
   }
 
-  hand = hand_of(from)
-  var best = Way { cost: 0, next: 0 }
-  for next, next_hand in nexts {
-    invariant next == 0
-      or best.cost == cost_through(from, nexts[best.next], onward[best.next], smoothness)
+  cheapest_by_hand(ways)
+}
 
-    // None of the shapes that have been tried is cheaper.
-    invariant every i in 0..next {
-      best.cost <= cost_through(from, nexts[i], onward[i], smoothness)
+fn ways_through(shape: Shape, pick: Size, onward: [Way], smoothness: Smoothness) -> List<Way> {
+  claim every way in result {
+    way.pick == pick and goes_through(way, shape, onward, smoothness)
+  }
+
+  claim covers(result, shape, onward, smoothness)
+
+  alone = hand_of(shape)
+  ways = List.filled_by(onward.size, next => {
+    hand = alone.ready_for(onward[next].hand)
+    cost = shape.penalty + smoothness * movement(hand, onward[next].hand) + onward[next].cost
+    Way { pick, hand, cost, next }
+  })
+
+  cheapest_by_hand(ways)
+}
+
+// The chord before only sees a way's hand and its cost, so one way is enough for each hand.
+fn cheapest_by_hand(ways: [Way]) -> List<Way> {
+  claim every kept in result { ways.has(kept) }
+  claim every way in ways { has_way(result, way.hand, way.cost) }
+
+  var best = List<Way>()
+  for at, way in ways {
+    invariant every kept in best { ways.has(kept) }
+    invariant every i in 0..at { has_way(best, ways[i].hand, ways[i].cost) }
+
+    match best.find_where(kept => kept.hand == way.hand) {
+      some(i) => if way.cost < best[i].cost { best[i] = way }
+      none => best.push(way)
     }
-
-    cost = from.penalty + smoothness * movement(hand, next_hand) + onward[next].cost
-    if next == 0 or cost < best.cost { best = Way { cost, next } }
   }
 
   best
 }
 
-spec fn cost_through(from: Shape, to: Hand, onward: Way, smoothness: Int) -> Int {
-  from.penalty + smoothness * movement(hand_of(from), to) + onward.cost
+// Whether one of the ways has this hand, and costs no more than this.
+spec fn has_way(ways: [Way], hand: Hand, cost: Int) -> Bool {
+  any way in ways { way.hand == hand and way.cost <= cost }
 }
 
-spec fn is_best_way(way: Way, from: Shape, nexts: [Shape], onward: [Way], smoothness: Int) -> Bool {
-  way.next < nexts.size == onward.size
-    and way.cost == step_cost(from, nexts[way.next], smoothness) + onward[way.next].cost
-    and every next in 0..nexts.size {
-      way.cost <= step_cost(from, nexts[next], smoothness) + onward[next].cost
-    }
+spec fn hand_before(shape: Shape, onward: Way) -> Hand { hand_of(shape).ready_for(onward.hand) }
+
+spec fn cost_through(shape: Shape, onward: Way, smoothness: Int) -> Int {
+  shape.penalty + smoothness * movement(hand_before(shape, onward), onward.hand) + onward.cost
+}
+
+spec fn goes_through(way: Way, shape: Shape, onward: [Way], smoothness: Int) -> Bool {
+  way.next < onward.size
+    and way.hand == hand_before(shape, onward[way.next])
+    and way.cost == cost_through(shape, onward[way.next], smoothness)
+}
+
+spec fn is_way(way: Way, shapes: [Shape], onward: [Way], smoothness: Int) -> Bool {
+  way.pick < shapes.size and goes_through(way, shapes[way.pick], onward, smoothness)
+}
+
+// Whether the ways are as good as any that goes through a shape.
+spec fn covers(ways: [Way], shape: Shape, onward: [Way], smoothness: Int) -> Bool {
+  every next in onward {
+    has_way(ways, hand_before(shape, next), cost_through(shape, next, smoothness))
+  }
+}
+
+spec fn are_best_ways(ways: [Way], shapes: [Shape], onward: [Way], smoothness: Int) -> Bool {
+  (every way in ways { is_way(way, shapes, onward, smoothness) })
+    and every shape in shapes { covers(ways, shape, onward, smoothness) }
+}
+
+spec fn are_last_ways(ways: [Way], shapes: [Shape]) -> Bool {
+  ways.size == shapes.size and every i, way in ways {
+    way.pick == i and way.hand == hand_of(shapes[i]) and way.cost == shapes[i].penalty
+  }
 }
 
 spec fn are_best_from(
@@ -230,19 +282,17 @@ spec fn are_best_from(
   start: Size,
 ) -> Bool {
   ways.size == options.size and every at in start..options.size {
-    ways[at].size == options[at].size and every i in 0..options[at].size {
-      if at == options.size - 1 {
-        ways[at][i].cost == options[at][i].penalty
-      } else {
-        is_best_way(ways[at][i], options[at][i], options[at + 1], ways[at + 1], smoothness)
-      }
+    if at == options.size - 1 {
+      are_last_ways(ways[at], options[at])
+    } else {
+      are_best_ways(ways[at], options[at], ways[at + 1], smoothness)
     }
   }
 }
 
-spec fn is_followed(ways: [List<Way>], picks: [Size]) -> Bool {
-  picks.size == ways.size and every at in 0..ways.size {
-    picks[at] < ways[at].size and (at == ways.size - 1 or picks[at + 1] == ways[at][picks[at]].next)
+spec fn is_followed(ways: [List<Way>], steps: [Size]) -> Bool {
+  steps.size == ways.size and every at in 0..ways.size {
+    steps[at] < ways[at].size and (at == ways.size - 1 or steps[at + 1] == ways[at][steps[at]].next)
   }
 }
 
@@ -251,39 +301,38 @@ proof fn costs_its_way(
   options: [List<Shape>],
   ways: [List<Way>],
   smoothness: Int,
-  picks: [Size],
+  steps: [Size],
   route: [Shape],
   at: Size,
 ) {
-  require are_best_from(options, ways, smoothness, 0), is_followed(ways, picks)
+  require are_best_from(options, ways, smoothness, 0), is_followed(ways, steps)
   require at < route.size == options.size
-  require every i in 0..route.size { route[i] == options[i][picks[i]] }
+  require every i in 0..route.size { route[i] == options[i][ways[i][steps[i]].pick] }
   decreases route.size - at
 
-  claim cost_from(route, at, smoothness) == ways[at][picks[at]].cost
+  claim cost_from(route, at, smoothness) == ways[at][steps[at]].cost
+  claim hand_at(route, at) == ways[at][steps[at]].hand
 
   if at + 1 < route.size {
-    costs_its_way(options, ways, smoothness, picks, route, at + 1)
+    costs_its_way(options, ways, smoothness, steps, route, at + 1)
   }
 }
 
-// No route costs less from one of its shapes than that shape's way does.
-proof fn no_route_beats_way(
+// No route costs less from one of its shapes than the way that has the same hand there.
+proof fn no_route_beats_ways(
   options: [List<Shape>],
   ways: [List<Way>],
   smoothness: Int,
   route: [Shape],
   at: Size,
-  pick: Size,
 ) {
-  require are_best_from(options, ways, smoothness, 0), is_route(options, route)
-  require at < route.size, pick < options[at].size, options[at][pick] == route[at]
+  require are_best_from(options, ways, smoothness, 0), is_route(options, route), at < route.size
   decreases route.size - at
 
-  claim ways[at][pick].cost <= cost_from(route, at, smoothness)
+  claim has_way(ways[at], hand_at(route, at), cost_from(route, at, smoothness))
 
-  if at + 1 < route.size and options[at + 1].find(route[at + 1]) is some(next) {
-    no_route_beats_way(options, ways, smoothness, route, at + 1, next)
+  if at + 1 < route.size {
+    no_route_beats_ways(options, ways, smoothness, route, at + 1)
   }
 }
 
@@ -308,4 +357,19 @@ proof fn penalties_compare(route: [Shape], other: [Shape], at: Size) {
   }
 
   if at < route.size { penalties_compare(route, other, at + 1) }
+}
+
+proof fn slides_add_up(route: [Shape], from: Size, to: Size) {
+  require from <= to < route.size
+  decreases to - from
+
+  claim if hand_of(route[to]).position is some(end) {
+    hand_at(route, from).position is some(start)
+      and movement_from(route, from) >= (end - start).abs()
+  }
+
+  if from < to {
+    slides_add_up(route, from + 1, to)
+    prove movement(hand_at(route, from), hand_at(route, from + 1)) returns _
+  }
 }
