@@ -14,6 +14,9 @@ build() {
 build tests
 dist/tests
 
+build memory_tests
+dist/memory_tests
+
 build demo
 dist/demo 40,45,50,55,59,64 0 4 Am F > dist/demo.txt
 diff - dist/demo.txt <<'END'

@@ -1,0 +1,60 @@
+// Tests what a call leaves behind when memory runs out. It's a program of its own, since the
+// allocator is replaced for the whole process.
+#include <cstdio>
+#include <cstdlib>
+
+#include "chords.hpp"
+
+using chords::Chart;
+using chords::Error;
+
+#define EXPECT(condition) \
+  ((condition) ? void() : (std::printf("line %d: %s\n", __LINE__, #condition), std::exit(1)))
+
+static const chords::Guitar standard{{40, 45, 50, 55, 59, 64}};
+static const std::vector<chords::Spelling> spellings{{"", {0, 4, 7}}, {"7", {0, 4, 10}, {7}}};
+
+static int64_t live_blocks = 0, allocations_left = INT64_MAX;
+
+static void *resize(void *block, size_t size) {
+  if (allocations_left == 0) return nullptr;
+  allocations_left--;
+  if (!block) live_blocks++;
+  return block ? std::realloc(block, size) : std::calloc(size, 1);
+}
+
+static void *allocate(size_t size) { return resize(nullptr, size); }
+
+static void release(void *block) {
+  if (block) live_blocks--;
+  std::free(block);
+}
+
+// Makes a call that may allocate `allowed` times, and expects it to free all that it got.
+template <class Call> static bool runs_out(int64_t allowed, Call call) {
+  int64_t before = live_blocks;
+  bool ran_out = false;
+  allocations_left = allowed;
+  try {
+    call();
+  } catch (const Error &error) {
+    ran_out = error.kind == Error::stopped && std::string(error.what()) == "Memory";
+  }
+  allocations_left = INT64_MAX;
+  EXPECT(live_blocks == before);
+  return ran_out;
+}
+
+static void test_a_search_that_runs_out() {
+  Chart chart(standard, spellings);
+  EXPECT(runs_out(20, [&] { chart.shapes("C7", INT64_MAX); }));
+  EXPECT(chart.shapes("C7").size() == 10);
+}
+
+int main() {
+  static const chords_Allocator counting{allocate, allocate, resize, release};
+  chords_use_allocator(&counting);
+
+  test_a_search_that_runs_out();
+  EXPECT(live_blocks == 0);
+}
