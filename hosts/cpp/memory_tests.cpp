@@ -51,10 +51,31 @@ static void test_a_search_that_runs_out() {
   EXPECT(chart.shapes("C7").size() == 10);
 }
 
+// Runs out at each of a call's allocations in turn, and then lets it finish.
+template <class Call> static void expect_no_leak(Call call) {
+  int64_t allowed = 0;
+  while (runs_out(allowed, call)) allowed++;
+  EXPECT(allowed > 0);
+}
+
+static void test_every_call_wherever_it_stops() {
+  expect_no_leak([] { Chart(standard, spellings); });
+  expect_no_leak([] { Chart(standard, {{"m", {0}}, {"m", {3}}}); });
+
+  Chart chart(standard, spellings), two_strings({{40, 45}}, spellings);
+  expect_no_leak([&] { chart.shapes("C7", 100); });
+  expect_no_leak([&] { chart.shapes("Cdim"); });
+  expect_no_leak([&] { chart.progression({"C", "G7", "C"}); });
+  expect_no_leak([&] { chart.progression({"C", "G7", "H"}); });
+  expect_no_leak([&] { two_strings.progression({"C"}); });
+  EXPECT(chart.shapes("C")[0].penalty == 14);
+}
+
 int main() {
   static const chords_Allocator counting{allocate, allocate, resize, release};
   chords_use_allocator(&counting);
 
   test_a_search_that_runs_out();
+  test_every_call_wherever_it_stops();
   EXPECT(live_blocks == 0);
 }
