@@ -100,7 +100,8 @@ These hold for every tuning, capo, reach and set of spellings. The claims are in
   with the plain formulas in [plain.tests](plain.tests). That a shape has its easiest fingers is
   tested against every fingering that keeps them in order, mostly on five and six strings.
 - **Also only tested:** that shapes with the same penalty keep their order; which reason a bad name
-  or spelling is given, and its words; the C++ wrapper; and sharing a chart between threads.
+  or spelling is given, and its words; the C++ wrapper; that a call which runs out of memory frees
+  what it held; and sharing a chart between threads.
 - **The proofs cover calls that return.** They say nothing of time, memory or stack. Indexes,
   overflow and the ranges of arguments are checked at run time, and throw `Error::stopped`.
 

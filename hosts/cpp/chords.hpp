@@ -69,14 +69,26 @@ inline Error::Kind kind_of(const chords_Problem &problem) {
   }
 }
 
-// Frees one of the library's values at the end of a scope.
-template <class T> using Owned = std::unique_ptr<T, void (*)(T *)>;
+// Owns all the memory that the library allocates for a call, and frees it together. Each call has
+// one, since a call that stops without a heap leaks whatever it held.
+class Heap {
+ public:
+  Heap() : heap_(new chords_Heap{}, [](chords_Heap *heap) {
+    chords_free_heap(heap);
+    delete heap;
+  }) {}
 
-[[noreturn]] inline void refuse(chords_Problem &problem) {
-  Owned<chords_Problem> owned_problem(&problem, chords_drop_Problem);
+  chords_Heap *get() const { return static_cast<chords_Heap *>(heap_.get()); }
+
+ private:
+  // chords.h hides its types from other modules, and GCC warns if a field has such a type.
+  std::shared_ptr<void> heap_;
+};
+
+[[noreturn]] inline void refuse(const chords_Problem &problem) {
+  Heap heap;
   chords_Text text;
-  check(chords_try_describe(nullptr, &problem, &text));
-  Owned<chords_Text> owned_text(&text, chords_drop_Text);
+  check(chords_try_describe(heap.get(), &problem, &text));
   throw Error(kind_of(problem), std::string(text.data, text.size));
 }
 
@@ -93,13 +105,11 @@ inline Touch to_touch(const chords_Touch &touch) {
   return {Touch::pressed, int(touch.pressed.fret), int(touch.pressed.finger)};
 }
 
-// Copies the library's answer, and frees it.
-inline std::vector<Shape> take_shapes(chords_ShapeListOrProblem &answer) {
+inline std::vector<Shape> to_shapes(const chords_ShapeListOrProblem &answer) {
   if (answer.kind == chords_ShapeListOrProblem_failed) refuse(answer.failed);
-  Owned<chords_ShapeList> list(&answer.ok, chords_drop_ShapeList);
   std::vector<Shape> shapes;
-  for (size_t i = 0; i < list->size; i++) {
-    const chords_Shape &from = list->data[i];
+  for (size_t i = 0; i < answer.ok.size; i++) {
+    const chords_Shape &from = answer.ok.data[i];
     Shape &shape = shapes.emplace_back(Shape{{}, from.penalty});
     for (size_t s = 0; s < from.strings.size; s++) {
       shape.strings.push_back(to_touch(from.strings.data[s]));
@@ -129,15 +139,11 @@ class Chart {
       next.optional = detail::lend(spelling.optional);
     }
 
-    auto place = std::make_unique<chords_Chart>();
     chords_ChartOrProblem made;
-    detail::check(chords_try_Chart_new(nullptr, &lent_guitar, {lent.data(), lent.size()}, &made));
+    detail::check(
+        chords_try_Chart_new(heap_.get(), &lent_guitar, {lent.data(), lent.size()}, &made));
     if (made.kind == chords_ChartOrProblem_failed) detail::refuse(made.failed);
-    *place = made.ok;
-    handle_.reset(place.release(), [](chords_Chart *chart) {
-      chords_drop_Chart(chart);
-      delete chart;
-    });
+    handle_ = std::make_shared<chords_Chart>(made.ok);
   }
 
   // Declaring these makes a move copy too, so that no chart is ever left without its handle.
@@ -147,10 +153,11 @@ class Chart {
   // Returns up to `limit` shapes for a name such as "F#m7/E", with the best first. There are none
   // if the chord can't be played.
   std::vector<Shape> shapes(std::string_view name, int64_t limit = 10) const {
+    detail::Heap heap;
     chords_ShapeListOrProblem found;
     detail::check(
-        chords_try_Chart_shapes(nullptr, handle(), {name.data(), name.size()}, limit, &found));
-    return detail::take_shapes(found);
+        chords_try_Chart_shapes(heap.get(), handle(), {name.data(), name.size()}, limit, &found));
+    return detail::to_shapes(found);
   }
 
   // Returns a shape for each name, from among that chord's best `choices`. They have the least sum
@@ -160,16 +167,18 @@ class Chart {
     std::vector<chords_Text> lent;
     for (const std::string &name : names) lent.push_back(detail::lend(name));
 
+    detail::Heap heap;
     chords_ShapeListOrProblem found;
-    detail::check(chords_try_Chart_progression(nullptr, handle(), {lent.data(), lent.size()},
+    detail::check(chords_try_Chart_progression(heap.get(), handle(), {lent.data(), lent.size()},
                                                choices, smoothness, &found));
-    return detail::take_shapes(found);
+    return detail::to_shapes(found);
   }
 
  private:
   const chords_Chart *handle() const { return static_cast<const chords_Chart *>(handle_.get()); }
 
-  // chords.h hides its types from other modules, and GCC warns if a field has such a type.
+  // The chart's own memory. Later calls only read it, so one that stops doesn't lose it.
+  detail::Heap heap_;
   std::shared_ptr<const void> handle_;
 };
 

@@ -221,6 +221,12 @@ static void test_threads_share_a_chart() {
   for (auto &thread : threads) EXPECT(thread.get() == expected);
 }
 
+static void test_a_copy_outlives_its_chart_and_thread() {
+  Chart chart({{40}}, spellings);
+  std::async(std::launch::async, [&] { chart = Chart(standard, {{"maj", {0, 4, 7}}}); }).get();
+  EXPECT(text_of(chart.shapes("Cmaj")[0]) == "x3[3]2[2]o1[1]o");
+}
+
 int main() {
   test_familiar_shapes();
   test_every_value_is_passed_on();
@@ -229,4 +235,5 @@ int main() {
   test_rules_in_random_tunings();
   test_large_inputs();
   test_threads_share_a_chart();
+  test_a_copy_outlives_its_chart_and_thread();
 }
