@@ -23,3 +23,7 @@ diff - dist/demo.txt <<'END'
 Am      frets  x  o  2  2  1  o   fingers - - 2 3 1 -
 F       frets  x  x  3  2  1  1   fingers - - 3 2 1 1
 END
+
+# However long a name is, it doesn't run into the next word.
+dist/demo 40,45,50,55,59,64 0 4 Cmaj7/G Bbmaj7/F F#m7b5/Bb > dist/demo.txt
+test "$(grep -c ' frets ' dist/demo.txt)" = 3
