@@ -32,7 +32,7 @@ static std::vector<int64_t> read_tuning(const std::string &text) {
 }
 
 static void print(const std::string &name, const chords::Shape &shape) {
-  std::cout << std::left << std::setw(8) << name << std::right << "frets";
+  std::cout << std::left << std::setw(7) << name << std::right << " frets";
   for (chords::Touch touch : shape.strings) {
     if (touch.kind == chords::Touch::pressed) std::cout << std::setw(3) << touch.fret;
     else std::cout << (touch.kind == chords::Touch::open ? "  o" : "  x");
