@@ -27,3 +27,8 @@ END
 # However long a name is, it doesn't run into the next word.
 dist/demo 40,45,50,55,59,64 0 4 Cmaj7/G Bbmaj7/F F#m7b5/Bb > dist/demo.txt
 test "$(grep -c ' frets ' dist/demo.txt)" = 3
+
+# Output that couldn't be written is a failure.
+status=0
+dist/demo 40,45,50,55,59,64 0 4 Am >&- 2> dist/demo.txt || status=$?
+test "$status $(cat dist/demo.txt)" = "1 couldn't write the shapes"
