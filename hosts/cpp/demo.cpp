@@ -63,6 +63,8 @@ int main(int argc, char **argv) try {
     std::vector<chords::Shape> shapes = chart.progression(names);
     for (size_t i = 0; i < names.size(); i++) print(names[i], shapes[i]);
   }
+
+  if (!std::cout.flush()) throw std::runtime_error("couldn't write the shapes");
 } catch (const std::exception &error) {
   std::cerr << error.what() << '\n';
   return 1;
