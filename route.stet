@@ -170,6 +170,7 @@ fn best_ways(options: [List<Shape>], smoothness: Smoothness) -> List<List<Way>> 
 
   var ways = List.filled(options.size, List<Way>())
   for at in reverse 0..options.size {
+    // The later chords already have their best ways.
     invariant are_best_from(options, ways, smoothness, at)
 
     ways[at] = if at == options.size - 1 {
@@ -223,10 +224,7 @@ fn cheapest_by_hand(ways: [Way]) -> List<Way> {
   claim every way in ways { has_way(result, way.hand, way.cost) }
 
   var best = List<Way>()
-  for at, way in ways {
-    invariant every kept in best { ways.has(kept) }
-    invariant every i in 0..at { has_way(best, ways[i].hand, ways[i].cost) }
-
+  for way in ways {
     match best.find_where(kept => kept.hand == way.hand) {
       some(i) => if way.cost < best[i].cost { best[i] = way }
       none => best.push(way)
