@@ -28,6 +28,17 @@ test "every type can be played on every root in standard tuning" {
   }
 }
 
+test "an instrument may have any number of strings" {
+  zither = Guitar {
+    tuning: List.filled_by(200, s => 48 + s % 2 * 7),
+    capo: 0,
+    last_fret: 0,
+    reach: 1,
+  }
+
+  expect Chart(zither, spellings()).shapes("C5", 1).map(frets) == ["0".repeat(200)]
+}
+
 fn route_of(chords: [Text], choices: Int, smoothness: Smoothness) -> List<Shape> {
   Chart(standard(), spellings()).progression(chords, choices, smoothness)
 }
