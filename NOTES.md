@@ -11,6 +11,19 @@ SPEC.md leaves these open. Each has the answer that the library gives today.
 - **Where does the neck end?** The caller says, since a shape past the last fret is of no use.
 - **How much ease should a progression give up for less movement?** The caller says, by
   `smoothness`. By movement alone it would mute strings just to keep a finger still.
+- **May a progression change a shape's fingers to suit its neighbors?** No, and that costs movement.
+  Em is always on fingers 1 and 2, so E Em E takes a thin E (xx2100), where a player would hold the
+  full E and lift one finger. The alternative is to weigh every fingering of each shape, which is
+  slower, and may give other fingers than the chord's own list shows.
+- **May fingers cross on one fret, as in an A that's fingered 2-1-3?** No. Allowing it would give
+  more fingerings, but no more sets of frets.
+- **May a barre stop short of a string that rings beyond it?** Yes, at a penalty, since the finger
+  has to bend backward. The alternative is to rule such shapes out.
+- **Does reach limit the gap between neighboring fingers?** No, only the whole hand's span. A wide
+  gap just adds to the penalty.
+- **Are a twelve-string's pairs pressed together?** No, each string is on its own, so a shape may
+  split a pair. Giving just each pair's lower pitch avoids that, but then a bass from outside the
+  chord may ring an octave up too. The alternative is for a tuning to name its pairs.
 
 ## Rules that must always hold
 1. Every shape sounds all the notes that my chord requires.
@@ -24,7 +37,7 @@ SPEC.md leaves these open. Each has the answer that the library gives today.
    shapes is both as easy and less movement for my hand.
 
 ## Other rules
-- Each set of frets is offered once, with its easiest fingering, in a progression too.
+- Each set of frets is offered once, with its easiest fingering.
 - A higher-numbered finger is never on a lower fret, and the thumb isn't used.
 - On one fret, a higher-numbered finger is never nearer the thumb's side. The easiest fingering is
   chosen from those that keep to this.

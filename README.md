@@ -30,6 +30,7 @@ int main() {
 
 [hosts/cpp/chords.hpp](hosts/cpp/chords.hpp) is the whole interface. A call that's refused throws
 `chords::Error`. A chart never changes, so threads may share one. Make another after retuning.
+Leave a call a little over 1 MB of stack. With too little, it throws.
 
 ## Building
 
@@ -66,9 +67,9 @@ B/D#    frets  x  6  4  4  6  4   fingers - 3 1 1 4 1
   only decides between shapes that are equally easy.
 
 An ordinary chord's best 20 shapes take under a millisecond on six strings, and under 0.1 s on
-twelve. A progression of 10,000 chords takes about 2 s, and longer with the square of `choices`. The
-number of strings has no limit, but the time grows exponentially with it: a seven-note chord takes
-about 1 s on 16 strings, and 10 s on 20.
+twelve, where a thirteenth with a named bass can take about 1 s. A progression of 10,000 chords takes
+about 2 s, and longer with the square of `choices`. The number of strings has no limit, but the time
+grows exponentially with it: a seven-note chord takes about 1 s on 16 strings, and 10 s on 20.
 
 ## What's proved
 
