@@ -58,6 +58,19 @@ pub fn easiest_fingering(stops: [Stop]) -> Fingering? {
 
   claim if result is some(found) { found.effort >= finger_effort * fewest_fingers(stops) }
 
+  spots = spots_of(stops)
+  plan = try easiest_plan(stops, spots, 1, none)
+  place_fingers(stops, spots, plan)
+}
+
+// The fretted strings, in the order that fingers take them.
+fn spots_of(stops: [Stop]) -> List<Spot> {
+  claim are_spots(stops, result, stops.size) and are_in_order(result)
+  claim count_starts(stops, result) == fewest_fingers(stops)
+  claim every j in 0..result.size {
+    starts_finger(stops, result[j]) or (j > 0 and result[j].fret == result[j - 1].fret)
+  }
+
   var spots = List<Spot>()
   for string, stop in stops {
     invariant are_spots(stops, spots, string)
@@ -73,11 +86,15 @@ pub fn easiest_fingering(stops: [Stop]) -> Fingering? {
   spots.sort_by_int(spot => spot.fret)
   prove are_spots(stops, spots, stops.size)
   prove are_in_order(spots)
-  prove every j in 0..spots.size {
-    starts_finger(stops, spots[j]) or (j > 0 and spots[j].fret == spots[j - 1].fret)
-  }
+  spots
+}
 
-  plan = try easiest_plan(stops, spots, 1, none)
+fn place_fingers(stops: [Stop], spots: [Spot], plan: Plan) -> Fingering {
+  proved require are_spots(stops, spots, stops.size) and are_in_order(spots)
+  proved require is_plan(stops, spots, 1, plan)
+
+  claim has_stops(result.strings, stops) and rules.fits_four_fingers(result.strings)
+  claim result.effort == plan.effort
 
   var strings = stops.map(stop => if stop is :open { Touch.open } else { :muted }), done = 0
   for index, count in plan.counts {
@@ -125,13 +142,7 @@ fn easiest_plan(stops: [Stop], spots: [Spot], finger: Int, last: (Finger, Spot)?
   if finger == 5 { return none }
 
   first = spots[0]
-  reaching = if last is some((other, spot)) {
-    stretch_effort(other, spot, finger, first)
-  } else {
-    0
-  }
-
-  pressing = if finger == 4 { finger_effort + 1 } else { finger_effort }
+  landing = landing_effort(last, finger, first)
 
   var best = easiest_plan(stops, spots, finger + 1, last)
   for index, spot in spots {
@@ -143,20 +154,29 @@ fn easiest_plan(stops: [Stop], spots: [Spot], finger: Int, last: (Finger, Spot)?
       best is not none
     }
 
-    if index > 0
-        and (spot.fret != first.fret or not extends_barre(stops[..spot.string], spot.fret)) {
-      break
-    }
+    if index > 0 and not joins_barre(stops, first, spot) { break }
 
     var plan = easiest_plan(stops, spots[index + 1..], finger + 1, (finger, first)) else continue
     plan.counts[finger - 1] = index + 1
-    plan.effort += reaching + pressing + barre_effort(stops, finger, first, spot)
+    plan.effort += landing + barre_effort(stops, finger, first, spot)
 
     // A tie goes to the later plan, which uses earlier fingers and fewer of them.
     if best is not some(known) or plan.effort <= known.effort { best = plan }
   }
 
   best
+}
+
+// Whether a finger that lies from `first` to the spot before this one can take this one too.
+fn joins_barre(stops: [Stop], first: Spot, spot: Spot) -> Bool {
+  spot.fret == first.fret and extends_barre(stops[..spot.string], spot.fret)
+}
+
+// What it takes to put a finger on its first spot.
+fn landing_effort(last: (Finger, Spot)?, finger: Finger, to: Spot) -> Int {
+  reaching = if last is some((other, from)) { stretch_effort(other, from, finger, to) } else { 0 }
+  pressing = if finger == 4 { finger_effort + 1 } else { finger_effort }
+  reaching + pressing
 }
 
 // A relaxed hand has one finger to a fret, or neighboring fingers on the same fret.
