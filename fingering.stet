@@ -13,6 +13,9 @@ pub data Fingering { strings: List<Touch>, effort: Int }
 // The least that one finger adds to the effort. The search relies on that to skip hard shapes.
 pub const finger_effort = 2
 
+// How much harder than its easiest a shape's fingering may be, when a progression chooses it.
+const extra_effort = 2
+
 data Spot { string: Size, fret: Fret }
 
 // How many spots each finger takes, with the spots in order of fret and then of string.
@@ -61,6 +64,27 @@ pub fn easiest_fingering(stops: [Stop]) -> Fingering? {
   spots = spots_of(stops)
   plan = try easiest_plan(stops, spots, 1, none)
   place_fingers(stops, spots, plan)
+}
+
+// Returns the easiest fingering, and then each other one that a progression may use.
+pub fn allowed_fingerings(stops: [Stop]) -> List<Fingering> {
+  claim result.first() == easiest_fingering(stops)
+  claim every found in result {
+    has_stops(found.strings, stops)
+      and rules.fits_four_fingers(found.strings)
+      and found.effort <= result[0].effort + 2
+  }
+
+  easiest = easiest_fingering(stops) else return []
+  spots = spots_of(stops)
+
+  var allowed: List<Fingering> = [easiest]
+  for plan in plans_within(stops, spots, 1, none, easiest.effort + extra_effort) {
+    other = place_fingers(stops, spots, plan)
+    if other != easiest { allowed.push(other) }
+  }
+
+  allowed
 }
 
 // The fretted strings, in the order that fingers take them.
@@ -165,6 +189,48 @@ fn easiest_plan(stops: [Stop], spots: [Spot], finger: Int, last: (Finger, Spot)?
   }
 
   best
+}
+
+// Like `easiest_plan`, but returns every plan whose effort is at most `limit`.
+fn plans_within(
+  stops: [Stop],
+  spots: [Spot],
+  finger: Int,
+  last: (Finger, Spot)?,
+  limit: Int,
+) -> List<Plan> {
+  require 1 <= finger <= 5
+  proved require are_in_order(spots)
+  decreases 5 - finger
+
+  claim every plan in result { is_plan(stops, spots, finger, plan) and plan.effort <= limit }
+
+  // No finger's effort is negative, so the later ones can't make up for the earlier.
+  if limit < 0 { return [] }
+  if spots.is_empty() { return [Plan { counts: [0; 4], effort: 0 }] }
+  if finger == 5 { return [] }
+
+  first = spots[0]
+  landing = landing_effort(last, finger, first)
+
+  var plans = plans_within(stops, spots, finger + 1, last, limit)
+  for index, spot in spots {
+    invariant count_starts(stops, spots[..index]) == Int(index > 0 and starts_finger(stops, first))
+    invariant every plan in plans { is_plan(stops, spots, finger, plan) and plan.effort <= limit }
+
+    if index > 0 and not joins_barre(stops, first, spot) { break }
+
+    effort = landing + barre_effort(stops, finger, first, spot)
+    rests = plans_within(stops, spots[index + 1..], finger + 1, (finger, first), limit - effort)
+    for rest in rests {
+      var plan = rest
+      plan.counts[finger - 1] = index + 1
+      plan.effort += effort
+      plans.push(plan)
+    }
+  }
+
+  plans
 }
 
 // Whether a finger that lies from `first` to the spot before this one can take this one too.

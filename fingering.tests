@@ -14,9 +14,7 @@ fn stops_of(frets: Str) -> List<Stop> {
 
 fn fingers(frets: Str) -> Text? {
   fingering = try easiest_fingering(stops_of(frets))
-  fingering.strings
-    .map(touch => if touch is :pressed(press) { "{press.finger}" } else { "-" })
-    .join("")
+  samples.fingers(fingering.strings)
 }
 
 // These are the fingerings that chord books give.
@@ -41,6 +39,23 @@ test fingers {
 test "a fifth finger is never used, and nor is a barre over an open or a muted string" {
   expect fingers(each("12345x", "101324", "1x1324")) is none
   expect fingers("111324") == "111324"
+}
+
+fn allowed(frets: Str) -> Text {
+  allowed_fingerings(stops_of(frets))
+    .map(found => "{samples.fingers(found.strings)} {found.effort}")
+    .sorted()
+    .join(", ")
+}
+
+// These were added up by hand.
+test allowed {
+  "000000" => "------ 0"
+  "000003" => "-----1 2, -----2 2, -----3 2, -----4 3"
+  // Fingers 1 and 4 would be 3 harder, and so is any barre here.
+  "022000" => "-12--- 4, -13--- 5, -23--- 4, -24--- 6, -34--- 5"
+  "555555" => "111111 5"
+  "12345x" => ""
 }
 
 // Every way of handing out the fingers that meets the rules, whatever the notes are.
@@ -70,7 +85,7 @@ fn is_in_order(strings: [Touch]) -> Bool {
   presses.sorted_by(press => press.fret).map(press => press.finger).is_sorted()
 }
 
-fn expect_easiest(stops: [Stop]) {
+fn expect_fingerings(stops: [Stop]) {
   all = all_fingerings(stops, [])
   match easiest_fingering(stops) {
     some(found) => {
@@ -80,13 +95,28 @@ fn expect_easiest(stops: [Stop]) {
     }
     none => expect all.is_empty()
   }
+
+  expect_allowed(stops, all.filter(is_in_order))
+}
+
+// Of the fingerings that keep the rules, just those within 2 of the easiest are allowed, each once.
+fn expect_allowed(stops: [Stop], all: [List<Touch>]) {
+  found = allowed_fingerings(stops)
+  expect found.first() == easiest_fingering(stops)
+
+  least = all.map(plain.effort).min() else return
+  wanted = all.filter(strings => plain.effort(strings) <= least + 2)
+  expect found.size == wanted.size
+  for strings in wanted {
+    expect found.has(Fingering { strings, effort: plain.effort(strings) })
+  }
 }
 
 test "five strings get their easiest fingering exactly when some fingering meets the rules" {
   set_time_limit(120s)
   choices = [Stop.muted, :open, :fretted(1), :fretted(2), :fretted(3)]
   for number in 0..5.pow(5) {
-    expect_easiest(List.filled_by(5, s => choices[number / 5.pow(s) % 5]))
+    expect_fingerings(List.filled_by(5, s => choices[number / 5.pow(s) % 5]))
   }
 }
 
@@ -94,14 +124,18 @@ test "five strings get their easiest fingering exactly when some fingering meets
 type Place = Int where -1 <= it <= 6
 
 test "six strings get their easiest fingering, with a wider stretch" (places: [Place; 6]) {
-  expect_easiest(places.map(place => match place {
+  expect_fingerings(places.map(place => match place {
     -1 => Stop.muted
     0 => :open
     else => :fretted(place + 8)
   }))
 }
 
+test "a barre's allowed fingerings are all found, on six strings and more" {
+  expect_fingerings(stops_of(each("133211", "x13331", "x35553", "131211", "310033", "1133311")))
+}
+
 test "the middle finger is skipped when it would have to twist past a barre" {
   expect fingers("111xx1") == "111--3"
-  expect_easiest(stops_of(each("111xx1", "111001", "1111xx1", "111xx12")))
+  expect_fingerings(stops_of(each("111xx1", "111001", "1111xx1", "111xx12")))
 }

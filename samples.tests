@@ -44,3 +44,8 @@ pub fn frets(shape: Shape) -> Text {
     })
     .join("")
 }
+
+// Prints the fingers in the form that `strings` reads.
+pub fn fingers(touches: [Touch]) -> Text {
+  touches.map(touch => if touch is :pressed(press) { "{press.finger}" } else { "-" }).join("")
+}
