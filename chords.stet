@@ -5,6 +5,7 @@ pub module
 import ./names { Chord }
 import ./problem
 import ./ranking
+import ./refinger
 import ./route
 import ./rules
 import ./search
@@ -58,8 +59,9 @@ export fn Chart.shapes(self, name: Str, limit: Int) -> List<Shape> fails Problem
   search.best_shapes(@guitar, names.read_chord(@spellings, name), limit)
 }
 
-// Returns a shape for each name, from among that chord's best `choices`. They have the least cost,
-// which is their penalties plus `smoothness` times the hand's movement. 20 and 2 are good values.
+// Returns a shape for each name, with the frets of one of that chord's best `choices`, and with any
+// fingers that are at most 2 harder. They have the least cost, which is their penalties plus
+// `smoothness` times the hand's movement. 20 and 2 are good values.
 export fn Chart.progression(
   self,
   chords: [Text],
@@ -106,12 +108,20 @@ export fn Chart.progression(
       every found in options[i] { @plays(chords[i], found) }
     }
 
-    shapes = @shapes(name, choices)
+    shapes = @options(name, choices)
     if shapes.is_empty() { fail :unplayable(name) }
     options.push(shapes)
   }
 
   route.smoothest(options, smoothness)
+}
+
+// The shapes that a progression chooses among for one name.
+fn Chart.options(self, name: Str, choices: Int) -> List<Shape> fails Problem {
+  require choices >= 1
+
+  listed = @shapes(name, choices)
+  refinger.with_allowed_fingers(@guitar, names.read_chord(@spellings, name), listed)
 }
 
 spec fn Chart.means(self, name: Str, chord: Chord) -> Bool {

@@ -1,3 +1,4 @@
+import ./exhaustive
 import ./plain
 import ./samples { frets, spellings, standard }
 
@@ -61,6 +62,67 @@ test "a chord of open strings doesn't hide a slide along the neck" {
   expect open_d.progression(["C", "D", "Eb"], 20, 2).map(frets) == ["x3213x", "000000", "111111"]
   expect open_d.progression(["Eb", "D", "D", "C"], 20, 2).map(frets)
     == ["111111", "000000", "000000", "x3213x"]
+}
+
+// Prints each shape's frets, fingers and penalty.
+fn written(shapes: [Shape]) -> Text {
+  shapes.map(one => "{frets(one)} {samples.fingers(one.strings)} ({one.penalty})").join(", ")
+}
+
+test "E Em E holds the full E, and lifts the index finger" {
+  (choices, smoothness) = each((20, 2), (1, 0))
+  expect written(route_of(["E", "Em", "E"], choices, smoothness))
+    == "022100 -231-- (10), 022000 -23--- (8), 022100 -231-- (10)"
+}
+
+test "the same fingers are chosen above a capo" {
+  chart = Chart(Guitar { ..standard(), capo: 2 }, spellings())
+  expect written(chart.progression(["F#", "F#m", "F#"], 20, 2))
+    == "044300 -231-- (10), 044000 -23--- (8), 044300 -231-- (10)"
+}
+
+test "a shape's fingers suit its neighbors" {
+  expect written(route_of(["Am", "Em", "Am"], 20, 2))
+    == "x02210 --231- (12), 022000 -23--- (8), x02210 --231- (12)"
+  expect written(route_of(["Dm7", "G7", "Cmaj7", "A7"], 20, 2))
+    == "xx0211 ---211 (16), 320001 32---1 (12), x32000 -32--- (12), x02020 --2-3- (10)"
+}
+
+test "a fingering may be 2 harder than the easiest, and shows its own penalty" {
+  expect written(route_of(["Am", "F"], 1, 10)) == "x02210 --241- (14), 133211 134211 (18)"
+}
+
+test "a fingering that's 3 harder isn't used, though it would give a lower sum" {
+  found = route_of(["Gm", "A7"], 1, 10)
+  expect written(found) == "310033 21--34 (18), x02020 --2-3- (10)"
+
+  harder = Shape { strings: samples.strings("310033", "21--33"), penalty: 21 }
+  expect plain.penalty(standard(), samples.chord("Gm"), harder.strings) == 21
+  expect 21 + 10 * plain.movement([harder, found[1]]) < 18 + 10 * plain.movement(found)
+}
+
+test "no smoothness is worth a little finger laid across the strings" {
+  open_d = Chart(samples.tuned([38, 45, 50, 54, 57, 62]), spellings())
+  (choices, smoothness) = each((20, 2), (1, 1_000_000))
+  expect written(open_d.progression(["G", "D", "A"], choices, smoothness))
+    == "555555 111111 (15), 000000 ------ (0), 777777 111111 (19)"
+}
+
+test "a chord's own list has each set of frets once, with its easiest fingers" {
+  listed = Chart(standard(), spellings()).shapes("Em", Int.max_value())
+  expect written(listed[..1]) == "022000 -12--- (8)"
+  expect listed.count(one => frets(one) == "022000") == 1
+}
+
+test "a progression of one chord gives the first shape on its list, fingers and all" {
+  chart = Chart(standard(), spellings())
+  smoothness = each(0, 2)
+  for root in ["C", "Db", "D", "Eb", "E", "F", "F#", "G", "Ab", "A", "Bb", "B"] {
+    for spelling in spellings() {
+      name = root + spelling.suffix
+      expect chart.progression([name], 5, smoothness) == chart.shapes(name, 1)
+    }
+  }
 }
 
 test "a progression may be empty, have one chord, or repeat a chord" {
@@ -164,20 +226,40 @@ test "no other route is better in an open tuning, wherever its open chords fall"
   expect_best_route(samples.tuned(pitches), chords, [0, 1, 2, 3, 10, 1_000_000][smoothness])
 }
 
-// Compares a progression with every other choice among each chord's best four shapes.
+// Compares a progression with every other choice among each chord's best four sets of frets, and
+// their allowed fingerings.
 fn expect_best_route(guitar: Guitar, chords: [Text], smoothness: Smoothness) {
   chart = Chart(guitar, spellings())
-  options = chords.map(name => chart.shapes(name, 4))
-  found = chart.progression(chords, 4, smoothness)
-  expect found.size == chords.size
-  for at, each_found in found { expect options[at].has(each_found) }
+  options = chords.map(name => {
+    chord = samples.chord(name)
+    chart.shapes(name, 4).flat_map(listed => exhaustive.allowed_shapes(guitar, chord, listed))
+  })
 
-  penalty = found.sum(one => one.penalty)
-  for number in 0..4.pow(chords.size) {
-    other = List.filled_by(chords.size, at => options[at][number / 4.pow(at) % 4])
-    saved_penalty = penalty - other.sum(one => one.penalty)
-    saved_movement = plain.movement(found) - plain.movement(other)
-    expect saved_penalty + smoothness * saved_movement <= 0
-    if saved_penalty >= 0 { expect saved_movement <= 0 }
+  found = chart.progression(chords, 4, smoothness)
+  expect found.size == chords.size and chart.progression(chords, 4, smoothness) == found
+  for at, each_found in found { expect options[at].has(each_found) }
+  expect_none_better(found, options, smoothness, [])
+}
+
+// Tries each route that begins with `start`, unless it would lose even if the rest of it had the
+// easiest shapes and no movement.
+fn expect_none_better(
+  found: [Shape],
+  options: [List<Shape>],
+  smoothness: Smoothness,
+  start: [Shape],
+) {
+  rest = options[start.size..].sum(shapes => shapes.map(one => one.penalty).min() else 0)
+  saved_penalty = found.sum(one => one.penalty) - start.sum(one => one.penalty) - rest
+  saved_movement = plain.movement(found) - plain.movement(start)
+  may_be_better =
+    saved_penalty + smoothness * saved_movement > 0 or (saved_penalty >= 0 and saved_movement > 0)
+
+  if start.size == options.size {
+    expect not may_be_better
+  } else if may_be_better {
+    for next in options[start.size] {
+      expect_none_better(found, options, smoothness, start + [next])
+    }
   }
 }

@@ -1,8 +1,6 @@
-import ./names { Chord, Spelling }
+import ./exhaustive { all_fingerings, is_in_order, keep_allowed }
 import ./plain
-import ./rules { passes_check }
 import ./samples
-import ./shape { Guitar }
 
 fn stops_of(frets: Str) -> List<Stop> {
   frets.bytes.map(byte => match byte {
@@ -58,33 +56,6 @@ test allowed {
   "12345x" => ""
 }
 
-// Every way of handing out the fingers that meets the rules, whatever the notes are.
-fn all_fingerings(stops: [Stop], done: [Touch]) -> List<List<Touch>> {
-  if done.size == stops.size {
-    return if is_playable(done) { [copy done] } else { [] }
-  }
-
-  touches: List<Touch> = match stops[done.size] {
-    :muted => [:muted]
-    :open => [:open]
-    :fretted(fret) => [1, 2, 3, 4].map(finger => Touch.pressed(Press { fret, finger }))
-  }
-
-  touches.flat_map(touch => all_fingerings(stops, done + [touch]))
-}
-
-fn is_playable(strings: [Touch]) -> Bool {
-  any_notes = Spelling { suffix: "", required: [], optional: List.filled_by(12, i => i) }
-  guitar = Guitar { ..samples.tuned(List.filled(strings.size, 40)), reach: 15 }
-  passes_check(guitar, Chord { root: 0, spelling: any_notes, bass: none }, strings)
-}
-
-// On one fret, a higher-numbered finger is never nearer the thumb's side.
-fn is_in_order(strings: [Touch]) -> Bool {
-  presses = strings.filter_map(touch => if touch is :pressed(press) { press } else { none })
-  presses.sorted_by(press => press.fret).map(press => press.finger).is_sorted()
-}
-
 fn expect_fingerings(stops: [Stop]) {
   all = all_fingerings(stops, [])
   match easiest_fingering(stops) {
@@ -96,16 +67,12 @@ fn expect_fingerings(stops: [Stop]) {
     none => expect all.is_empty()
   }
 
-  expect_allowed(stops, all.filter(is_in_order))
+  expect_allowed(stops, keep_allowed(all))
 }
 
-// Of the fingerings that keep the rules, just those within 2 of the easiest are allowed, each once.
-fn expect_allowed(stops: [Stop], all: [List<Touch>]) {
+fn expect_allowed(stops: [Stop], wanted: [List<Touch>]) {
   found = allowed_fingerings(stops)
   expect found.first() == easiest_fingering(stops)
-
-  least = all.map(plain.effort).min() else return
-  wanted = all.filter(strings => plain.effort(strings) <= least + 2)
   expect found.size == wanted.size
   for strings in wanted {
     expect found.has(Fingering { strings, effort: plain.effort(strings) })

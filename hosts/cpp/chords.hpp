@@ -160,8 +160,9 @@ class Chart {
     return detail::to_shapes(found);
   }
 
-  // Returns a shape for each name, from among that chord's best `choices`. They have the least sum
-  // of their penalties and `smoothness` times the hand's movement.
+  // Returns a shape for each name, with the frets of one of that chord's best `choices`, and with
+  // any fingers that are at most 2 harder. They have the least sum of their penalties and
+  // `smoothness` times the hand's movement.
   std::vector<Shape> progression(const std::vector<std::string> &names, int64_t choices = 20,
                                  int64_t smoothness = 2) const {
     std::vector<chords_Text> lent;

@@ -1,0 +1,54 @@
+// Finds a shape's fingerings by trying every finger on every string.
+
+import ./fingering { Stop }
+import ./names { Chord, Spelling }
+import ./plain
+import ./rules { passes_check }
+import ./samples
+import ./shape { Guitar, Press, Shape, Touch }
+
+// Every way of handing out the fingers that meets the rules, whatever the notes are.
+pub fn all_fingerings(stops: [Stop], done: [Touch]) -> List<List<Touch>> {
+  if done.size == stops.size {
+    return if is_playable(done) { [copy done] } else { [] }
+  }
+
+  touches: List<Touch> = match stops[done.size] {
+    :muted => [:muted]
+    :open => [:open]
+    :fretted(fret) => [1, 2, 3, 4].map(finger => Touch.pressed(Press { fret, finger }))
+  }
+
+  touches.flat_map(touch => all_fingerings(stops, done + [touch]))
+}
+
+fn is_playable(strings: [Touch]) -> Bool {
+  any_notes = Spelling { suffix: "", required: [], optional: List.filled_by(12, i => i) }
+  guitar = Guitar { ..samples.tuned(List.filled(strings.size, 40)), reach: 15 }
+  passes_check(guitar, Chord { root: 0, spelling: any_notes, bass: none }, strings)
+}
+
+// On one fret, a higher-numbered finger is never nearer the thumb's side.
+pub fn is_in_order(strings: [Touch]) -> Bool {
+  presses = strings.filter_map(touch => if touch is :pressed(press) { press } else { none })
+  presses.sorted_by(press => press.fret).map(press => press.finger).is_sorted()
+}
+
+// The fingerings that don't cross, and are at most 2 harder than the easiest that doesn't.
+pub fn keep_allowed(all: [List<Touch>]) -> List<List<Touch>> {
+  in_order = all.filter(is_in_order)
+  least = in_order.map(plain.effort).min() else return []
+  in_order.filter(strings => plain.effort(strings) <= least + 2)
+}
+
+// Each way that a progression may play a shape's frets.
+pub fn allowed_shapes(guitar: Guitar, chord: Chord, listed: Shape) -> List<Shape> {
+  stops = listed.strings.map(touch => match touch {
+    :muted => Stop.muted
+    :open => :open
+    :pressed(press) => :fretted(press.fret)
+  })
+
+  keep_allowed(all_fingerings(stops, []))
+    .map(strings => Shape { strings, penalty: plain.penalty(guitar, chord, strings) })
+}
