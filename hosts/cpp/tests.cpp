@@ -3,6 +3,7 @@
 #include <algorithm>
 #include <cstdio>
 #include <cstdlib>
+#include <ctime>
 #include <future>
 #include <random>
 #include <set>
@@ -151,6 +152,9 @@ static void test_progression() {
   EXPECT(route.size() == 3 && text_of(route[1]) == "xx3[3]2[2]1[1]1[1]");
   EXPECT(chart.progression({}).empty());
 
+  route = chart.progression({"Am", "F"}, 1, 10);
+  EXPECT(text_of(route[0]) == "xo2[2]2[4]1[1]o" && route[0].penalty == 14);
+
   Chart two_strings({{40, 45}}, {{"5", {0, 7}}, {"m", {0, 3, 7}}});
   EXPECT(is_refused(Error::unplayable, "\"Am\"", [&] { two_strings.progression({"E5", "Am"}); }));
   EXPECT(is_refused(Error::bad_name, "\"H\"", [&] { chart.progression({"C", "H"}); }));
@@ -176,6 +180,60 @@ static void test_rules_in_random_tunings() {
     }
   }
   EXPECT(total > 10000);
+}
+
+static bool have_same_frets(const Shape &a, const Shape &b) {
+  return std::equal(a.strings.begin(), a.strings.end(), b.strings.begin(), b.strings.end(),
+                    [](Touch x, Touch y) { return x.kind == y.kind && x.fret == y.fret; });
+}
+
+static void test_progressions_in_random_tunings() {
+  std::mt19937 random(2);
+  auto below = [&](size_t n) { return int(random() % n); };
+  struct Chord { int root, type, bass; std::vector<Shape> listed; };
+  size_t made_harder = 0;
+  for (int round = 0; round < 500; round++) {
+    Guitar guitar{{}, below(6), 1 + below(6), 8 + below(17)};
+    for (int count = 3 + below(6); count > 0; count--) guitar.tuning.push_back(36 + below(30));
+    Chart chart(guitar, spellings);
+    int choices = 1 + below(20);
+
+    std::vector<Chord> song;
+    std::vector<std::string> names;
+    for (int i = 0; i < 8; i++) {
+      int root = below(12), type = below(spellings.size()), bass = below(2) ? below(12) : -1;
+      std::string name = notes[root] + spellings[type].suffix + (bass < 0 ? "" : "/" + notes[bass]);
+      std::vector<Shape> listed = chart.shapes(name, choices);
+      if (listed.empty()) continue;
+      song.push_back({root, type, bass, listed});
+      names.push_back(name);
+    }
+
+    std::vector<Shape> route = chart.progression(names, choices, below(2) ? below(4) : 1000000);
+    EXPECT(route.size() == song.size());
+    for (size_t i = 0; i < song.size(); i++) {
+      const Chord &chord = song[i];
+      expect_right_notes(guitar, route[i], chord.root, spellings[chord.type], chord.bass);
+      expect_playable(guitar, route[i]);
+
+      auto listed = std::find_if(chord.listed.begin(), chord.listed.end(),
+                                 [&](const Shape &one) { return have_same_frets(one, route[i]); });
+      EXPECT(listed != chord.listed.end());
+      EXPECT(listed->penalty <= route[i].penalty && route[i].penalty <= listed->penalty + 2);
+      made_harder += route[i].penalty > listed->penalty;
+    }
+  }
+  EXPECT(made_harder > 100);
+}
+
+// This counts the processor's time, so that a busy machine doesn't fail it.
+static void test_a_song_takes_under_half_a_second() {
+  std::vector<std::string> names;
+  for (int i = 0; i < 200; i++) names.push_back(notes[i * 7 % 12] + spellings[i % 5].suffix);
+  Chart chart(standard, spellings);
+  std::clock_t start = std::clock();
+  EXPECT(chart.progression(names).size() == 200);
+  EXPECT(std::clock() - start < CLOCKS_PER_SEC / 2);
 }
 
 static void test_large_inputs() {
@@ -233,6 +291,8 @@ int main() {
   test_refusals();
   test_progression();
   test_rules_in_random_tunings();
+  test_progressions_in_random_tunings();
+  test_a_song_takes_under_half_a_second();
   test_large_inputs();
   test_threads_share_a_chart();
   test_a_copy_outlives_its_chart_and_thread();
