@@ -78,7 +78,12 @@ export fn Chart.progression(
   }
 
   claim if succeeds {
-    result.size == chords.size and every at in 0..chords.size { @plays(chords[at], result[at]) }
+    result.size == chords.size
+      and every at in 0..chords.size { @plays_as_fingered(chords[at], result[at]) }
+  }
+
+  claim if succeeds {
+    every at in 0..chords.size { @is_nearly_as_easy(chords[at], choices, result[at]) }
   }
 
   claim if succeeds { @offers(chords, choices, result) }
@@ -101,27 +106,22 @@ export fn Chart.progression(
     invariant options.size == at
     invariant every i in 0..at { @is_playable(chords[i]) }
     invariant every i in 0..at {
-      options[i].size > 0 and options[i] == @offered(chords[i], choices)
+      options[i].size > 0
+        and every shape: Shape { options[i].has(shape) == @allows(chords[i], choices, shape) }
     }
 
     invariant every i in 0..at {
-      every found in options[i] { @plays(chords[i], found) }
+      every found in options[i] {
+        @plays_as_fingered(chords[i], found) and @is_nearly_as_easy(chords[i], choices, found)
+      }
     }
 
-    shapes = @options(name, choices)
-    if shapes.is_empty() { fail :unplayable(name) }
-    options.push(shapes)
+    listed = @shapes(name, choices)
+    if listed.is_empty() { fail :unplayable(name) }
+    options.push(refinger.with_allowed_fingers(@guitar, names.read_chord(@spellings, name), listed))
   }
 
   route.smoothest(options, smoothness)
-}
-
-// The shapes that a progression chooses among for one name.
-fn Chart.options(self, name: Str, choices: Int) -> List<Shape> fails Problem {
-  require choices >= 1
-
-  listed = @shapes(name, choices)
-  refinger.with_allowed_fingers(@guitar, names.read_chord(@spellings, name), listed)
 }
 
 spec fn Chart.means(self, name: Str, chord: Chord) -> Bool {
@@ -144,10 +144,28 @@ spec fn Chart.plays(self, name: Str, found: Shape) -> Bool {
   }
 }
 
-// Whether a route has, for each name, one of the shapes that `shapes` gives.
+// The same, for a shape that may have any of its allowed fingerings.
+spec fn Chart.plays_as_fingered(self, name: Str, found: Shape) -> Bool {
+  every chord: Chord {
+    if @means(name, chord) {
+      rules.is_right(@guitar, chord, found.strings)
+        and ranking.is_scored_as_fingered(@guitar, chord, found)
+    }
+  }
+}
+
+// Whether a route has, for each name, one of the shapes that `shapes` gives, with allowed fingers.
 spec fn Chart.offers(self, chords: [Text], choices: Int, shapes: [Shape]) -> Bool {
   shapes.size == chords.size
-    and every at in 0..chords.size { @offered(chords[at], choices).has(shapes[at]) }
+    and every at in 0..chords.size { @allows(chords[at], choices, shapes[at]) }
+}
+
+spec fn Chart.allows(self, name: Str, choices: Int, found: Shape) -> Bool {
+  any listed in @offered(name, choices) { refinger.is_fingering_of(listed, found) }
+}
+
+spec fn Chart.is_nearly_as_easy(self, name: Str, choices: Int, found: Shape) -> Bool {
+  any listed in @offered(name, choices) { refinger.is_nearly_as_easy(listed, found) }
 }
 
 spec fn Chart.offered(self, name: Str, choices: Int) -> List<Shape> {

@@ -1,8 +1,8 @@
 // What a set of frets costs, and what it means to offer the best. The search is proved against it.
-// It takes the fingers' effort from `easiest_fingering`. The rest has its own code and numbers, so
-// a weight has to be changed here, in search.stet and in plain.tests.
+// It takes the fingers' effort from fingering.stet. The rest has its own code and numbers, so a
+// weight has to be changed here, in search.stet and in plain.tests.
 
-import ./fingering { Stop, easiest_fingering, has_stops, stop_of }
+import ./fingering { Stop, allowed_fingerings, easiest_fingering, has_stops, stop_of }
 import ./names { Chord }
 import ./rules
 import ./shape { Guitar, Shape, Touch }
@@ -14,6 +14,16 @@ pub spec fn is_scored(guitar: Guitar, chord: Chord, shape: Shape) -> Bool {
       and easiest_fingering(stops) is some(fingering)
       and shape.strings == fingering.strings
       and shape.penalty == fingering.effort + frets_penalty(guitar, chord, stops)
+  }
+}
+
+// Whether a shape has one of its frets' allowed fingerings, and the right penalty for that one.
+pub spec fn is_scored_as_fingered(guitar: Guitar, chord: Chord, shape: Shape) -> Bool {
+  any stops: List<Stop> {
+    has_stops(shape.strings, stops) and any fingering in allowed_fingerings(stops) {
+      shape.strings == fingering.strings
+        and shape.penalty == fingering.effort + frets_penalty(guitar, chord, stops)
+    }
   }
 }
 
