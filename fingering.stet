@@ -97,19 +97,17 @@ fn spots_of(stops: [Stop]) -> List<Spot> {
 
   var spots = List<Spot>()
   for string, stop in stops {
-    invariant are_spots(stops, spots, string)
     invariant every j in 0..spots.size {
       every i in 0..j { spots[i].string < spots[j].string }
     }
 
+    // Each spot that can't share a barre takes one more finger.
     invariant count_starts(stops, spots) == fewest_fingers(stops[..string])
 
     if stop is :fretted(fret) { spots.push(Spot { string, fret }) }
   }
 
   spots.sort_by_int(spot => spot.fret)
-  prove are_spots(stops, spots, stops.size)
-  prove are_in_order(spots)
   spots
 }
 

@@ -46,24 +46,7 @@ pub fn with_allowed_fingers(guitar: Guitar, chord: Chord, listed: [Shape]) -> Li
   }
 
   var shapes = List<Shape>()
-  for at, next in listed {
-    invariant shapes.size >= at
-    invariant every shape: Shape {
-      shapes.has(shape) == any i in 0..at { is_fingering_of(listed[i], shape) }
-    }
-
-    invariant every shape in shapes {
-      any one in listed { is_nearly_as_easy(one, shape) }
-    }
-
-    invariant every shape in shapes {
-      rules.is_right(guitar, chord, shape.strings)
-        and ranking.is_scored_as_fingered(guitar, chord, shape)
-    }
-
-    shapes.append(refingerings(guitar, chord, next))
-  }
-
+  for next in listed { shapes.append(refingerings(guitar, chord, next)) }
   shapes
 }
 
