@@ -2,7 +2,7 @@
 
 A library for C++ programs. Give it a tuning, a capo position, a player's reach and the notes of
 each chord type. For a chord name it returns ranked shapes with finger numbers, and for a
-progression it picks shapes that need little movement.
+progression it picks shapes and fingers that need little movement.
 
 ```cpp
 #include <cstdio>
@@ -61,15 +61,23 @@ B/D#    frets  x  6  4  4  6  4   fingers - 3 1 1 4 1
 - **Frets** count from the nut, even with a capo. A finger that's on several strings is a barre.
 - **Shapes** are ranked by a penalty for fingers, barres, stretches, high frets, muted strings,
   optional notes left out, and a lowest note that isn't the root or the named bass.
-- **A progression** considers each chord's best `choices` shapes, and has the least sum of penalties
-  and `smoothness` times movement. Movement counts the frets and strings that each finger crosses,
-  the hand's slides, and fingers lifted or put down. Raise `smoothness` to move less. At 0, movement
-  only decides between shapes that are equally easy.
+- **A progression** considers each chord's best `choices` sets of frets. Each may be played with any
+  fingering whose penalty is at most 2 above the one on the chord's list, so E Em E holds the full E
+  and lifts the index finger. A shape comes back with the penalty of the fingers that it shows.
+- **Its route** has the least sum of penalties and `smoothness` times movement. Movement counts the
+  frets and strings that each finger crosses, the hand's slides, and fingers lifted or put down.
+  Raise `smoothness` to move less. At 0, movement only decides between frets and fingerings that are
+  equally easy.
+
+**On a twelve-string, a shape may split a pair,** since each string is on its own. To get by, give a
+tuning of six strings, with just each pair's lower pitch, and press both strings of a pair together.
+A bass from outside the chord may then ring an octave up too.
 
 An ordinary chord's best 20 shapes take under a millisecond on six strings, and under 0.1 s on
-twelve, where a thirteenth with a named bass can take about 1 s. A progression of 10,000 chords takes
-about 2 s, and longer with the square of `choices`. The number of strings has no limit, but the time
-grows exponentially with it: a seven-note chord takes about 1 s on 16 strings, and 10 s on 20.
+twelve, where a thirteenth with a named bass can take about 1 s. On six strings, a progression of
+200 chords takes 0.1 s or so, and one of 10,000 takes 2 to 3 s and about 200 MB. Its time grows with
+the square of `choices`. The number of strings has no limit, but the time grows exponentially with
+it: a seven-note chord takes about 1 s on 16 strings, and 10 s on 20.
 
 ## What's proved
 
@@ -82,27 +90,33 @@ These hold for every tuning, capo, reach and set of spellings. The claims are in
 - **Shapes.** Each shape sounds all the required notes and none outside the chord, and has a named
   bass as its lowest pitch. It needs at most four fingers, with no open or muted string under a
   barre, and stays within the reach, above the capo and on the neck. These rules are in
-  [rules.stet](rules.stet). Each call checks them too, and that check is proved never to fail.
+  [rules.stet](rules.stet), and hold whichever fingers a progression gives. Each call checks them
+  too, and that check is proved never to fail.
 - **Nothing is missed.** If any shape meets those rules, you're offered one. A playable set of frets
   is left out only when you already have as many shapes as you asked for, and none of them has a
   higher penalty than it would get. No set of frets is offered twice.
 - **Ranking.** Shapes come in order of penalty, and there are no more than you asked for. What a
   shape pays for muted strings, high frets, a wide span, notes left out and its lowest note is
-  exactly what [ranking.stet](ranking.stet) says.
+  exactly what [ranking.stet](ranking.stet) says, in a progression too.
 - **Progressions.** One is refused only if a chord is unknown or can't be played, and the error
-  names the first such chord. Otherwise it has one of each chord's offered shapes, in order. No
-  other choice among them has a lower sum, or is as easy with less movement. No slide along the
-  neck is free, even across chords of open strings ([route.stet](route.stet)).
+  names the first such chord. Otherwise it has the frets of one of each chord's offered shapes, in
+  order, with a penalty that's at most 2 above that shape's. No other choice among the offered
+  shapes, and the other fingerings that were found for them, has a lower sum, or is as easy with
+  less movement. No slide along the neck is free, even across chords of open strings
+  ([route.stet](route.stet)).
 
 ### Where the proofs stop
 
 - **The fingers' part of the penalty, and the formula for movement, are only tested.** That
   includes where a shape puts the hand. The proofs above use whatever those give. Both are compared
-  with the plain formulas in [plain.tests](plain.tests). That a shape has its easiest fingers is
-  tested against every fingering that keeps them in order, mostly on five and six strings.
-- **Also only tested:** that shapes with the same penalty keep their order; which reason a bad name
-  or spelling is given, and its words; the C++ wrapper; that a call which runs out of memory frees
-  what it held; and sharing a chart between threads.
+  with the plain formulas in [plain.tests](plain.tests).
+- **It's only tested that no allowed fingering is overlooked,** that a chord's list has the easiest
+  one, and that fingers don't cross on one fret. Those are compared with trying every finger on
+  every string ([exhaustive.tests](exhaustive.tests)), mostly on five and six strings.
+- **Also only tested:** that shapes with the same penalty keep their order; that a progression of
+  one chord gives its first shape; which reason a bad name or spelling is given, and its words; the
+  C++ wrapper; that a call which runs out of memory frees what it held; and sharing a chart between
+  threads.
 - **The proofs cover calls that return.** They say nothing of time, memory or stack. Indexes,
   overflow and the ranges of arguments are checked at run time, and throw `Error::stopped`.
 
