@@ -75,7 +75,7 @@ A bass from outside the chord may then ring an octave up too.
 
 An ordinary chord's best 20 shapes take under a millisecond on six strings, and under 0.1 s on
 twelve, where a thirteenth with a named bass can take about 1 s. On six strings, a progression of
-200 chords takes 0.1 s or so, and one of 10,000 takes 2 to 3 s and about 200 MB. Its time grows with
+200 chords takes 0.1 s or so, and one of 10,000 takes about 3 s and 200 MB. Its time grows with
 the square of `choices`. The number of strings has no limit, but the time grows exponentially with
 it: a seven-note chord takes about 1 s on 16 strings, and 10 s on 20.
 
