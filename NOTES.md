@@ -4,7 +4,8 @@
 None.
 
 ## Rules that must always hold
-Rules 1 to 5 hold whichever fingers a progression gives me.
+Rules 1 to 5 hold whichever fingers a progression or a sheet gives me. On a sheet, they hold at the
+sheet's capo.
 
 1. Every shape sounds all the notes that my chord requires.
 2. No shape sounds a note outside my chord.
@@ -16,6 +17,10 @@ Rules 1 to 5 hold whichever fingers a progression gives me.
 7. A progression gives me a shape for each chord, in order, and no other choice among the same
    frets and their allowed fingerings is both as easy and less movement for my hand.
 8. A progression never gives me a fingering more than 2 harder than the easiest for its frets.
+9. On a sheet, a chord has one shape throughout my song, and no other choice of one candidate for
+   each chord, at that capo, costs less.
+10. When I'm strumming, a chord is marked only if none of its shapes at that capo can be strummed,
+    and I can strum all the rest.
 
 ## Other rules
 - Reach is in frets, counting both ends, so a reach of 4 covers frets 1 to 4. It's the same all
@@ -47,3 +52,30 @@ Rules 1 to 5 hold whichever fingers a progression gives me.
 - A song of 200 chords, on six strings at the default settings, takes under half a second.
 - A slide counts even if it's made while only open strings ring. The hand may start anywhere.
 - A progression doesn't count the move from its last chord back to its first.
+
+### Sheets
+- Names with the same root note, suffix and bass note are one chord, so C#m is Dbm. C and C/C are
+  different, and so are two suffixes that spell the same notes.
+- A sheet has an entry for each different chord, in order of first appearance, with the name as it
+  was first written.
+- A shape can be strummed if at least `strum` strings sound, and every muted string is on the
+  thumb's side of all that sound. `strum` is 4 by default, and 0 turns strumming off.
+- A chord's candidates are the first `choices` sets of frets on its list that can be strummed,
+  however far down they are, with their allowed fingerings. A playable chord that has none keeps its
+  ordinary best `choices`, and is marked "pick this". With strumming off, none is marked.
+- A `strum` above the number of strings is accepted, and marks every chord.
+- The total penalty counts a chord each time that it's played, once through the song. The cost is
+  that plus `smoothness` times the movement.
+- Movement is measured as in a progression. If the song repeats, it's what each further time round
+  adds, so the way back to the start counts, as does a slide across open chords there.
+- Each capo from the chart's to the highest is tried, stopping at the last fret, however high the
+  highest is. One where any chord can't be played is passed over.
+- The sheet has the fewest marked entries, then the least cost, then (only at smoothness 0) the
+  least movement, then the lowest capo. Other ties may go either way, but the same call always gives
+  the same sheet.
+- A number that's out of range is refused first, even for an empty song. That includes a negative
+  `strum`, and a highest capo below the chart's. Next comes the first unknown name. Then, if no capo
+  can play the song, the error names the first chord that's unplayable at the chart's capo.
+- An empty song gives an empty sheet, at the chart's capo.
+- On six strings, at the default settings, 200 chords with eight different ones take under 2 seconds
+  over eight capos. So does a repeating jazz standard with 22 different chords.
