@@ -48,7 +48,9 @@ export fn Chart.shapes(self, name: Str, limit: Int) -> List<Shape> fails Problem
 
   claim (succeeds and result.size > 0) == @is_playable(name)
   claim every chord: Chord {
-    if @means(name, chord) { succeeds and ranking.are_best(@guitar, chord, result, limit) }
+    if @means(name, chord) {
+      succeeds and ranking.are_best(@guitar, chord, 0, result, limit)
+    }
   }
 
   claim if succeeds { result.size <= limit and ranking.are_distinct(result) }

@@ -34,6 +34,11 @@ fn muting(strings: [Touch], s: Size) -> Int {
   if strings[s..].all(touch => touch is :muted) { 9 } else { 15 }
 }
 
+pub fn can_strum(strings: [Touch], strum: Int) -> Bool {
+  from_first = strings[strings.find_where(touch => touch is not :muted) else strings.size..]
+  strum == 0 or (from_first.size >= strum and not from_first.has(:muted))
+}
+
 // The part of the penalty that depends on which fingers are used.
 pub fn effort(strings: [Touch]) -> Int {
   var total = 0, previous: (Int, Int, Int)? = none

@@ -34,10 +34,17 @@ pub spec fn costs_at_least(guitar: Guitar, chord: Chord, stops: List<Stop>, pena
   }
 }
 
-// Whether a list has every playable set of frets, or else is full of shapes that are no worse.
-pub spec fn are_best(guitar: Guitar, chord: Chord, shapes: [Shape], limit: Int) -> Bool {
+// Whether a list has every playable set of frets that suits `strum`, or else is full of shapes that
+// are no worse.
+pub spec fn are_best(
+  guitar: Guitar,
+  chord: Chord,
+  strum: Int,
+  shapes: [Shape],
+  limit: Int,
+) -> Bool {
   every stops: List<Stop> {
-    if can_play(guitar, chord, stops) {
+    if can_play(guitar, chord, strum, stops) {
       (any shape in shapes { has_stops(shape.strings, stops) })
         or (shapes.size == limit
           and every shape in shapes { costs_at_least(guitar, chord, stops, shape.penalty) })
@@ -57,33 +64,45 @@ pub spec fn differ(a: [Touch], b: [Touch]) -> Bool {
 }
 
 // Whether a set of frets meets the rules with any fingers at all.
-pub spec fn can_play(guitar: Guitar, chord: Chord, stops: [Stop]) -> Bool {
+pub spec fn can_play(guitar: Guitar, chord: Chord, strum: Int, stops: [Stop]) -> Bool {
   any strings: List<Touch> {
-    has_stops(strings, stops) and rules.is_right(guitar, chord, strings)
+    has_stops(strings, stops)
+      and rules.is_right(guitar, chord, strings)
+      and rules.suits_strum(strings, strum)
   }
 }
 
 // However the best are ranked, a chord that can be played has one.
-pub proof fn playable_is_offered(guitar: Guitar, chord: Chord, shapes: [Shape], limit: Int) {
-  require are_best(guitar, chord, shapes, limit), limit >= 1
+pub proof fn playable_is_offered(
+  guitar: Guitar,
+  chord: Chord,
+  strum: Int,
+  shapes: [Shape],
+  limit: Int,
+) {
+  require are_best(guitar, chord, strum, shapes, limit), limit >= 1
 
   claim every strings: List<Touch> {
-    if rules.is_right(guitar, chord, strings) { shapes.size > 0 }
+    if rules.is_right(guitar, chord, strings) and rules.suits_strum(strings, strum) {
+      shapes.size > 0
+    }
   } by {
-    has_a_shape(guitar, chord, shapes, limit, strings, strings.map(stop_of))
+    has_a_shape(guitar, chord, strum, shapes, limit, strings, strings.map(stop_of))
   }
 }
 
 proof fn has_a_shape(
   guitar: Guitar,
   chord: Chord,
+  strum: Int,
   shapes: [Shape],
   limit: Int,
   strings: List<Touch>,
   stops: List<Stop>,
 ) {
-  require are_best(guitar, chord, shapes, limit), limit >= 1
+  require are_best(guitar, chord, strum, shapes, limit), limit >= 1
   require has_stops(strings, stops), rules.is_right(guitar, chord, strings)
+  require rules.suits_strum(strings, strum)
 
   claim shapes.size > 0
 }

@@ -62,6 +62,17 @@ pub spec fn is_within_reach(guitar: Guitar, strings: [Touch]) -> Bool {
   }
 }
 
+// **Strumming,** which only a sheet asks for. Enough strings sound, and each muted string is on the
+// thumb's side of all that do. A `strum` of 0 turns this rule off.
+pub spec fn suits_strum(strings: [Touch], strum: Int) -> Bool {
+  strum == 0
+    or (strings.count(touch => touch is not :muted) >= strum and every a in 0..strings.size {
+      every b in 0..strings.size {
+        if strings[a] is :muted and strings[b] is not :muted { a < b }
+      }
+    })
+}
+
 spec fn sounds_as_bass(guitar: Guitar, strings: [Touch], s: Int, bass: Int) -> Bool {
   sounds_note(guitar, strings, s, bass) and every other in 0..strings.size {
     strings[other] is :muted or pitch_of(guitar, strings, s) <= pitch_of(guitar, strings, other)

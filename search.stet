@@ -41,6 +41,8 @@ data Goal {
   // The note that's wanted at the bottom, which is the root unless a bass was named.
   bottom: Note,
   is_bass_named: Bool,
+  // How many strings a strum has to sound, or 0 if any string may be muted.
+  strum: Int,
   // One for each string, and an empty one after the last.
   outlooks: List<Outlook>,
   guitar: ProofOnly<Guitar>,
@@ -69,33 +71,41 @@ data Shortlist {
   cutoff: Int? = none,
 }
 
-// Returns the best `limit` shapes, or all of them if there are fewer.
-pub fn best_shapes(guitar: Guitar, chord: Chord, limit: Int) -> List<Shape> {
-  require limit >= 1
+// Returns the best `limit` shapes, or all of them if there are fewer. With a `strum`, it passes
+// over those that can't be strummed, and the rest keep their order.
+pub fn best_shapes(guitar: Guitar, chord: Chord, limit: Int, strum: Int = 0) -> List<Shape> {
+  require limit >= 1, strum >= 0
 
   claim every shape in result { rules.is_right(guitar, chord, shape.strings) }
+  claim every shape in result { rules.suits_strum(shape.strings, strum) }
   claim every shape in result { ranking.is_scored(guitar, chord, shape) }
-  claim ranking.are_best(guitar, chord, result, limit)
+  claim ranking.are_best(guitar, chord, strum, result, limit)
   claim every strings: List<Touch> {
-    if rules.is_right(guitar, chord, strings) { result.size > 0 }
+    if rules.is_right(guitar, chord, strings) and rules.suits_strum(strings, strum) {
+      result.size > 0
+    }
   }
 
   claim ranking.are_distinct(result)
   claim result.size <= limit
   claim every i in 1..result.size { result[i - 1].penalty <= result[i].penalty }
 
+  if strum > guitar.tuning.size { return [] }
+
   var shortlist = Shortlist { limit }, stops = List<Stop>()
-  goal = goal_for(guitar, chord)
+  goal = goal_for(guitar, chord, strum)
   explore(goal, Draft {}, edit stops, edit shortlist)
   spec untrimmed = shortlist
   shortlist.trim()
 
   proof stays_covered(goal, untrimmed, shortlist)
   prove every wanted: List<Stop> {
-    if ranking.can_play(guitar, chord, wanted) { shortlist.covers(goal, wanted) }
+    if ranking.can_play(guitar, chord, strum, wanted) { shortlist.covers(goal, wanted) }
   } by {
     prove every strings: List<Touch> {
-      if has_stops(strings, wanted) and rules.is_right(guitar, chord, strings) {
+      if has_stops(strings, wanted)
+          and rules.is_right(guitar, chord, strings)
+          and rules.suits_strum(strings, strum) {
         leads_to(goal, [], wanted)
       }
     } by {
@@ -103,7 +113,7 @@ pub fn best_shapes(guitar: Guitar, chord: Chord, limit: Int) -> List<Shape> {
     }
   }
 
-  proof ranking.playable_is_offered(guitar, chord, shortlist.shapes, limit)
+  proof ranking.playable_is_offered(guitar, chord, strum, shortlist.shapes, limit)
 
   // So the check below never fails. It's cheap, and still guards a build that skips the proofs.
   prove every shape in shortlist.shapes { rules.is_right(guitar, chord, shape.strings) }
@@ -114,8 +124,9 @@ pub fn best_shapes(guitar: Guitar, chord: Chord, limit: Int) -> List<Shape> {
   shortlist.shapes
 }
 
-fn goal_for(guitar: Guitar, chord: Chord) -> Goal {
-  claim result.guitar == guitar and result.chord == chord and result.is_valid()
+fn goal_for(guitar: Guitar, chord: Chord, strum: Int) -> Goal {
+  claim result.guitar == guitar and result.chord == chord and result.strum == strum
+  claim result.is_valid()
 
   required = notes_above(chord.root, chord.spelling.required)
   optional = notes_above(chord.root, chord.spelling.optional)
@@ -144,6 +155,7 @@ fn goal_for(guitar: Guitar, chord: Chord) -> Goal {
     spelled,
     bottom: chord.bass else chord.root,
     is_bass_named: chord.bass is not none,
+    strum,
     outlooks,
     guitar: proof_only(guitar),
     chord: proof_only(chord),
@@ -314,9 +326,12 @@ fn explore(goal: Goal, draft: Draft, edit stops: List<Stop>, edit shortlist: Sho
 
   proof muting_is_summed(goal, draft, stops)
   proof longer_start(stops, :muted)
-  stops.push(:muted)
-  explore(goal, draft.muted(), edit stops, edit shortlist)
-  _ = stops.pop()
+  if draft.can_mute(goal, strings_left) {
+    stops.push(:muted)
+    explore(goal, draft.muted(), edit stops, edit shortlist)
+    _ = stops.pop()
+  }
+
   prove every wanted: List<Stop> {
     if leads_to(goal, old stops, wanted) { shortlist.covers(goal, wanted) }
   } by {
@@ -373,6 +388,11 @@ fn Draft.sounding(self, goal: Goal, earlier: [Stop], choice: Choice) -> Draft? {
 
   next.muted_since_sound = 0
   next
+}
+
+// A strum can skip strings only before the first that sounds, and while enough are left.
+fn Draft.can_mute(self, goal: Goal, strings_left: Size) -> Bool {
+  goal.strum == 0 or (@lowest_pitch is none and strings_left > goal.strum)
 }
 
 fn Draft.muted(self) -> Draft {

@@ -87,6 +87,18 @@ test "a chord that can't be played has no shapes" {
   expect best(Guitar { ..tuned([48, 48, 48]), reach: 7 }, "C/E") is none
 }
 
+test "a strum passes over shapes that are too thin, or that mute a string in its path" {
+  dadgad = tuned([38, 45, 50, 55, 57, 62])
+  expect best_shapes(dadgad, chord("G"), 1, strum: 3).map(frets) == ["xxx020"]
+  expect best_shapes(dadgad, chord("G"), 1, strum: 4).map(frets) == ["550450"]
+  expect best_shapes(standard(), chord("F5"), 1, strum: 6).is_empty()
+
+  all = best_shapes(standard(), chord("C"), Int.max_value())
+  strummed = best_shapes(standard(), chord("C"), Int.max_value(), strum: 1)
+  expect all.map(frets).has("x320x0") and not strummed.map(frets).has("x320x0")
+  expect strummed == all.filter(shape => plain.can_strum(shape.strings, 1))
+}
+
 // A shape without its fingers, with -1 for a muted string and 0 for an open one.
 fn pattern(strings: [Touch]) -> List<Int> {
   strings.map(touch => match touch {
@@ -122,6 +134,13 @@ fn expect_plain_answer(guitar: Guitar, wanted: Chord) -> Int {
 
   for limit in [1, 2, 3, 10] {
     expect best_shapes(guitar, wanted, limit) == all.first_items(limit)
+  }
+
+  for strum in 1..=guitar.tuning.size + 1 {
+    strummed = all.filter(shape => plain.can_strum(shape.strings, strum))
+    for limit in [1, 3, Int.max_value()] {
+      expect best_shapes(guitar, wanted, limit, strum) == strummed.first_items(limit)
+    }
   }
 
   all.size
