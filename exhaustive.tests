@@ -1,4 +1,5 @@
-// Finds a shape's fingerings by trying every finger on every string.
+// Finds a shape's fingerings by trying every finger on every string, and a song's cost by trying
+// every choice of shapes.
 
 import ./fingering { Stop }
 import ./names { Chord, Spelling }
@@ -51,4 +52,22 @@ pub fn allowed_shapes(guitar: Guitar, chord: Chord, listed: Shape) -> List<Shape
 
   keep_allowed(all_fingerings(stops, []))
     .map(strings => Shape { strings, penalty: plain.penalty(guitar, chord, strings) })
+}
+
+// Tries every way to give each chord one of its options, where the first few have `start`.
+pub fn least_song_cost(
+  options: [List<Shape>],
+  places: [Size],
+  repeats: Bool,
+  smoothness: Int,
+  start: [Shape],
+) -> (Int, Int) {
+  if start.size == options.size {
+    return plain.song_cost(places.map(chord => start[chord]), repeats, smoothness)
+  }
+
+  options[start.size]
+      .map(next => least_song_cost(options, places, repeats, smoothness, start + [next]))
+      .min()
+    else panic("each chord has an option")
 }

@@ -53,16 +53,19 @@ pub fn movement(from: Hand, to: Hand) -> Int {
     result >= (end - start).abs()
   }
 
-  var total = 0
-  if from.position is some(old_fret) and to.position is some(new_fret) {
-    total = shift_cost * (new_fret - old_fret).abs()
-  }
-
+  var total = slide(from, to)
   for finger in 0..4 {
     total += finger_movement(from.fingers[finger], to.fingers[finger])
   }
 
   total
+}
+
+// The part of the movement that's the whole hand's.
+pub fn slide(from: Hand, to: Hand) -> Int {
+  old_fret = from.position else return 0
+  new_fret = to.position else return 0
+  shift_cost * (new_fret - old_fret).abs()
 }
 
 fn finger_movement(from: Placement?, to: Placement?) -> Int {

@@ -77,6 +77,17 @@ pub fn movement(route: [Shape]) -> Int {
   total
 }
 
+// If a song repeats, this is what a third time round adds.
+pub fn song_movement(route: [Shape], repeats: Bool) -> Int {
+  if repeats { movement(route + route + route) - movement(route + route) } else { movement(route) }
+}
+
+// A song's cost, and then what decides a tie.
+pub fn song_cost(route: [Shape], repeats: Bool, smoothness: Int) -> (Int, Int) {
+  moved = song_movement(route, repeats)
+  (route.sum(shape => shape.penalty) + smoothness * moved, if smoothness == 0 { moved } else { 0 })
+}
+
 fn fingers_moved(from: [Touch], to: [Touch]) -> Int {
   var total = 0
   for finger in 1..=4 {

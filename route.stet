@@ -103,7 +103,7 @@ pub fn smoothest(options: [List<Shape>], smoothness: Smoothness) -> List<Shape> 
 }
 
 // The shapes that have the least penalty.
-fn easiest_of(shapes: List<Shape>) -> List<Shape> {
+pub fn easiest_of(shapes: List<Shape>) -> List<Shape> {
   claim if shapes.size > 0 { result.size > 0 }
   claim every shape in result {
     shapes.has(shape) and every other in shapes { shape.penalty <= other.penalty }
