@@ -10,7 +10,9 @@ import ./route
 import ./rules
 import ./search
 import ./shape
+import ./sheet
 
+pub type Entry = sheet.Entry
 pub type Finger = shape.Finger
 pub type Fret = shape.Fret
 pub type Guitar = shape.Guitar
@@ -19,6 +21,8 @@ pub type Pitch = shape.Pitch
 pub type Press = shape.Press
 pub type Problem = problem.Problem
 pub type Shape = shape.Shape
+pub type Sheet = sheet.Sheet
+pub type SheetOptions = sheet.SheetOptions
 pub type Smoothness = route.Smoothness
 pub type Spelling = names.Spelling
 pub type Touch = shape.Touch
@@ -124,6 +128,15 @@ export fn Chart.progression(
   }
 
   route.smoothest(options, smoothness)
+}
+
+// Returns a place for the capo, and one shape for each of a song's different chords. It has the
+// fewest chords that can't be strummed, and then the least cost, as a progression measures that.
+export fn Chart.sheet(self, chords: [Text], options: SheetOptions) -> Sheet fails Problem {
+  require options.choices >= 1, options.strum >= 0
+  require (options.highest_capo else @guitar.capo) >= @guitar.capo
+
+  sheet.best_sheet(@guitar, @spellings, chords, options)
 }
 
 spec fn Chart.means(self, name: Str, chord: Chord) -> Bool {
