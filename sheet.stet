@@ -56,7 +56,7 @@ pub fn best_sheet(
 
   var best: Sheet? = none
   for capo in guitar.capo..min(options.highest_capo else guitar.capo, guitar.last_fret) + 1 {
-    next = sheet_at(Guitar { ..guitar, capo }, chords, places, options) else continue
+    next = sheet_at(Guitar { ..copy guitar, capo }, chords, places, options) else continue
     if best is not some(known) or rank(next, options) < rank(known, options) { best = next }
   }
 

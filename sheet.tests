@@ -1,4 +1,6 @@
-import ./chords { Chart }
+import ./chords { Chart, Pitch }
+import ./exhaustive
+import ./plain
 import ./samples { frets, standard, tuned }
 
 // The samples have all of the demo's other types that these songs use.
@@ -134,4 +136,105 @@ test "a jazz standard with 22 different chords gets its least cost" {
   )
 
   expect sheet.entries.size == 22 and sheet.penalty + 2 * sheet.movement == 1032
+}
+
+// A chord's candidates, taken from its whole list, and whether it's marked.
+fn plain_candidates(guitar: Guitar, name: Str, options: SheetOptions) -> (List<Shape>, Bool) {
+  all = chart_for(guitar).shapes(name, Int.max_value())
+  strummed = all.filter(shape => plain.can_strum(shape.strings, options.strum))
+  listed = if strummed.is_empty() { all } else { strummed }
+  shapes = listed.first_items(options.choices)
+    .flat_map(one => exhaustive.allowed_shapes(guitar, samples.chord(name), one))
+  (shapes, strummed.is_empty())
+}
+
+// Compares a sheet with every choice of candidates at every capo. Each chord has just one name.
+fn expect_best_sheet(guitar: Guitar, song: [Text], options: SheetOptions) {
+  different = Set.of(song).keys()
+  places: List<Size> = song.map(name => different.find(name) else panic("it's in the song"))
+
+  var ranks = List<(Int, (Int, Int), Int)>()
+  for capo in guitar.capo..=guitar.last_fret {
+    if capo > (options.highest_capo else guitar.capo) { break }
+    all = different.map(name => plain_candidates(Guitar { ..guitar, capo }, name, options))
+    if all.any(one => one.0.is_empty()) { continue }
+    cost = exhaustive.least_song_cost(
+      all.map(one => one.0),
+      places,
+      options.repeats,
+      options.smoothness,
+      [],
+    )
+    ranks.push((all.count(one => one.1), cost, capo))
+  }
+
+  chart = chart_for(guitar)
+  (_, cost, capo) = ranks.min() else {
+    first = song.filter(name => chart.shapes(name, 1).is_empty())[0]
+    expect chart.sheet(song, options) fails :unplayable(first)
+    return
+  }
+
+  sheet = chart.sheet(song, options)
+  expect sheet.capo == capo and sheet.places == places and chart.sheet(song, options) == sheet
+  expect sheet.entries.map(entry => entry.name) == different
+  for entry in sheet.entries {
+    (shapes, is_marked) = plain_candidates(Guitar { ..guitar, capo }, entry.name, options)
+    expect shapes.has(entry.shape) and entry.is_marked == is_marked
+  }
+
+  played = places.map(place => sheet.entries[place].shape)
+  expect plain.song_cost(played, options.repeats, options.smoothness) == cost
+  expect sheet.penalty == played.sum(shape => shape.penalty)
+  expect sheet.movement == plain.song_movement(played, options.repeats)
+}
+
+type Sample = Int where 0 <= it < 4
+type Samples = List<Sample> where it.size <= 8
+
+test "no other capo or choice of candidates makes a better sheet" (
+  picks: Samples,
+  guitar_picks: [Sample; 4],
+  option_picks: [Sample; 4],
+  repeats: Bool,
+) {
+  set_time_limit(120s)
+
+  // Each comes with chords that its open strings sound, with or without a capo.
+  tunings: List<(List<Pitch>, List<Text>)> = [
+    ([38, 45, 50, 54, 57], ["D", "D5", "G", "E"]),
+    ([40, 45, 50, 55, 59], ["Em", "G", "F5", "Am/F#"]),
+    ([67, 60, 64, 69], ["Am7", "C", "Bb", "Bm"]),
+    ([40, 47, 52], ["E5", "F#5", "A5/E", "C"]),
+  ]
+
+  [tuning, capo, frets_left, reach] = guitar_picks
+  (pitches, known) = tunings[tuning]
+  guitar = Guitar {
+    tuning: pitches,
+    capo: capo / 2,
+    last_fret: 2 + 3 * frets_left,
+    reach: reach + 1,
+  }
+
+  [choices, smoothness, strum, extra_capos] = option_picks
+  expect_best_sheet(guitar, picks.map(pick => known[pick]), SheetOptions {
+    choices: 1 + choices,
+    smoothness: [0, 1, 2, 1_000_000][smoothness],
+    strum: [4, 0, 3, 5][strum],
+    repeats,
+    highest_capo: guitar.capo + extra_capos,
+  })
+}
+
+test "at smoothness 0, movement decides between capos that are equally easy" {
+  for first in ["C", "Db", "D", "Eb", "E", "F", "F#", "G", "Ab", "A", "Bb", "B"] {
+    for song in [[first + "5", "Am"], [first + "7", "G5"]] {
+      expect_best_sheet(tuned([50, 55, 59, 64]), song, SheetOptions {
+        choices: 2,
+        smoothness: 0,
+        highest_capo: 5,
+      })
+    }
+  }
 }
