@@ -4,6 +4,7 @@
 
 #include <cstdint>
 #include <memory>
+#include <optional>
 #include <stdexcept>
 #include <string>
 #include <string_view>
@@ -40,12 +41,35 @@ struct Shape {
   int64_t penalty;             // Lower is better.
 };
 
+struct SheetOptions {
+  int64_t choices = 20;    // How many sets of frets are considered for each chord.
+  int64_t smoothness = 2;  // How many points of penalty one unit of movement is worth.
+  int64_t strum = 4;       // How many strings have to sound. 0 turns strumming off.
+  bool repeats = false;    // Whether the song goes round again.
+  std::optional<int64_t> highest_capo = {};  // Without one, only the chart's own capo is tried.
+};
+
+// One of a song's different chords.
+struct Entry {
+  std::string name;  // As it was first written.
+  Shape shape;
+  bool is_marked;  // Whether to say "pick this", because none of its shapes can be strummed.
+};
+
+struct Sheet {
+  int64_t capo;
+  std::vector<Entry> entries;  // In order of first appearance.
+  std::vector<size_t> places;  // Which entry is played at each place in the song.
+  int64_t penalty;             // Each chord counts every time that it's played.
+  int64_t movement;            // If the song repeats, this is what each further time round adds.
+};
+
 // Why a call gave no answer. The chart is still usable.
 struct Error : std::runtime_error {
   enum Kind {
     bad_spelling,
     bad_name,
-    unplayable,  // A progression has a chord with no shape.
+    unplayable,  // A progression has a chord with no shape, or no capo can play a sheet's song.
     // A number was out of range, text wasn't UTF-8, memory ran out or the library has a bug. Its
     // message is for the programmer.
     stopped,
@@ -99,23 +123,44 @@ inline chords_IntList lend(const std::vector<int64_t> &numbers) {
 
 inline chords_Text lend(const std::string &text) { return {text.data(), text.size(), 0}; }
 
+inline std::vector<chords_Text> lend(const std::vector<std::string> &names) {
+  std::vector<chords_Text> lent;
+  for (const std::string &name : names) lent.push_back(lend(name));
+  return lent;
+}
+
 inline Touch to_touch(const chords_Touch &touch) {
   if (touch.kind == chords_Touch_muted) return {Touch::muted};
   if (touch.kind == chords_Touch_open) return {Touch::open};
   return {Touch::pressed, int(touch.pressed.fret), int(touch.pressed.finger)};
 }
 
+inline Shape to_shape(const chords_Shape &from) {
+  Shape shape{{}, from.penalty};
+  for (size_t s = 0; s < from.strings.size; s++) {
+    shape.strings.push_back(to_touch(from.strings.data[s]));
+  }
+  return shape;
+}
+
 inline std::vector<Shape> to_shapes(const chords_ShapeListOrProblem &answer) {
   if (answer.kind == chords_ShapeListOrProblem_failed) refuse(answer.failed);
   std::vector<Shape> shapes;
-  for (size_t i = 0; i < answer.ok.size; i++) {
-    const chords_Shape &from = answer.ok.data[i];
-    Shape &shape = shapes.emplace_back(Shape{{}, from.penalty});
-    for (size_t s = 0; s < from.strings.size; s++) {
-      shape.strings.push_back(to_touch(from.strings.data[s]));
-    }
-  }
+  for (size_t i = 0; i < answer.ok.size; i++) shapes.push_back(to_shape(answer.ok.data[i]));
   return shapes;
+}
+
+inline Sheet to_sheet(const chords_SheetOrProblem &answer) {
+  if (answer.kind == chords_SheetOrProblem_failed) refuse(answer.failed);
+  const chords_Sheet &from = answer.ok;
+  Sheet sheet{from.capo, {}, {}, from.penalty, from.movement};
+  for (size_t i = 0; i < from.entries.size; i++) {
+    const chords_Entry &entry = from.entries.data[i];
+    sheet.entries.push_back(
+        {std::string(entry.name.data, entry.name.size), to_shape(entry.shape), entry.is_marked});
+  }
+  sheet.places.assign(from.places.data, from.places.data + from.places.size);
+  return sheet;
 }
 
 }  // namespace detail
@@ -165,14 +210,31 @@ class Chart {
   // `smoothness` times the hand's movement.
   std::vector<Shape> progression(const std::vector<std::string> &names, int64_t choices = 20,
                                  int64_t smoothness = 2) const {
-    std::vector<chords_Text> lent;
-    for (const std::string &name : names) lent.push_back(detail::lend(name));
-
+    std::vector<chords_Text> lent = detail::lend(names);
     detail::Heap heap;
     chords_ShapeListOrProblem found;
     detail::check(chords_try_Chart_progression(heap.get(), handle(), {lent.data(), lent.size()},
                                                choices, smoothness, &found));
     return detail::to_shapes(found);
+  }
+
+  // Returns a place for the capo, and one shape for each of a song's different chords. It has the
+  // fewest chords that can't be strummed, and then the least sum of its penalty and `smoothness`
+  // times its movement.
+  Sheet sheet(const std::vector<std::string> &names, const SheetOptions &options = {}) const {
+    chords_SheetOptions lent_options{};
+    lent_options.choices = options.choices;
+    lent_options.smoothness = options.smoothness;
+    lent_options.strum = options.strum;
+    lent_options.repeats = options.repeats;
+    if (options.highest_capo) lent_options.highest_capo = {true, *options.highest_capo};
+
+    std::vector<chords_Text> lent = detail::lend(names);
+    detail::Heap heap;
+    chords_SheetOrProblem found;
+    detail::check(chords_try_Chart_sheet(heap.get(), handle(), {lent.data(), lent.size()},
+                                         &lent_options, &found));
+    return detail::to_sheet(found);
   }
 
  private:

@@ -68,6 +68,8 @@ static void test_every_call_wherever_it_stops() {
   expect_no_leak([&] { chart.progression({"C", "G7", "C"}); });
   expect_no_leak([&] { chart.progression({"C", "G7", "H"}); });
   expect_no_leak([&] { two_strings.progression({"C"}); });
+  expect_no_leak([&] { chart.sheet({"C", "G7", "C"}, {2, 2, 4, true, 1}); });
+  expect_no_leak([&] { two_strings.sheet({"C"}); });
   EXPECT(chart.shapes("C")[0].penalty == 14);
 }
 

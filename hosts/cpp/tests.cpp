@@ -14,6 +14,8 @@ using chords::Chart;
 using chords::Error;
 using chords::Guitar;
 using chords::Shape;
+using chords::Sheet;
+using chords::SheetOptions;
 using chords::Spelling;
 using chords::Touch;
 
@@ -236,6 +238,46 @@ static void test_a_song_takes_under_half_a_second() {
   EXPECT(std::clock() - start < CLOCKS_PER_SEC / 2);
 }
 
+// Each of these needs one of a sheet's options, or one part of its answer, to cross intact.
+static void test_sheet() {
+  Chart chart(standard, spellings);
+  std::vector<std::string> song{"G", "D", "Em", "C", "G", "D", "B#"};
+  Sheet sheet = chart.sheet(song);
+  EXPECT(sheet.capo == 0 && sheet.penalty == 104 && sheet.movement == 43);
+  EXPECT(sheet.entries.size() == 4 && sheet.places == std::vector<size_t>({0, 1, 2, 3, 0, 1, 3}));
+  EXPECT(sheet.entries[3].name == "C" && !sheet.entries[3].is_marked);
+  EXPECT(text_of(sheet.entries[3].shape) == "x3[3]2[2]o1[1]o");
+  EXPECT(sheet.entries[3].shape.penalty == 14);
+
+  EXPECT(text_of(chart.sheet({"Am", "F", "C"}).entries[1].shape) == "xx3[3]2[2]1[1]1[1]");
+  EXPECT(chart.sheet({"Am", "F", "C"}, {1, 2}).entries[1].shape.penalty == 18);
+  EXPECT(chart.sheet({"Am", "F", "C"}, {20, 0}).entries[1].shape.penalty == 18);
+  EXPECT(chart.sheet(song, {20, 2, 0}).penalty == 128);
+  EXPECT(chart.sheet(song, {20, 2, 7}).entries[0].is_marked);
+  EXPECT(chart.sheet({"Em", "C", "G", "D"}).movement == 20);
+  EXPECT(chart.sheet({"Em", "C", "G", "D"}, {20, 2, 4, true}).movement == 24);
+  EXPECT(chart.sheet({"Eb", "Ab", "Cm", "Bb"}).capo == 0);
+  EXPECT(chart.sheet({"Eb", "Ab", "Cm", "Bb"}, {20, 2, 4, false, 7}).capo == 3);
+
+  Sheet empty = Chart({standard.tuning, 2}, spellings).sheet({});
+  EXPECT(empty.capo == 2 && empty.entries.empty() && empty.places.empty());
+}
+
+static void test_sheet_refusals() {
+  Chart chart({standard.tuning, 2, 1, 2}, spellings);
+  EXPECT(is_refused(Error::unplayable, "\"F\"", [&] { chart.sheet({"F#m", "F"}); }));
+  EXPECT(is_refused(Error::bad_name, "\"H\"", [&] { chart.sheet({"F", "H"}); }));
+
+  auto with = [&](SheetOptions options) { return [=] { chart.sheet({}, options); }; };
+  EXPECT(is_refused(Error::stopped, "choices >= 1", with({0})));
+  EXPECT(is_refused(Error::stopped, "Smoothness", with({20, -1})));
+  EXPECT(is_refused(Error::stopped, "strum >= 0", with({20, 2, -1})));
+  EXPECT(is_refused(Error::stopped, "highest_capo", with({20, 2, 4, false, 1})));
+  EXPECT(is_refused(Error::stopped, "highest_capo", with({20, 2, 4, false, 0})));
+  EXPECT(chart.sheet({"F#m"}, {20, 2, 4, false, 2}).capo == 2);
+  EXPECT(chart.sheet({"F#m"}, {20, 2, 4, false, INT64_MAX}).capo == 2);
+}
+
 static void test_large_inputs() {
   const Spelling &thirteenth = spellings.back();
   Guitar twelve_strings{{52, 40, 57, 45, 62, 50, 67, 55, 59, 59, 64, 64}, 0, 5, 24};
@@ -268,6 +310,9 @@ static void test_threads_share_a_chart() {
     std::string all;
     for (const std::string &root : notes) {
       for (const Shape &shape : chart.shapes(root + "7", 100)) all += text_of(shape);
+      for (const chords::Entry &entry : chart.sheet({root, "G7", "Am", root}).entries) {
+        all += text_of(entry.shape);
+      }
       EXPECT(is_refused(Error::stopped, "limit >= 1", [&] { chart.shapes(root, 0); }));
     }
     return all;
@@ -293,6 +338,8 @@ int main() {
   test_rules_in_random_tunings();
   test_progressions_in_random_tunings();
   test_a_song_takes_under_half_a_second();
+  test_sheet();
+  test_sheet_refusals();
   test_large_inputs();
   test_threads_share_a_chart();
   test_a_copy_outlives_its_chart_and_thread();
