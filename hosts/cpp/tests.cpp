@@ -5,8 +5,10 @@
 #include <cstdlib>
 #include <ctime>
 #include <future>
+#include <iterator>
 #include <random>
 #include <set>
+#include <sstream>
 
 #include "chords.hpp"
 
@@ -278,6 +280,64 @@ static void test_sheet_refusals() {
   EXPECT(chart.sheet({"F#m"}, {20, 2, 4, false, INT64_MAX}).capo == 2);
 }
 
+static std::vector<std::string> words_of(const std::string &text) {
+  std::istringstream stream(text);
+  return {std::istream_iterator<std::string>(stream), {}};
+}
+
+static Sheet sheet_within_two_seconds(const Chart &chart, const std::vector<std::string> &song,
+                                      const SheetOptions &options) {
+  std::clock_t start = std::clock();
+  Sheet sheet = chart.sheet(song, options);
+  EXPECT(std::clock() - start < 2 * CLOCKS_PER_SEC);
+  return sheet;
+}
+
+static void test_a_sheet_takes_under_two_seconds() {
+  std::vector<Spelling> more = spellings;
+  more.insert(more.end(), {{"maj7", {0, 4, 11}, {7}}, {"m7b5", {0, 3, 6, 10}}, {"dim", {0, 3, 6}},
+                           {"aug", {0, 4, 8}}, {"5", {0, 7}}, {"6", {0, 4, 9}, {7}}});
+
+  // In a random order, each chord is next to every other. The open strings can sound all of the last
+  // song's chords.
+  const std::pair<Guitar, const char *> songs[] = {
+      {standard, "G D Em C Am Bm D7 B7"},
+      {standard, "Eb Abmaj7 Cm7 Bb13 Fm7 G7 Db6/9 Gm7b5"},
+      {{{38, 45, 50, 54, 57, 62}}, "D G A Bm Em F#m E7 C"},
+      {standard, "Em7/E Em7/A Em7/D G/D G/A G6 G6/D G6/A"},
+  };
+
+  std::mt19937 random(3);
+  for (const auto &[guitar, text] : songs) {
+    std::vector<std::string> different = words_of(text), song;
+    for (int i = 0; i < 200; i++) song.push_back(different[random() % 8]);
+    Sheet sheet = sheet_within_two_seconds(Chart(guitar, more), song, {20, 2, 4, false, 7});
+    EXPECT(sheet.entries.size() == 8 && sheet.places.size() == 200);
+  }
+
+  std::vector<std::string> jazz = words_of(
+      "Fm7 Bbm7 Eb7 Abmaj7 Dbmaj7 Dm7 G7 Cmaj7 Cm7 Fm7 Bb7 Ebmaj7 Abmaj7 Am7 D7 Gmaj7 F#m7 B7 "
+      "Emaj7 Caug Fm7 Bbm7 Eb7 Abmaj7 Dbmaj7 Dbm7 Cm7 Bdim Bbm7 Eb7 Abmaj7 Gm7b5 C7");
+  Sheet sheet = sheet_within_two_seconds(Chart(standard, more), jazz, {20, 2, 4, true});
+  EXPECT(sheet.entries.size() == 22 && sheet.penalty + 2 * sheet.movement == 1032);
+  sheet = sheet_within_two_seconds(Chart(standard, more), jazz, {20, 2, 4, true, 7});
+  EXPECT(sheet.penalty + 2 * sheet.movement <= 1032);
+}
+
+static void test_a_large_sheet() {
+  std::vector<std::string> names;
+  for (int i = 0; i < 100000; i++) names.push_back(notes[i * 7 % 12] + spellings[i % 5].suffix);
+  Sheet sheet = Chart(standard, spellings).sheet(names, {20, 1000000, 4, true, INT64_MAX});
+  EXPECT(sheet.entries.size() == 60 && sheet.places.size() == names.size());
+
+  Guitar at_capo{standard.tuning, sheet.capo};
+  for (int i = 0; i < 100000; i++) EXPECT(sheet.places[i] == size_t(i % 60));
+  for (int i = 0; i < 60; i++) {
+    expect_right_notes(at_capo, sheet.entries[i].shape, i * 7 % 12, spellings[i % 5], -1);
+    expect_playable(at_capo, sheet.entries[i].shape);
+  }
+}
+
 static void test_large_inputs() {
   const Spelling &thirteenth = spellings.back();
   Guitar twelve_strings{{52, 40, 57, 45, 62, 50, 67, 55, 59, 59, 64, 64}, 0, 5, 24};
@@ -340,6 +400,8 @@ int main() {
   test_a_song_takes_under_half_a_second();
   test_sheet();
   test_sheet_refusals();
+  test_a_sheet_takes_under_two_seconds();
+  test_a_large_sheet();
   test_large_inputs();
   test_threads_share_a_chart();
   test_a_copy_outlives_its_chart_and_thread();
