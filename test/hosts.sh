@@ -24,6 +24,27 @@ Am      frets  x  o  2  2  1  o   fingers - - 2 3 1 -
 F       frets  x  x  3  2  1  1   fingers - - 3 2 1 1
 END
 
+dist/demo --sheet --highest-capo 7 40,45,50,55,59,64 0 4 Eb Ab Cm Bb > dist/demo.txt
+diff - dist/demo.txt <<'END'
+capo 3, penalty 59, movement 16
+Eb      frets  x  6  5  o  4  o   fingers - 3 2 - 1 -
+Ab      frets  x  x  6  5  4  4   fingers - - 3 2 1 1
+Cm      frets  x  o  5  5  4  o   fingers - - 2 3 1 -
+Bb      frets  6  5  o  o  o  6   fingers 3 2 - - - 4
+song: Eb Ab Cm Bb
+END
+
+dist/demo --sheet --strum 6 40,45,50,55,59,64 0 4 F5 Em > dist/demo.txt
+diff - dist/demo.txt <<'END'
+capo 0, penalty 41, movement 5
+F5      frets  x  x  3  x  1  1   fingers - - 3 - 1 1   pick this
+Em      frets  o  2  2  o  o  o   fingers - 2 3 - - -
+song: F5 Em
+END
+
+dist/demo --sheet --repeats 40,45,50,55,59,64 0 4 Em C G D > dist/demo.txt
+test "$(head -n 1 dist/demo.txt)" = "capo 0, penalty 58, movement 24"
+
 # However long a name is, it doesn't run into the next word.
 dist/demo 40,45,50,55,59,64 0 4 Cmaj7/G Bbmaj7/F F#m7b5/Bb > dist/demo.txt
 test "$(grep -c ' frets ' dist/demo.txt)" = 3

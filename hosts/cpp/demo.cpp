@@ -1,4 +1,4 @@
-// Prints the best shapes for one chord, or a smooth way through several.
+// Prints the best shapes for one chord, a smooth way through several, or a song sheet.
 #include <charconv>
 #include <iomanip>
 #include <iostream>
@@ -31,7 +31,7 @@ static std::vector<int64_t> read_tuning(const std::string &text) {
   return tuning;
 }
 
-static void print(const std::string &name, const chords::Shape &shape) {
+static void print(const std::string &name, const chords::Shape &shape, bool is_marked = false) {
   std::cout << std::left << std::setw(7) << name << std::right << " frets";
   for (chords::Touch touch : shape.strings) {
     if (touch.kind == chords::Touch::pressed) std::cout << std::setw(3) << touch.fret;
@@ -43,19 +43,57 @@ static void print(const std::string &name, const chords::Shape &shape) {
     if (touch.kind == chords::Touch::pressed) std::cout << ' ' << touch.finger;
     else std::cout << " -";
   }
+  std::cout << (is_marked ? "   pick this\n" : "\n");
+}
+
+static void print(const chords::Sheet &sheet) {
+  std::cout << "capo " << sheet.capo << ", penalty " << sheet.penalty << ", movement "
+            << sheet.movement << '\n';
+  for (const chords::Entry &entry : sheet.entries) print(entry.name, entry.shape, entry.is_marked);
+
+  std::cout << "song:";
+  for (size_t place : sheet.places) std::cout << ' ' << sheet.entries[place].name;
   std::cout << '\n';
 }
 
+// Takes "--sheet" and its options off the front of the arguments, if they're there.
+static std::optional<chords::SheetOptions> take_sheet_options(std::vector<std::string> &args) {
+  if (args.empty() || args[0] != "--sheet") return {};
+
+  chords::SheetOptions options;
+  auto next = args.begin() + 1;
+  while (next != args.end() && next->rfind("--", 0) == 0) {
+    std::string option = *next++;
+    auto number = [&] {
+      if (next == args.end()) throw std::invalid_argument(option + " needs a number");
+      return read_number(*next++);
+    };
+
+    if (option == "--repeats") options.repeats = true;
+    else if (option == "--strum") options.strum = number();
+    else if (option == "--highest-capo") options.highest_capo = number();
+    else throw std::invalid_argument("\"" + option + "\" isn't an option");
+  }
+
+  args.erase(args.begin(), next);
+  return options;
+}
+
 int main(int argc, char **argv) try {
-  if (argc < 5) {
-    std::cerr << "usage: demo TUNING CAPO REACH CHORD...\n"
+  std::vector<std::string> args(argv + 1, argv + argc);
+  std::optional<chords::SheetOptions> sheet_options = take_sheet_options(args);
+  if (args.size() < 4) {
+    std::cerr << "usage: demo [--sheet [--strum N] [--repeats] [--highest-capo N]] "
+                 "TUNING CAPO REACH CHORD...\n"
                  "TUNING is a MIDI note for each string, such as 40,45,50,55,59,64\n";
     return 2;
   }
 
-  chords::Chart chart({read_tuning(argv[1]), read_number(argv[2]), read_number(argv[3])}, spellings);
-  std::vector<std::string> names(argv + 4, argv + argc);
-  if (names.size() == 1) {
+  chords::Chart chart({read_tuning(args[0]), read_number(args[1]), read_number(args[2])}, spellings);
+  std::vector<std::string> names(args.begin() + 3, args.end());
+  if (sheet_options) {
+    print(chart.sheet(names, *sheet_options));
+  } else if (names.size() == 1) {
     std::vector<chords::Shape> shapes = chart.shapes(names[0], 5);
     if (shapes.empty()) throw std::runtime_error("there's no shape for " + names[0]);
     for (const chords::Shape &shape : shapes) print(names[0], shape);
