@@ -76,7 +76,7 @@ fn explore(network: Network, take start: Branch, edit best: Solution) {
     var narrowed = branch
     narrowed.live[node] = [pick]
 
-    // allow(deep-input): it goes one level deeper for each node, at most.
+    // allow(may-not-terminate): each level decides one more node.
     explore(network, narrowed, edit best)
     branch.live[node].retain(option => option != pick)
   }

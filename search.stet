@@ -125,6 +125,8 @@ pub fn best_shapes(guitar: Guitar, chord: Chord, limit: Int, strum: Int = 0) -> 
 }
 
 fn goal_for(guitar: Guitar, chord: Chord, strum: Int) -> Goal {
+  proved require 0 <= strum <= guitar.tuning.size
+
   claim result.guitar == guitar and result.chord == chord and result.strum == strum
   claim result.is_valid()
 
@@ -231,11 +233,11 @@ fn explore(goal: Goal, draft: Draft, edit stops: List<Stop>, edit shortlist: Sho
   proved require goal.is_valid() and draft.sums_up(goal, stops) and can_begin(goal, stops)
   proved require shortlist.is_valid() and ranking.are_distinct(shortlist.shapes)
   proved require every shape in shortlist.shapes { not begins_with(shape.strings, stops) }
-  proved require every shape in shortlist.shapes { is_ranked(goal.guitar, goal.chord, shape) }
+  proved require every shape in shortlist.shapes { is_ranked(goal, shape) }
 
   decreases goal.outlooks.size - stops.size
   claim stops == old stops and shortlist.limit == old shortlist.limit and shortlist.is_valid()
-  claim every shape in shortlist.shapes { is_ranked(goal.guitar, goal.chord, shape) }
+  claim every shape in shortlist.shapes { is_ranked(goal, shape) }
   claim ranking.are_distinct(shortlist.shapes)
   claim every shape in shortlist.shapes {
     (old shortlist.shapes).has(shape) or begins_with(shape.strings, old stops)
@@ -290,7 +292,7 @@ fn explore(goal: Goal, draft: Draft, edit stops: List<Stop>, edit shortlist: Sho
   choices = goal.outlooks[stops.size].choices
   for at, choice in choices {
     invariant stops == old stops and shortlist.limit == old shortlist.limit and shortlist.is_valid()
-    invariant every shape in shortlist.shapes { is_ranked(goal.guitar, goal.chord, shape) }
+    invariant every shape in shortlist.shapes { is_ranked(goal, shape) }
     invariant ranking.are_distinct(shortlist.shapes)
     invariant every shape in shortlist.shapes {
       (old shortlist.shapes).has(shape)
@@ -326,6 +328,12 @@ fn explore(goal: Goal, draft: Draft, edit stops: List<Stop>, edit shortlist: Sho
 
   proof muting_is_summed(goal, draft, stops)
   proof longer_start(stops, :muted)
+  prove every wanted: List<Stop> {
+    if leads_to(goal, stops + [Stop.muted], wanted) { can_begin(goal, stops + [Stop.muted]) }
+  } by {
+    start_can_begin(goal, stops + [Stop.muted], wanted)
+  }
+
   if draft.can_mute(goal, strings_left) {
     stops.push(:muted)
     explore(goal, draft.muted(), edit stops, edit shortlist)

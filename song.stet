@@ -69,7 +69,7 @@ fn Song.improve(self, options: [List<Shape>], smoothness: Smoothness, edit best:
       var fewer = copy options
       fewer[chord].retain(option => is_open(option) == wants_open)
 
-      // allow(deep-input): it goes one level deeper for each chord that the open strings can sound.
+      // allow(may-not-terminate): each level decides whether one more chord is played open.
       @improve(fewer, smoothness, edit best)
     }
 

@@ -36,7 +36,7 @@ spec fn Shortlist.accounts_for(self, shape: Shape) -> Bool {
 }
 
 proof fn accounted_is_covered(goal: Goal, shortlist: Shortlist, shape: Shape, stops: List<Stop>) {
-  require shortlist.accounts_for(shape), is_ranked(goal.guitar, goal.chord, shape)
+  require shortlist.accounts_for(shape), is_ranked(goal, shape)
   require has_stops(shape.strings, stops)
 
   claim shortlist.covers(goal, stops)
@@ -48,7 +48,7 @@ proof fn accounted_is_covered(goal: Goal, shortlist: Shortlist, shape: Shape, st
 
 proof fn stays_covered(goal: Goal, before: Shortlist, after: Shortlist) {
   require after.follows(before)
-  require every shape in before.shapes { is_ranked(goal.guitar, goal.chord, shape) }
+  require every shape in before.shapes { is_ranked(goal, shape) }
 
   claim every stops: List<Stop> {
     if before.covers(goal, stops) { after.covers(goal, stops) }
@@ -61,12 +61,14 @@ proof fn stays_covered(goal: Goal, before: Shortlist, after: Shortlist) {
 
 proof fn right_is_playable(goal: Goal, strings: [Touch], stops: [Stop]) {
   require rules.is_right(goal.guitar, goal.chord, strings), has_stops(strings, stops)
+  require goal.is_valid(), rules.suits_strum(strings, goal.strum)
 
   claim leads_to(goal, [], stops)
 
   guitar = goal.guitar
   chord = goal.chord
   fingering.four_fingers_suffice(strings, stops)
+  mutes_decide_strum(strings, stops, goal.strum)
   prove every s in 0..stops.size {
     rules.pitch_of(guitar, strings, s) == ranking.pitch_on(guitar, s, stops[s])
   }

@@ -119,6 +119,7 @@ spec fn has_outlooks(guitar: Guitar, chord: Chord, outlooks: [Outlook], start: I
 spec fn Goal.is_valid(self) -> Bool {
   @reach == @guitar.reach
     and @capo == @guitar.capo
+    and 0 <= @strum <= @guitar.tuning.size
     and @required < 4096
     and @spelled < 4096
     and (every n in 0..12 { has(@required, n) == is_needed(@chord, n) })
@@ -145,6 +146,7 @@ spec fn can_begin(goal: Goal, stops: [Stop]) -> Bool {
   })
     and (if ranking.fret_range(stops) is some((low, high)) { high - low < goal.guitar.reach })
     and fewest_fingers(stops) <= 4
+    and mutes_suit_strum(stops, goal.guitar.tuning.size, goal.strum)
     and every a in 0..stops.size {
       every b in 0..stops.size {
         if is_foreign(goal, a, stops[a]) and is_foreign(goal, b, stops[b]) {
@@ -152,6 +154,31 @@ spec fn can_begin(goal: Goal, stops: [Stop]) -> Bool {
         }
       }
     }
+}
+
+// Whether each muted string follows only muted ones, and leaves enough after it for a strum.
+spec fn mutes_suit_strum(stops: [Stop], strings: Int, strum: Int) -> Bool {
+  strum == 0 or every s in 0..stops.size {
+    if stops[s] is :muted {
+      s + strum < strings and every t in 0..s { stops[t] is :muted }
+    }
+  }
+}
+
+proof fn mutes_decide_strum(strings: [Touch], stops: [Stop], strum: Int) {
+  require has_stops(strings, stops), 0 <= strum <= stops.size
+
+  claim rules.suits_strum(strings, strum) == mutes_suit_strum(stops, stops.size, strum)
+
+  first = strings.find_where(touch => touch is not :muted) else strings.size
+  prove strings[..first].count(touch => touch is not :muted) == 0
+  prove strings.count(touch => touch is not :muted)
+    == strings[first..].count(touch => touch is not :muted)
+  if every s in first..strings.size { strings[s] is not :muted } {
+    prove strings[first..].count(touch => touch is not :muted) == strings.size - first
+  }
+
+  prove if first > 0 { stops[first - 1] is :muted }
 }
 
 // The rules, in the search's terms.
@@ -184,10 +211,12 @@ spec fn Draft.sums_up(self, goal: Goal, stops: [Stop]) -> Bool {
 }
 
 // Whether a shape meets the rules, and has the penalty that the formula gives.
-spec fn is_ranked(guitar: Guitar, chord: Chord, shape: Shape) -> Bool {
+spec fn is_ranked(goal: Goal, shape: Shape) -> Bool {
   opaque
 
-  rules.is_right(guitar, chord, shape.strings) and ranking.is_scored(guitar, chord, shape)
+  rules.is_right(goal.guitar, goal.chord, shape.strings)
+    and rules.suits_strum(shape.strings, goal.strum)
+    and ranking.is_scored(goal.guitar, goal.chord, shape)
 }
 
 proof fn sounds_step(guitar: Guitar, stops: [Stop], stop: Stop) {
@@ -200,9 +229,11 @@ proof fn sounds_step(guitar: Guitar, stops: [Stop], stop: Stop) {
 
 proof fn muting_is_summed(goal: Goal, draft: Draft, stops: [Stop]) {
   require draft.sums_up(goal, stops), can_begin(goal, stops)
+  require stops.size <= goal.guitar.tuning.size
 
   claim if draft.muted() returns next { next.sums_up(goal, stops + [Stop.muted]) }
   claim can_begin(goal, stops + [Stop.muted])
+    == draft.can_mute(goal, goal.guitar.tuning.size - stops.size)
 
   muting_step(stops, :muted)
 }
@@ -243,10 +274,12 @@ proof fn last_penalty_is_exact(goal: Goal, draft: Draft, stops: [Stop]) {
 }
 
 proof fn playable_is_right(goal: Goal, stops: [Stop], strings: [Touch]) {
-  require is_playable(goal, stops), has_stops(strings, stops), rules.fits_four_fingers(strings)
+  require goal.is_valid(), is_playable(goal, stops)
+  require has_stops(strings, stops), rules.fits_four_fingers(strings)
 
-  claim rules.is_right(goal.guitar, goal.chord, strings)
+  claim rules.is_right(goal.guitar, goal.chord, strings) and rules.suits_strum(strings, goal.strum)
 
+  mutes_decide_strum(strings, stops, goal.strum)
   guitar = goal.guitar
   chord = goal.chord
   prove every s in 0..stops.size {
