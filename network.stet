@@ -6,6 +6,8 @@
 // That's known as sequential tree-reweighted message passing. It's usually so close to the answer
 // that little branching is left to do.
 
+part proofs/network
+
 // `costs[i][j]` is paid if the first end picks option i, and the second picks j. The first end
 // is the earlier node.
 pub data Link { ends: [Size; 2], costs: List<List<Int>> }
@@ -31,37 +33,125 @@ data Branch {
   moved: List<[List<Int>; 2]>,
 }
 
-// Returns the cheapest picks. Each node has to have an option, and no cost may be negative.
+// Whether there's a pick for each node, from among its options.
+pub spec fn Network.allows(self, picks: [Size]) -> Bool {
+  picks.size == @costs.size and every node in 0..picks.size { picks[node] < @costs[node].size }
+}
+
+pub spec fn Network.cost(self, picks: [Size]) -> Int {
+  picked_total(@costs, picks) + @links.sum(link => link.cost(picks))
+}
+
+pub spec fn Link.cost(self, picks: [Size]) -> Int {
+  cell(@costs, pick_at(picks, @ends[0]), pick_at(picks, @ends[1]))
+}
+
+pub spec fn Link.is_never_negative(self) -> Bool {
+  every costs in @costs {
+    every cost in costs { cost >= 0 }
+  }
+}
+
+pub spec fn picked_total(costs: [List<Int>], picks: [Size]) -> Int {
+  range_list(0, costs.size).sum(node => cell(costs, node, pick_at(picks, node)))
+}
+
+pub spec fn pick_at(picks: [Size], node: Int) -> Int { picks.get(node) else 0 }
+
+pub spec fn cell(table: [List<Int>], i: Int, j: Int) -> Int {
+  if 0 <= i < table.size and 0 <= j < table[i].size { table[i][j] } else { 0 }
+}
+
+// Returns the cheapest picks. Each node has to have an option.
 pub fn cheapest(network: Network) -> Solution {
+  require every costs in network.costs {
+    every cost in costs { cost >= 0 }
+  }
+
+  proved require every link in network.links { link.is_never_negative() }
+
+  claim network.allows(result.picks) and result.cost == network.cost(result.picks)
+  claim every other: List<Size> {
+    if network.allows(other) { result.cost <= network.cost(other) }
+  }
+
   var best = solution_for(network, List.filled(network.costs.size, Size(0)))
   explore(network, Branch(network), edit best)
   best
 }
 
 fn solution_for(network: Network, take picks: List<Size>) -> Solution {
+  require picks.size == network.costs.size
+
+  claim result.picks == old picks and result.is_true(network)
+
   var cost = 0
-  for node, costs in network.costs { cost += costs[picks[node]] }
-  for link in network.links { cost += link.costs[picks[link.ends[0]]][picks[link.ends[1]]] }
+  for node, costs in network.costs {
+    invariant cost
+      == range_list(0, node).sum(done => cell(network.costs, done, pick_at(picks, done)))
+    invariant every done in 0..node { picks[done] < network.costs[done].size }
+
+    cost += costs[picks[node]]
+  }
+
+  for at, link in network.links {
+    invariant cost
+      == picked_total(network.costs, picks) + network.links[..at].sum(done => done.cost(picks))
+
+    cost += link.costs[picks[link.ends[0]]][picks[link.ends[1]]]
+  }
+
   Solution { picks, cost }
 }
 
 fn Branch.new(network: Network) -> Branch {
+  proved require every costs in network.costs {
+    every cost in costs { cost >= 0 }
+  }
+
+  proved require every link in network.links { link.is_never_negative() }
+
+  claim result.is_valid(network)
+  claim every picks: List<Size> {
+    if network.allows(picks) { result.has(picks) }
+  }
+
   zeros = network.costs.map(costs => List.filled(costs.size, 0))
-  Branch {
+  branch = Branch {
     floor: 0,
     live: network.costs.map(costs => List.filled_by(costs.size, option => Size(option))),
     extras: network.costs,
     moved: network.links.map(link => [zeros[link.ends[0]], zeros[link.ends[1]]]),
   }
+
+  proof starts_valid(network, branch)
+  prove every node in 0..network.costs.size {
+    every option in 0..network.costs[node].size {
+      branch.live[node][option] == option and branch.is_live(node, option)
+    }
+  }
+
+  branch
 }
 
 // Replaces `best` with the branch's cheapest picks, if they cost less.
 fn explore(network: Network, take start: Branch, edit best: Solution) {
+  proved require start.is_valid(network) and best.is_true(network)
+
+  claim best.is_true(network) and best.cost <= old best.cost
+  claim every picks: List<Size> {
+    if (old start).has(picks) { best.cost <= network.cost(picks) }
+  }
+
   var branch = start
   loop {
+    invariant branch.is_valid(network) and best.is_true(network) and best.cost <= old best.cost
+    invariant branch.keeps(old start, network, best.cost)
+
     before = branch.floor
     branch.sweep(network, 0, best.cost)
     branch.sweep(network, 1, best.cost)
+    proof floor_is_a_bound(network, branch)
     if branch.floor >= best.cost { return }
 
     guess = solution_for(network, branch.guess(network))
@@ -71,27 +161,42 @@ fn explore(network: Network, take start: Branch, edit best: Solution) {
     // Sweeping again is cheaper than branching, for as long as it closes the gap quickly.
     if branch.floor - before > (best.cost - branch.floor) / 8 { continue }
 
+    proof decided_has_one(branch, guess.picks)
     node = branch.busiest_node(network) else return
     pick = guess.picks[node]
     var narrowed = branch
     narrowed.live[node] = [pick]
+    proof fewer_stay_valid(network, branch, narrowed)
+    spec whole = branch
+    spec tried = narrowed
 
     // allow(may-not-terminate): each level decides one more node.
     explore(network, narrowed, edit best)
     branch.live[node].retain(option => option != pick)
+    proof fewer_stay_valid(network, whole, branch)
+    proof split_loses_none(whole, tried, branch, node, pick)
   }
 }
 
 // Visits the nodes in order, or in reverse from side 1, and passes each one's extras on to those
 // that are yet to be visited. It drops options that can't cost less than `ceiling`.
 fn Branch.sweep(edit self, network: Network, from: Side, ceiling: Int) {
+  proved require @is_valid(network)
+
+  claim @is_valid(network) and @keeps(old self, network, ceiling)
+
   for step in 0..@live.size {
+    invariant @is_valid(network) and @keeps(old self, network, ceiling)
+
     node = if from == 0 { step } else { @live.size - 1 - step }
-    @settle(node, ceiling)
+    @settle(network, node, ceiling)
     if @floor >= ceiling { return }
 
     var shares = max(@undecided_links(network, node, 0), @undecided_links(network, node, 1))
+    spec settled = @live
     for at, link in network.links {
+      invariant @is_valid(network) and @live == settled
+
       if link.ends[from] != node { continue }
       if @is_undecided(link.ends[1 - from]) {
         @give(network, at, from, shares)
@@ -104,38 +209,77 @@ fn Branch.sweep(edit self, network: Network, from: Side, ceiling: Int) {
 }
 
 // Raises the floor by a node's least extra, and drops the options that would reach `ceiling`.
-fn Branch.settle(edit self, node: Size, ceiling: Int) {
+fn Branch.settle(edit self, network: Network, node: Size, ceiling: Int) {
+  proved require @is_valid(network)
+
+  claim @is_valid(network) and @keeps(old self, network, ceiling)
+
   least = @live[node].map(option => @extras[node][option]).min() else panic("a node has an option")
+  prove every option in @live[node] {
+    least <= cell(@extras, node, option) and option < @extras[node].size
+  }
+
   @floor += least
   @extras[node] = @extras[node].map(extra => extra - least)
+  proof raising_stays_valid(network, old self, self, node, least)
+
   if @floor < ceiling {
+    spec raised = self
     @live[node] = @live[node].filter(option => @floor + @extras[node][option] < ceiling)
+    proof fewer_stay_valid(network, raised, self)
+    proof dropped_reach_ceiling(network, raised, self, node, ceiling)
   }
 }
 
 // Moves one share of a node's extras onto a link.
 fn Branch.give(edit self, network: Network, at: Size, side: Side, shares: Int) {
+  require at < network.links.size, shares >= 1
+  proved require @is_valid(network)
+
+  claim @is_valid(network) and @live == old @live
+
   node = network.links[at].ends[side]
-  for option in @live[node] {
-    share = @extras[node][option] / shares
-    @extras[node][option] -= share
-    @moved[at][side][option] -= share
+  for option in copy @live[node] {
+    invariant @is_valid(network) and @live == old @live
+
+    @shift(network, at, side, option, -(@extras[node][option] / shares))
   }
 }
 
 // Moves to each of a node's options the least that it would pay on a link.
 fn Branch.collect(edit self, network: Network, at: Size, side: Side) {
+  require at < network.links.size
+  proved require @is_valid(network)
+
+  claim @is_valid(network) and @live == old @live
+
   link = network.links[at]
-  node = link.ends[side]
-  for option in @live[node] {
+  for option in copy @live[link.ends[side]] {
+    invariant @is_valid(network) and @live == old @live
+
     var least = Int.max_value()
-    for other in @live[link.ends[1 - side]] {
+    others = @live[link.ends[1 - side]]
+    for done, other in others {
+      invariant least >= 0
+        and every i in 0..done { least <= @left_at(network, at, side, option, others[i]) }
+
       least = min(least, link.left(@moved[at], side, option, other))
     }
 
-    @extras[node][option] += least
-    @moved[at][side][option] += least
+    @shift(network, at, side, option, least)
   }
+}
+
+// Moves an amount from a link to one option of the node on one of its sides.
+fn Branch.shift(edit self, network: Network, at: Size, side: Side, option: Size, amount: Int) {
+  require at < network.links.size
+  proved require @is_valid(network) and @can_shift(network, at, side, option, amount)
+
+  claim @is_valid(network) and @live == old @live
+
+  @extras[network.links[at].ends[side]][option] += amount
+  @moved[at][side][option] += amount
+  proof shifting_stays_valid(network, old self, self, at, side, option, amount)
 }
 
 // What's left on a link, if one side picks `option` and the other side picks `other`.
@@ -146,8 +290,12 @@ fn Link.left(self, moved: [List<Int>; 2], side: Side, option: Size, other: Size)
 
 // Picks for each node in turn the option that best suits the earlier picks.
 fn Branch.guess(self, network: Network) -> List<Size> {
+  claim @has(result)
+
   var picks = List<Size>()
   for node, options in @live {
+    invariant picks.size == node and every done in 0..node { @live[done].has(picks[done]) }
+
     var costs = copy @extras[node]
     for at, link in network.links {
       if link.ends[1] != node { continue }
@@ -164,6 +312,10 @@ fn Branch.guess(self, network: Network) -> List<Size> {
 
 // The undecided node that's linked to the most others. Returns none if they're all decided.
 fn Branch.busiest_node(self, network: Network) -> Size? {
+  claim if result is none {
+    every options in @live { options.size <= 1 }
+  }
+
   undecided = List.filled_by(@live.size, node => Size(node)).filter(node => @is_undecided(node))
   undecided.max_by(node => @undecided_links(network, node, 0) + @undecided_links(network, node, 1))
 }

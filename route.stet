@@ -29,7 +29,7 @@ pub spec fn cost_from(route: [Shape], at: Int, smoothness: Int) -> Int {
 }
 
 // The hand that plays one of a route's shapes.
-spec fn hand_at(route: [Shape], at: Int) -> Hand {
+pub spec fn hand_at(route: [Shape], at: Int) -> Hand {
   require 0 <= at < route.size
   decreases route.size - at
 
@@ -49,7 +49,7 @@ spec fn penalties_from(route: [Shape], at: Int) -> Int {
   if at < 0 or at >= route.size { 0 } else { route[at].penalty + penalties_from(route, at + 1) }
 }
 
-spec fn movement_from(route: [Shape], at: Int) -> Int {
+pub spec fn movement_from(route: [Shape], at: Int) -> Int {
   decreases route.size - at
   claim result >= 0
 
