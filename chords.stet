@@ -4,6 +4,7 @@ pub module
 
 import ./names { Chord }
 import ./problem
+import ./promises
 import ./ranking
 import ./refinger
 import ./route
@@ -136,6 +137,25 @@ export fn Chart.sheet(self, chords: [Text], options: SheetOptions) -> Sheet fail
   require options.choices >= 1, options.strum >= 0
   require (options.highest_capo else @guitar.capo) >= @guitar.capo
 
+  claim succeeds == promises.has_sheet(@guitar, @spellings, chords, options)
+  claim if fails problem { promises.is_refusal(@guitar, @spellings, chords, problem) }
+  claim if succeeds {
+    any different: List<Chord> {
+      promises.lists_chords(@spellings, chords, different, result)
+        and promises.is_right(@guitar, different, options, result)
+        and promises.is_best(@guitar, different, options, result)
+    }
+  }
+
+  // Whatever she wrote, she can play what's at that place, and is only told to pick it if she must.
+  claim if succeeds {
+    every at, name in chords {
+      result.places.get(at) is some(place)
+        and result.entries.get(place) is some(entry)
+        and @serves(name, result.capo, options.strum, entry)
+    }
+  }
+
   sheet.best_sheet(@guitar, @spellings, chords, options)
 }
 
@@ -166,6 +186,23 @@ spec fn Chart.plays_as_fingered(self, name: Str, found: Shape) -> Bool {
       rules.is_right(@guitar, chord, found.strings)
         and ranking.is_scored_as_fingered(@guitar, chord, found)
     }
+  }
+}
+
+// Whether an entry meets the rules for a name at a capo, and can be strummed if any shape there
+// can.
+spec fn Chart.serves(self, name: Str, capo: Int, strum: Int, entry: Entry) -> Bool {
+  guitar = promises.with_capo(@guitar, capo)
+  guitar.capo == capo and any chord: Chord {
+    @means(name, chord)
+      and rules.is_right(guitar, chord, entry.shape.strings)
+      and if entry.is_marked {
+        strum > 0 and every strings: List<Touch> {
+          not (rules.is_right(guitar, chord, strings) and rules.suits_strum(strings, strum))
+        }
+      } else {
+        rules.suits_strum(entry.shape.strings, strum)
+      }
   }
 }
 

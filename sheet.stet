@@ -1,11 +1,16 @@
 // Makes a song sheet, which has a place for the capo and one shape for each different chord.
 
+part proofs/sheet
+
 import ./names { Chord, Spelling }
 import ./problem { Problem }
+import ./promises
+import ./ranking
 import ./refinger
 import ./route { Smoothness }
+import ./rules
 import ./search
-import ./shape { Fret, Guitar, Shape }
+import ./shape { Fret, Guitar, Shape, Touch }
 import ./song { Song }
 
 pub data SheetOptions {
@@ -40,8 +45,8 @@ pub data Sheet {
   movement: Int,
 }
 
-// One of a song's different chords, with the name that it was first given.
-data Named { name: Text, chord: Chord }
+// A song's different chords, the name that each was first given, and which one is at each place.
+data Reading { chords: List<Chord> = [], names: List<Text> = [], places: List<Size> = [] }
 
 // The shapes that a chord may have on a sheet.
 data Candidates { shapes: List<Shape>, is_marked: Bool }
@@ -52,32 +57,140 @@ pub fn best_sheet(
   written: [Text],
   options: SheetOptions,
 ) -> Sheet fails Problem {
-  (chords, places) = read_song(spellings, written)
+  require options.choices >= 1, options.strum >= 0
+  proved require names.are_valid(spellings)
+    and (options.highest_capo else guitar.capo) >= guitar.capo
+
+  claim succeeds == promises.has_sheet(guitar, spellings, written, options)
+  claim if fails problem { promises.is_refusal(guitar, spellings, written, problem) }
+  claim if succeeds {
+    any chords: List<Chord> {
+      promises.lists_chords(spellings, written, chords, result)
+        and promises.is_right(guitar, chords, options, result)
+        and promises.is_best(guitar, chords, options, result)
+    }
+  }
+
+  reading = read_song(spellings, written)
+  prove every capo in guitar.capo..=guitar.last_fret {
+    plays_all(promises.with_capo(guitar, capo), reading.chords) == every name in written {
+      promises.can_play_name(promises.with_capo(guitar, capo), spellings, name)
+    }
+  } by {
+    names_play_as_chords(promises.with_capo(guitar, capo), spellings, written, reading)
+  }
+
+  if try_capos(guitar, reading, options) is some(sheet) {
+    prove promises.lists_chords(spellings, written, reading.chords, sheet)
+    return sheet
+  }
+
+  prove promises.with_capo(guitar, guitar.capo) == guitar
+  prove not plays_all(guitar, reading.chords)
+  at = first_unplayable(guitar, reading.chords) else panic("the guitar's own capo was tried")
+  proof first_chord_has_first_name(guitar, spellings, written, reading, at)
+  fail :unplayable(reading.names[at])
+}
+
+fn first_unplayable(guitar: Guitar, chords: [Chord]) -> Size? {
+  claim (result is none) == plays_all(guitar, chords)
+  claim if result is some(at) { is_first_unplayable(guitar, chords, at) }
+
+  for at, chord in chords {
+    invariant every earlier in 0..at { promises.can_play(guitar, chords[earlier], 0) }
+
+    listed = search.best_shapes(guitar, chord, 1)
+    if listed.is_empty() { return at }
+    prove rules.is_right(guitar, chord, listed[0].strings)
+      and rules.suits_strum(listed[0].strings, 0)
+  }
+
+  none
+}
+
+// Returns none if no capo can play the song.
+fn try_capos(guitar: Guitar, reading: Reading, options: SheetOptions) -> Sheet? {
+  require options.choices >= 1, options.strum >= 0, reading.names.size == reading.chords.size
+  proved require (options.highest_capo else guitar.capo) >= guitar.capo
+
+  claim (result is not none) == any capo in guitar.capo..=guitar.last_fret {
+    promises.is_tried(guitar, options, capo)
+      and plays_all(promises.with_capo(guitar, capo), reading.chords)
+  }
+
+  claim if result is some(sheet) {
+    reading.is_shown_by(sheet)
+      and promises.is_right(guitar, reading.chords, options, sheet)
+      and promises.is_best(guitar, reading.chords, options, sheet)
+  }
 
   var best: Sheet? = none
   for capo in guitar.capo..min(options.highest_capo else guitar.capo, guitar.last_fret) + 1 {
-    next = sheet_at(Guitar { ..copy guitar, capo }, chords, places, options) else continue
-    if best is not some(known) or rank(next, options) < rank(known, options) { best = next }
+    invariant (best is not none) == any tried in guitar.capo..capo {
+      plays_all(promises.with_capo(guitar, tried), reading.chords)
+    }
+
+    invariant if best is some(known) {
+      known.capo < capo
+        and reading.is_shown_by(known)
+        and promises.is_right(guitar, reading.chords, options, known)
+    }
+
+    invariant if best is some(known) {
+      every tried in guitar.capo..capo {
+        promises.is_unbeaten_at(promises.with_capo(guitar, tried), reading.chords, options, known)
+      }
+    }
+
+    moved = Guitar { ..copy guitar, capo }
+    prove moved == promises.with_capo(guitar, capo)
+    next = sheet_at(moved, reading, options) else continue
+    prove promises.is_right(guitar, reading.chords, options, next)
+    if best is some(known) and rank(known, options) <= rank(next, options) {
+      proof better_is_unbeaten(moved, reading.chords, options, next, known)
+      continue
+    }
+
+    prove every tried in guitar.capo..capo {
+      promises.is_unbeaten_at(promises.with_capo(guitar, tried), reading.chords, options, next)
+    } by {
+      if best is some(known) {
+        better_is_unbeaten(promises.with_capo(guitar, tried), reading.chords, options, known, next)
+      }
+    }
+
+    best = next
   }
 
-  if best is some(sheet) { return sheet }
-
-  unplayable = chords.first_where(one => search.best_shapes(guitar, one.chord, 1).is_empty())
-    else panic("the guitar's own capo was tried")
-  fail :unplayable(unplayable.name)
+  best
 }
 
-// Returns the different chords, and which of them is at each place.
-fn read_song(spellings: [Spelling], written: [Text]) -> (List<Named>, List<Size>) fails Problem {
-  var chords = List<Named>(), places = List<Size>()
-  for name in written {
+fn read_song(spellings: [Spelling], written: [Text]) -> Reading fails Problem {
+  proved require names.are_valid(spellings)
+
+  claim succeeds == every name in written { promises.is_known(spellings, name) }
+  claim if fails problem { promises.is_first_unknown(spellings, written, problem) }
+  claim if succeeds { result.reads(spellings, written) }
+
+  var reading = Reading {}
+  for at, name in written {
+    invariant reading.reads(spellings, written[..at])
+    invariant every earlier in 0..at { promises.is_known(spellings, written[earlier]) }
+
     chord = names.read_chord(spellings, name)
-    place = chords.find_where(known => known.chord == chord) else chords.size
-    if place == chords.size { chords.push(Named { name, chord }) }
-    places.push(place)
+    place = reading.chords.find(chord) else reading.chords.size
+    spec before = reading
+    spec meant = chord
+    if place == reading.chords.size {
+      reading.chords.push(chord)
+      reading.names.push(name)
+    }
+
+    reading.places.push(place)
+    proof reads_one_more(spellings, written[..at], written[..at + 1], before, reading, meant, place)
   }
 
-  (chords, places)
+  reading
 }
 
 // The lower of two ranks is the better sheet.
@@ -90,30 +203,79 @@ fn rank(sheet: Sheet, options: SheetOptions) -> (Int, Int, Int) {
 }
 
 // Returns the best sheet with the guitar's capo where it is, or none if a chord can't be played.
-fn sheet_at(guitar: Guitar, chords: [Named], places: [Size], options: SheetOptions) -> Sheet? {
-  var all = List<Candidates>()
-  for one in chords { all.push(try candidates(guitar, one.chord, options)) }
+fn sheet_at(guitar: Guitar, reading: Reading, options: SheetOptions) -> Sheet? {
+  require options.choices >= 1, options.strum >= 0, reading.names.size == reading.chords.size
 
-  played = Song { places, repeats: options.repeats }
-  shapes = played.arrange(all.map(one => one.shapes), options.smoothness)
-  Sheet {
+  claim (result is not none) == plays_all(guitar, reading.chords)
+  claim if result is some(sheet) {
+    sheet.capo == guitar.capo
+      and reading.is_shown_by(sheet)
+      and promises.is_right_at(guitar, reading.chords, options, sheet)
+      and promises.is_unbeaten_at(guitar, reading.chords, options, sheet)
+  }
+
+  var all = List<Candidates>()
+  for at, chord in reading.chords {
+    invariant all.size == at
+      and every done in 0..at { all[done].are_for(guitar, reading.chords[done], options) }
+
+    all.push(try candidates(guitar, chord, options))
+  }
+
+  played = Song { places: reading.places, repeats: options.repeats }
+  lists = all.map(one => one.shapes)
+  shapes = played.arrange(lists, options.smoothness)
+  sheet = Sheet {
     capo: guitar.capo,
-    entries: List.filled_by(chords.size, at => Entry {
-      name: chords[at].name,
+    entries: List.filled_by(all.size, at => Entry {
+      name: reading.names[at],
       shape: shapes[at],
       is_marked: all[at].is_marked,
     }),
-    places,
+    places: reading.places,
     penalty: played.penalty(shapes),
     movement: played.movement(shapes),
   }
+
+  prove sheet.entries.map(entry => entry.shape) == shapes
+  prove every at, entry in sheet.entries {
+    promises.is_entry_for(guitar, reading.chords[at], options, entry)
+  }
+
+  prove sheet.entries.count(entry => entry.is_marked)
+    == promises.marks_needed(guitar, reading.chords, options)
+  prove every other: List<Shape> {
+    if promises.are_candidates(guitar, reading.chords, options, other) {
+      route.is_route(lists, other)
+    }
+  }
+
+  sheet
 }
 
 // Returns none if the chord can't be played.
 fn candidates(guitar: Guitar, chord: Chord, options: SheetOptions) -> Candidates? {
+  require options.choices >= 1, options.strum >= 0
+
+  claim (result is not none) == promises.can_play(guitar, chord, 0)
+  claim if result is some(found) { found.are_for(guitar, chord, options) }
+
   var listed = search.best_shapes(guitar, chord, options.choices, options.strum)
   is_marked = listed.is_empty()
+  prove is_marked == not promises.can_play(guitar, chord, options.strum)
   if is_marked { listed = search.best_shapes(guitar, chord, options.choices) }
   if listed.is_empty() { return none }
-  Candidates { shapes: refinger.with_allowed_fingers(guitar, chord, listed), is_marked }
+
+  shapes = refinger.with_allowed_fingers(guitar, chord, listed)
+  prove every shape in shapes { is_marked or rules.suits_strum(shape.strings, options.strum) } by {
+    prove every one in listed {
+      if refinger.is_nearly_as_easy(one, shape) and not is_marked {
+        rules.suits_strum(shape.strings, options.strum)
+      }
+    } by {
+      fingers_leave_strum_alone(one.strings, shape.strings, options.strum)
+    }
+  }
+
+  Candidates { shapes, is_marked }
 }

@@ -1,0 +1,228 @@
+// What a song sheet has to be. `Chart.sheet` is proved against this.
+
+import ./names { Chord, Spelling }
+import ./problem { Problem }
+import ./ranking
+import ./refinger
+import ./rules
+import ./search
+import ./shape { Guitar, Shape, Touch }
+import ./sheet { Entry, Sheet, SheetOptions }
+import ./song { Song }
+
+// **When there's a sheet.** Some capo that may be tried can play every name.
+pub spec fn has_sheet(
+  guitar: Guitar,
+  spellings: [Spelling],
+  written: [Text],
+  options: SheetOptions,
+) -> Bool {
+  any capo in guitar.capo..=guitar.last_fret {
+    is_tried(guitar, options, capo)
+      and every name in written { can_play_name(with_capo(guitar, capo), spellings, name) }
+  }
+}
+
+// **Refusals.** An unknown name comes before a chord that can't be played at the guitar's own capo.
+pub spec fn is_refusal(
+  guitar: Guitar,
+  spellings: [Spelling],
+  written: [Text],
+  problem: Problem,
+) -> Bool {
+  if not every name in written { is_known(spellings, name) } {
+    return is_first_unknown(spellings, written, problem)
+  }
+
+  any at, name in written {
+    problem is :unplayable(named)
+      and named == name
+      and not can_play_name(guitar, spellings, name)
+      and every earlier in 0..at { can_play_name(guitar, spellings, written[earlier]) }
+  }
+}
+
+pub spec fn is_first_unknown(spellings: [Spelling], written: [Text], problem: Problem) -> Bool {
+  any at, name in written {
+    problem is :no_root(named) | :unknown_type(named)
+      and named == name
+      and not is_known(spellings, name)
+      and every earlier in 0..at { is_known(spellings, written[earlier]) }
+  }
+}
+
+// **The same chord.** The sheet has an entry for each of `chords`, and no two of those are the
+// same. Each place plays the one that its name means, and they're in order of first appearance.
+pub spec fn lists_chords(
+  spellings: [Spelling],
+  written: [Text],
+  chords: [Chord],
+  sheet: Sheet,
+) -> Bool {
+  sheet.entries.size == chords.size
+    and are_places(spellings, written, chords, sheet.places)
+    and every index, entry in sheet.entries {
+      is_first_name(written, sheet.places, index, entry.name)
+    }
+}
+
+pub spec fn are_places(
+  spellings: [Spelling],
+  written: [Text],
+  chords: [Chord],
+  places: [Size],
+) -> Bool {
+  places.size == written.size
+    and (every at, place in places {
+      place < chords.size and names.is_name_of(spellings, written[at], chords[place])
+    })
+    and every later in 0..chords.size {
+      every earlier in 0..later { chords[earlier] != chords[later] }
+    }
+}
+
+pub spec fn is_first_name(written: [Text], places: [Size], index: Int, name: Text) -> Bool {
+  any at in 0..min(written.size, places.size) {
+    places[at] == index
+      and written[at] == name
+      and every earlier in 0..at { places[earlier] < index }
+  }
+}
+
+// **Shapes, marks and totals,** at the sheet's capo.
+pub spec fn is_right(guitar: Guitar, chords: [Chord], options: SheetOptions, sheet: Sheet) -> Bool {
+  is_tried(guitar, options, sheet.capo)
+    and is_right_at(with_capo(guitar, sheet.capo), chords, options, sheet)
+}
+
+pub spec fn is_right_at(
+  guitar: Guitar,
+  chords: [Chord],
+  options: SheetOptions,
+  sheet: Sheet,
+) -> Bool {
+  played = Song { places: sheet.places, repeats: options.repeats }
+  shapes = sheet.entries.map(entry => entry.shape)
+  sheet.entries.size == chords.size
+    and (every index, entry in sheet.entries {
+      is_entry_for(guitar, chords[index], options, entry)
+    })
+    and sheet.penalty == played.penalty_of(shapes)
+    and sheet.movement == played.movement_of(shapes)
+}
+
+pub spec fn is_entry_for(
+  guitar: Guitar,
+  chord: Chord,
+  options: SheetOptions,
+  entry: Entry,
+) -> Bool {
+  is_candidate(guitar, chord, options, entry.shape)
+    and rules.is_right(guitar, chord, entry.shape.strings)
+    and ranking.is_scored_as_fingered(guitar, chord, entry.shape)
+    and entry.is_marked == not can_play(guitar, chord, options.strum)
+    and (entry.is_marked or rules.suits_strum(entry.shape.strings, options.strum))
+}
+
+// **Which sheet.** No choice of candidates, at any capo that may be tried, would be preferred.
+pub spec fn is_best(guitar: Guitar, chords: [Chord], options: SheetOptions, sheet: Sheet) -> Bool {
+  every capo in guitar.capo..=guitar.last_fret {
+    if is_tried(guitar, options, capo) {
+      is_unbeaten_at(with_capo(guitar, capo), chords, options, sheet)
+    }
+  }
+}
+
+pub spec fn is_unbeaten_at(
+  guitar: Guitar,
+  chords: [Chord],
+  options: SheetOptions,
+  sheet: Sheet,
+) -> Bool {
+  every other: List<Shape> {
+    if are_candidates(guitar, chords, options, other) {
+      not is_preferred(guitar, chords, options, other, sheet)
+    }
+  }
+}
+
+// Fewer marks come first, then less cost, then less movement at smoothness 0, and then a lower
+// capo.
+pub spec fn is_preferred(
+  guitar: Guitar,
+  chords: [Chord],
+  options: SheetOptions,
+  other: [Shape],
+  sheet: Sheet,
+) -> Bool {
+  marks = sheet.entries.count(entry => entry.is_marked)
+  other_marks = marks_needed(guitar, chords, options)
+  if other_marks != marks { return other_marks < marks }
+
+  played = Song { places: sheet.places, repeats: options.repeats }
+  cost = sheet.penalty + options.smoothness * sheet.movement
+  other_cost = played.cost_of(other, options.smoothness)
+  if other_cost != cost { return other_cost < cost }
+
+  other_movement = played.movement_of(other)
+  if options.smoothness == 0 and other_movement != sheet.movement {
+    return other_movement < sheet.movement
+  }
+
+  guitar.capo < sheet.capo
+}
+
+pub spec fn marks_needed(guitar: Guitar, chords: [Chord], options: SheetOptions) -> Int {
+  chords.count(chord => not can_play(guitar, chord, options.strum))
+}
+
+pub spec fn are_candidates(
+  guitar: Guitar,
+  chords: [Chord],
+  options: SheetOptions,
+  shapes: [Shape],
+) -> Bool {
+  shapes.size == chords.size and every index, chord in chords {
+    can_play(guitar, chord, 0) and is_candidate(guitar, chord, options, shapes[index])
+  }
+}
+
+// **Candidates.** The best `choices` that can be strummed, or else the ordinary best, with their
+// allowed fingerings. The claims of `best_shapes` say what makes them the best.
+pub spec fn is_candidate(
+  guitar: Guitar,
+  chord: Chord,
+  options: SheetOptions,
+  shape: Shape,
+) -> Bool {
+  if options.choices < 1 or options.strum < 0 { return false }
+  strum = if can_play(guitar, chord, options.strum) { options.strum } else { 0 }
+  any listed in search.best_shapes(guitar, chord, options.choices, strum) {
+    refinger.is_fingering_of(listed, shape)
+  }
+}
+
+// Whether any shape at all meets the rules for a chord, and suits `strum`.
+pub spec fn can_play(guitar: Guitar, chord: Chord, strum: Int) -> Bool {
+  any strings: List<Touch> {
+    rules.is_right(guitar, chord, strings) and rules.suits_strum(strings, strum)
+  }
+}
+
+pub spec fn can_play_name(guitar: Guitar, spellings: [Spelling], name: Str) -> Bool {
+  any chord: Chord {
+    names.is_name_of(spellings, name, chord) and can_play(guitar, chord, 0)
+  }
+}
+
+pub spec fn is_known(spellings: [Spelling], name: Str) -> Bool {
+  any chord: Chord { names.is_name_of(spellings, name, chord) }
+}
+
+pub spec fn is_tried(guitar: Guitar, options: SheetOptions, capo: Int) -> Bool {
+  guitar.capo <= capo <= guitar.last_fret and capo <= (options.highest_capo else guitar.capo)
+}
+
+pub spec fn with_capo(guitar: Guitar, capo: Int) -> Guitar {
+  if 0 <= capo <= guitar.last_fret { Guitar { ..guitar, capo } } else { guitar }
+}
