@@ -145,7 +145,6 @@ fn explore(network: Network, take start: Branch, edit best: Solution) {
 
   var branch = start
   loop {
-    invariant branch.is_valid(network) and best.is_true(network) and best.cost <= old best.cost
     invariant branch.keeps(old start, network, best.cost)
 
     before = branch.floor
@@ -173,7 +172,6 @@ fn explore(network: Network, take start: Branch, edit best: Solution) {
     // allow(may-not-terminate): each level decides one more node.
     explore(network, narrowed, edit best)
     branch.live[node].retain(option => option != pick)
-    proof fewer_stay_valid(network, whole, branch)
     proof split_loses_none(whole, tried, branch, node, pick)
   }
 }
@@ -193,10 +191,7 @@ fn Branch.sweep(edit self, network: Network, from: Side, ceiling: Int) {
     if @floor >= ceiling { return }
 
     var shares = max(@undecided_links(network, node, 0), @undecided_links(network, node, 1))
-    spec settled = @live
     for at, link in network.links {
-      invariant @is_valid(network) and @live == settled
-
       if link.ends[from] != node { continue }
       if @is_undecided(link.ends[1 - from]) {
         @give(network, at, from, shares)
@@ -215,9 +210,6 @@ fn Branch.settle(edit self, network: Network, node: Size, ceiling: Int) {
   claim @is_valid(network) and @keeps(old self, network, ceiling)
 
   least = @live[node].map(option => @extras[node][option]).min() else panic("a node has an option")
-  prove every option in @live[node] {
-    least <= cell(@extras, node, option) and option < @extras[node].size
-  }
 
   @floor += least
   @extras[node] = @extras[node].map(extra => extra - least)
@@ -240,8 +232,6 @@ fn Branch.give(edit self, network: Network, at: Size, side: Side, shares: Int) {
 
   node = network.links[at].ends[side]
   for option in copy @live[node] {
-    invariant @is_valid(network) and @live == old @live
-
     @shift(network, at, side, option, -(@extras[node][option] / shares))
   }
 }
@@ -255,8 +245,6 @@ fn Branch.collect(edit self, network: Network, at: Size, side: Side) {
 
   link = network.links[at]
   for option in copy @live[link.ends[side]] {
-    invariant @is_valid(network) and @live == old @live
-
     var least = Int.max_value()
     others = @live[link.ends[1 - side]]
     for done, other in others {
@@ -294,8 +282,6 @@ fn Branch.guess(self, network: Network) -> List<Size> {
 
   var picks = List<Size>()
   for node, options in @live {
-    invariant picks.size == node and every done in 0..node { @live[done].has(picks[done]) }
-
     var costs = copy @extras[node]
     for at, link in network.links {
       if link.ends[1] != node { continue }

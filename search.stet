@@ -178,12 +178,6 @@ fn outlook_for(
 
   var choices = List<Choice>(), notes = after.notes, lowest_pitch = after.lowest_pitch
   for fret in guitar.capo..guitar.last_fret + 1 {
-    invariant every choice in choices {
-      is_choice(guitar, chord, string, choice)
-        and has(notes, choice.note)
-        and lowest_pitch <= choice.pitch
-    }
-
     invariant every stop: Stop {
       if can_sound(guitar, chord, string, stop)
           and ranking.pitch_on(guitar, string, stop) < guitar.tuning[string] + fret {
@@ -330,8 +324,6 @@ fn explore(goal: Goal, draft: Draft, edit stops: List<Stop>, edit shortlist: Sho
   proof longer_start(stops, :muted)
   prove every wanted: List<Stop> {
     if leads_to(goal, stops + [Stop.muted], wanted) { can_begin(goal, stops + [Stop.muted]) }
-  } by {
-    start_can_begin(goal, stops + [Stop.muted], wanted)
   }
 
   if draft.can_mute(goal, strings_left) {

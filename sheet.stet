@@ -72,23 +72,9 @@ pub fn best_sheet(
   }
 
   reading = read_song(spellings, written)
-  prove every capo in guitar.capo..=guitar.last_fret {
-    plays_all(promises.with_capo(guitar, capo), reading.chords) == every name in written {
-      promises.can_play_name(promises.with_capo(guitar, capo), spellings, name)
-    }
-  } by {
-    names_play_as_chords(promises.with_capo(guitar, capo), spellings, written, reading)
-  }
+  if try_capos(guitar, reading, options) is some(sheet) { return sheet }
 
-  if try_capos(guitar, reading, options) is some(sheet) {
-    prove promises.lists_chords(spellings, written, reading.chords, sheet)
-    return sheet
-  }
-
-  prove promises.with_capo(guitar, guitar.capo) == guitar
-  prove not plays_all(guitar, reading.chords)
   at = first_unplayable(guitar, reading.chords) else panic("the guitar's own capo was tried")
-  proof first_chord_has_first_name(guitar, spellings, written, reading, at)
   fail :unplayable(reading.names[at])
 }
 
@@ -97,12 +83,8 @@ fn first_unplayable(guitar: Guitar, chords: [Chord]) -> Size? {
   claim if result is some(at) { is_first_unplayable(guitar, chords, at) }
 
   for at, chord in chords {
-    invariant every earlier in 0..at { promises.can_play(guitar, chords[earlier], 0) }
-
     listed = search.best_shapes(guitar, chord, 1)
     if listed.is_empty() { return at }
-    prove rules.is_right(guitar, chord, listed[0].strings)
-      and rules.suits_strum(listed[0].strings, 0)
   }
 
   none
@@ -175,19 +157,15 @@ fn read_song(spellings: [Spelling], written: [Text]) -> Reading fails Problem {
   var reading = Reading {}
   for at, name in written {
     invariant reading.reads(spellings, written[..at])
-    invariant every earlier in 0..at { promises.is_known(spellings, written[earlier]) }
 
     chord = names.read_chord(spellings, name)
     place = reading.chords.find(chord) else reading.chords.size
-    spec before = reading
-    spec meant = chord
     if place == reading.chords.size {
       reading.chords.push(chord)
       reading.names.push(name)
     }
 
     reading.places.push(place)
-    proof reads_one_more(spellings, written[..at], written[..at + 1], before, reading, meant, place)
   }
 
   reading
@@ -237,13 +215,10 @@ fn sheet_at(guitar: Guitar, reading: Reading, options: SheetOptions) -> Sheet? {
     movement: played.movement(shapes),
   }
 
-  prove sheet.entries.map(entry => entry.shape) == shapes
   prove every at, entry in sheet.entries {
     promises.is_entry_for(guitar, reading.chords[at], options, entry)
   }
 
-  prove sheet.entries.count(entry => entry.is_marked)
-    == promises.marks_needed(guitar, reading.chords, options)
   prove every other: List<Shape> {
     if promises.are_candidates(guitar, reading.chords, options, other) {
       route.is_route(lists, other)

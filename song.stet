@@ -170,7 +170,6 @@ fn Song.improve(self, options: [List<Shape>], smoothness: Smoothness, edit best:
   if best is some(known) and known.cost <= found.cost { return }
 
   shapes = List.filled_by(options.size, chord => options[chord][found.picks[chord]])
-  prove are_picked(options, found.picks, shapes)
   for chord, shape in shapes {
     invariant best == old best
       and every done in 0..chord { is_open(shapes[done]) == are_open(options[done]) }
@@ -252,15 +251,9 @@ fn Song.traffic(self, is_always_open: [Bool]) -> List<Traffic> {
     }
 
     if at < @places.size and tour.get(at + 1) is some(next) {
-      spec before = traffic
       add_traffic(edit traffic, chord, next, changes: 1)
       if is_always_open[next] and landing is some(beyond) {
         add_traffic(edit traffic, chord, beyond, crossings: 1)
-      }
-
-      prove every shapes: List<Shape> {
-        traffic_total(traffic, shapes)
-          == traffic_total(before, shapes) + estimate_at(tour, is_always_open, shapes, at)
       }
     }
 
@@ -296,9 +289,6 @@ fn add_traffic(
   if at == traffic.size { traffic.push(Traffic { first, second }) }
 
   spec before = traffic
-  prove every shapes: List<Shape> {
-    traffic_total(before, shapes) == traffic_total(old traffic, shapes)
-  }
 
   traffic[at].changes += changes
   traffic[at].crossings += crossings

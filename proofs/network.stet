@@ -125,9 +125,6 @@ proof fn parts_are_bounds(network: Network, branch: Branch, picks: List<Size>) {
   prove branch.left_in_all(network, picks) >= 0
   prove every node in 0..picks.size { cell(branch.extras, node, pick_at(picks, node)) >= 0 }
   prove picked_total(branch.extras, picks) >= 0
-  prove every node in 0..picks.size {
-    cell(branch.extras, node, pick_at(picks, node)) <= picked_total(branch.extras, picks)
-  }
 }
 
 proof fn floor_is_a_bound(network: Network, branch: Branch) {
@@ -221,9 +218,7 @@ proof fn raising_stays_valid(
         == after.floor + picked_total(after.extras, picks) + after.left_in_all(network, picks)
     }
   } by {
-    prove before.has(picks)
     one_row_changes(before.extras, after.extras, node, picks)
-    prove after.left_in_all(network, picks) == before.left_in_all(network, picks)
   }
 }
 

@@ -85,10 +85,7 @@ proof fn costs_only_grow(stops: [Stop], end: Int) {
   claim fewest_fingers(stops[..end]) <= fewest_fingers(stops)
   claim ranking.muting_penalty(stops[..end]) <= ranking.muting_penalty(stops)
 
-  if end < stops.size {
-    costs_only_grow(stops, end + 1)
-    muting_step(stops[..end], stops[end])
-  }
+  if end < stops.size { costs_only_grow(stops, end + 1) }
 }
 
 proof fn start_can_begin(goal: Goal, stops: [Stop], wanted: [Stop]) {

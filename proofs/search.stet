@@ -52,9 +52,6 @@ proof fn muting_step(stops: [Stop], stop: Stop) {
       } else {
         if is_silent { 0 } else { 6 * run }
       }
-
-  prove ranking.muted_at_start(stops + [stop])
-    == if is_silent and stop is :muted { stops.size + 1 } else { ranking.muted_at_start(stops) }
 }
 
 // The goal.
@@ -172,13 +169,9 @@ proof fn mutes_decide_strum(strings: [Touch], stops: [Stop], strum: Int) {
 
   first = strings.find_where(touch => touch is not :muted) else strings.size
   prove strings[..first].count(touch => touch is not :muted) == 0
-  prove strings.count(touch => touch is not :muted)
-    == strings[first..].count(touch => touch is not :muted)
   if every s in first..strings.size { strings[s] is not :muted } {
     prove strings[first..].count(touch => touch is not :muted) == strings.size - first
   }
-
-  prove if first > 0 { stops[first - 1] is :muted }
 }
 
 // The rules, in the search's terms.

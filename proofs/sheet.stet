@@ -36,88 +36,10 @@ spec fn Candidates.are_for(self, guitar: Guitar, chord: Chord, options: SheetOpt
     }
 }
 
-proof fn reads_one_more(
-  spellings: [Spelling],
-  done: [Text],
-  written: [Text],
-  before: Reading,
-  after: Reading,
-  chord: Chord,
-  place: Size,
-) {
-  require before.reads(spellings, done), written.size == done.size + 1, written[..done.size] == done
-  require names.is_name_of(spellings, written[done.size], chord)
-  require every other: Chord {
-    if names.is_name_of(spellings, written[done.size], other) { other == chord }
-  }
-
-  require after.places == before.places + [place]
-  require if place < before.chords.size {
-    before.chords[place] == chord and after.chords == before.chords and after.names == before.names
-  } else {
-    place == before.chords.size
-      and not before.chords.has(chord)
-      and after.chords == before.chords + [chord]
-      and after.names == before.names + [written[done.size]]
-  }
-
-  claim after.reads(spellings, written)
-
-  prove after.places[done.size] == place
-  prove promises.are_places(spellings, written, after.chords, after.places)
-  prove every index, name in before.names {
-    promises.is_first_name(written, after.places, index, name)
-  }
-
-  prove if place == before.chords.size {
-    promises.is_first_name(written, after.places, place, written[done.size])
-  }
-}
-
-proof fn names_play_as_chords(
-  guitar: Guitar,
-  spellings: [Spelling],
-  written: [Text],
-  reading: Reading,
-) {
-  require reading.reads(spellings, written)
-
-  claim every at, name in written {
-    promises.can_play_name(guitar, spellings, name)
-      == promises.can_play(guitar, reading.chords[reading.places[at]], 0)
-  }
-
-  claim plays_all(guitar, reading.chords)
-    == every name in written { promises.can_play_name(guitar, spellings, name) }
-
-  prove every index in 0..reading.chords.size {
-    promises.is_first_name(written, reading.places, index, reading.names[index])
-  }
-}
-
 spec fn is_first_unplayable(guitar: Guitar, chords: [Chord], at: Int) -> Bool {
   0 <= at < chords.size
     and not promises.can_play(guitar, chords[at], 0)
     and every earlier in 0..at { promises.can_play(guitar, chords[earlier], 0) }
-}
-
-proof fn first_chord_has_first_name(
-  guitar: Guitar,
-  spellings: [Spelling],
-  written: [Text],
-  reading: Reading,
-  index: Size,
-) {
-  require reading.reads(spellings, written), is_first_unplayable(guitar, reading.chords, index)
-
-  claim any at, name in written {
-    reading.names[index] == name
-      and not promises.can_play_name(guitar, spellings, name)
-      and every earlier in 0..at { promises.can_play_name(guitar, spellings, written[earlier]) }
-  }
-
-  names_play_as_chords(guitar, spellings, written, reading)
-  prove promises.is_first_name(written, reading.places, index, reading.names[index])
 }
 
 spec fn comes_first(a: Sheet, b: Sheet, smoothness: Int) -> Bool {
@@ -141,19 +63,10 @@ proof fn better_is_unbeaten(
   require better.places == worse.places, comes_first(better, worse, options.smoothness)
 
   claim promises.is_unbeaten_at(guitar, chords, options, better)
-
-  prove every other: List<Shape> {
-    if promises.is_preferred(guitar, chords, options, other, better) {
-      promises.is_preferred(guitar, chords, options, other, worse)
-    }
-  }
 }
 
 proof fn fingers_leave_strum_alone(from: [Touch], to: [Touch], strum: Int) {
   require from.size == to.size, not ranking.differ(to, from), rules.suits_strum(from, strum)
 
   claim rules.suits_strum(to, strum)
-
-  prove every s in 0..from.size { (from[s] is :muted) == (to[s] is :muted) }
-  prove from.count(touch => touch is not :muted) == to.count(touch => touch is not :muted)
 }

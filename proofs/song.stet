@@ -30,10 +30,7 @@ proof fn first_round_is_counted(song: Song, tour: [Size], shapes: [Shape]) {
       - route.movement_from(played(tour, shapes), song.places.size)
 
   once = played(song.places, shapes)
-  if song.repeats {
-    prove played(tour, shapes) == once + once
-    start_is_ignored(once, once, 0)
-  }
+  if song.repeats { start_is_ignored(once, once, 0) }
 }
 
 proof fn direction_is_ignored(a: Hand, b: Hand) {
@@ -402,7 +399,6 @@ proof fn easiest_suffice(
     })
 
     prove route.is_route(easiest, rival)
-    prove every chord in song.places { shape_for(rival, chord) == shape_for(other, chord) }
     prove played(song.places, rival) == played(song.places, other)
     prove song.penalty_of(rival) == song.penalty_of(other)
   }
