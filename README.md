@@ -2,7 +2,8 @@
 
 A library for C++ programs. Give it a tuning, a capo position, a player's reach and the notes of
 each chord type. For a chord name it returns ranked shapes with finger numbers, and for a
-progression it picks shapes and fingers that need little movement.
+progression it picks shapes and fingers that need little movement. For a song it makes a sheet, with
+a place for the capo and one shape for each chord, ready to strum.
 
 ```cpp
 #include <cstdio>
@@ -25,6 +26,12 @@ int main() {
   }
 
   std::vector<chords::Shape> verse = chart.progression({"E", "C#m7", "A", "B/D#"});
+
+  chords::SheetOptions options;
+  options.repeats = true;
+  options.highest_capo = 7;
+  chords::Sheet sheet = chart.sheet({"E", "C#m7", "A", "E", "B"}, options);
+  for (size_t place : sheet.places) std::puts(sheet.entries[place].name.c_str());
 }
 ```
 
@@ -54,6 +61,18 @@ Aadd9   frets  o  4  o  o  o  o   fingers - 1 - - - -
 B/D#    frets  x  6  4  4  6  4   fingers - 3 1 1 4 1
 ```
 
+With `--sheet` first, it prints a sheet. `--strum N`, `--repeats` and `--highest-capo N` may follow.
+
+```console
+$ out/demo --sheet --highest-capo 7 40,45,50,55,59,64 0 4 Eb Ab Cm Bb
+capo 3, penalty 59, movement 16
+Eb      frets  x  6  5  o  4  o   fingers - 3 2 - 1 -
+Ab      frets  x  x  6  5  4  4   fingers - - 3 2 1 1
+Cm      frets  x  o  5  5  4  o   fingers - - 2 3 1 -
+Bb      frets  6  5  o  o  o  6   fingers 3 2 - - - 4
+song: Eb Ab Cm Bb
+```
+
 ## How it chooses
 
 - **A name** is a root from A to G, any sharps or flats (`#`, `b`, `♯`, `♭`), one of your suffixes,
@@ -68,6 +87,15 @@ B/D#    frets  x  6  4  4  6  4   fingers - 3 1 1 4 1
   frets and strings that each finger crosses, the hand's slides, and fingers lifted or put down.
   Raise `smoothness` to move less. At 0, movement only decides between frets and fingerings that are
   equally easy.
+- **A sheet** gives each different chord one shape for the whole song. C#m and Dbm are one chord,
+  but C and C/C are two. Its cost is a progression's, and if the song `repeats`, the movement is
+  what each further time round adds.
+- **Its candidates** for a chord are the best `choices` sets of frets that can be strummed, with the
+  same fingerings as in a progression. At least `strum` strings have to sound, and only those on the
+  thumb's side of them may be muted. A chord that has none keeps its ordinary best, and is marked
+  "pick this". `strum` is 4 by default, and 0 turns strumming off.
+- **Its capo** is from the chart's to `highest_capo`. The fewest marks win, then the least cost,
+  then at smoothness 0 the least movement, and then the lowest capo.
 
 **On a twelve-string, a shape may split a pair,** since each string is on its own. To get by, give a
 tuning of six strings, with just each pair's lower pitch, and press both strings of a pair together.
@@ -78,6 +106,22 @@ twelve, where a thirteenth with a named bass can take about 1 s. On six strings,
 200 chords takes 0.1 s or so, and one of 10,000 takes about 3 s and 200 MB. Its time grows with
 the square of `choices`. The number of strings has no limit, but the time grows exponentially with
 it: a seven-note chord takes about 1 s on 16 strings, and 10 s on 20.
+
+A sheet's time grows in step with the song's length and the number of capos, and roughly with the
+square of `choices`. **At worst it grows exponentially with the number of different chords,** since
+the answer is exact, and a call has no time limit. That shows when dozens of chords follow each
+other in no pattern, or when the open strings can sound many of them. These times are for six
+strings at the default settings, and the ranges are over random songs in several tunings.
+
+| Song | Capos | Time |
+|-|-|-|
+| 200 chords, with 8 different | 8 | 0.02 s, and up to 0.2 s |
+| A jazz standard of 33 chords, with 22 different | 1 | 0.01 s |
+| 1,000,000 chords, with 8 different | 8 | 1 s, and 100 MB |
+| 200 chords, with 30 different in random order | 1 | 0.02 s, and up to 0.1 s |
+| 200 chords, with 22 different, many on open strings | 1 | 0.1 s, and up to 1 s, or 7 s with `strum` 0 |
+| 1,000 chords, with 60 different in random order | 1 | 0.2 s, and up to 10 s |
+| 2,000 chords, with 200 different in random order | 1 | 2 s, or far longer |
 
 ## What's proved
 
@@ -90,8 +134,8 @@ These hold for every tuning, capo, reach and set of spellings. The claims are in
 - **Shapes.** Each shape sounds all the required notes and none outside the chord, and has a named
   bass as its lowest pitch. It needs at most four fingers, with no open or muted string under a
   barre, and stays within the reach, above the capo and on the neck. These rules are in
-  [rules.stet](rules.stet), and hold whichever fingers a progression gives. Each call checks them
-  too, and that check is proved never to fail.
+  [rules.stet](rules.stet), and hold whichever fingers a progression or a sheet gives. Each call
+  checks them too, and that check is proved never to fail.
 - **Nothing is missed.** If any shape meets those rules, you're offered one. A playable set of frets
   is left out only when you already have as many shapes as you asked for, and none of them has a
   higher penalty than it would get. No set of frets is offered twice.
@@ -104,6 +148,19 @@ These hold for every tuning, capo, reach and set of spellings. The claims are in
   shapes, and the other fingerings that were found for them, has a lower sum, or is as easy with
   less movement. No slide along the neck is free, even across chords of open strings
   ([route.stet](route.stet)).
+- **A sheet's entries.** There's one for each different chord, in order of first appearance, with
+  its first name, and each place plays the chord that was written there. Its shape is one of that
+  chord's candidates, and meets the rules above at the sheet's capo. An entry is marked exactly when
+  no shape at all for that chord and capo can be strummed, and the rest can be. With strumming off,
+  none is marked. The totals are those of the shapes that are shown.
+- **The best sheet.** No other choice of one candidate for each chord, at any capo from the chart's
+  to the highest, comes before it by marks, cost, movement at smoothness 0 and capo, in that order.
+  So none at its own capo costs less. A set of frets that can be strummed is left out of the
+  candidates only for `choices` others whose penalty is no higher. As in a progression, the
+  fingerings are those that were found.
+- **A sheet's refusals.** If its numbers are in range, a song is refused only for its first unknown
+  name or, if it has none and no capo can play it, for its first chord that's unplayable at the
+  chart's capo. All this about sheets is stated in [promises.stet](promises.stet).
 
 ### Where the proofs stop
 
@@ -113,10 +170,11 @@ These hold for every tuning, capo, reach and set of spellings. The claims are in
 - **It's only tested that no allowed fingering is overlooked,** that a chord's list has the easiest
   one, and that fingers don't cross on one fret. Those are compared with trying every finger on
   every string ([exhaustive.tests](exhaustive.tests)), mostly on five and six strings.
-- **Also only tested:** that shapes with the same penalty keep their order; that a progression of
-  one chord gives its first shape; which reason a bad name or spelling is given, and its words; the
-  C++ wrapper; that a call which runs out of memory frees what it held; and sharing a chart between
-  threads.
+- **Also only tested:** that shapes with the same penalty keep their order, among a sheet's
+  candidates too; that a progression of one chord gives its first shape; that a third time round a
+  song adds as much movement as the second; which reason a bad name or spelling is given, and its
+  words; the C++ wrapper; that a call which runs out of memory frees what it held; and sharing a
+  chart between threads.
 - **The proofs cover calls that return.** They say nothing of time, memory or stack. Indexes,
   overflow and the ranges of arguments are checked at run time, and throw `Error::stopped`.
 
