@@ -89,7 +89,8 @@ int main(int argc, char **argv) try {
     return 2;
   }
 
-  chords::Chart chart({read_tuning(args[0]), read_number(args[1]), read_number(args[2])}, spellings);
+  chords::Chart chart({read_tuning(args[0]), read_number(args[1]), read_number(args[2])},
+                      spellings);
   std::vector<std::string> names(args.begin() + 3, args.end());
   if (sheet_options) {
     print(chart.sheet(names, *sheet_options));

@@ -298,8 +298,8 @@ static void test_a_sheet_takes_under_two_seconds() {
   more.insert(more.end(), {{"maj7", {0, 4, 11}, {7}}, {"m7b5", {0, 3, 6, 10}}, {"dim", {0, 3, 6}},
                            {"aug", {0, 4, 8}}, {"5", {0, 7}}, {"6", {0, 4, 9}, {7}}});
 
-  // In a random order, each chord is next to every other. The open strings can sound all of the last
-  // song's chords.
+  // In a random order, each chord is next to every other. The open strings can sound all of the
+  // last song's chords.
   const std::pair<Guitar, const char *> songs[] = {
       {standard, "G D Em C Am Bm D7 B7"},
       {standard, "Eb Abmaj7 Cm7 Bb13 Fm7 G7 Db6/9 Gm7b5"},
