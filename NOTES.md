@@ -1,11 +1,15 @@
 # Notes
 
 ## Open questions
-None.
+- **Should a pin that can't be strummed be marked "pick this", when the chord has other shapes that
+  can be?** Rule 10 forbids both marking it and leaving it unmarked, and the ticket for pins doesn't
+  change that rule. So that capo is passed over, and the song is refused if no capo is left. For
+  example, G pinned to 3x0003 needs a `strum` of 0. To allow it, rule 10 would have to say "none of
+  its candidates".
 
 ## Rules that must always hold
 Rules 1 to 5 hold whichever fingers a progression or a sheet gives me. On a sheet, they hold at the
-sheet's capo.
+sheet's capo. They and rule 10 hold for a chord that I pinned, too.
 
 1. Every shape sounds all the notes that my chord requires.
 2. No shape sounds a note outside my chord.
@@ -21,6 +25,8 @@ sheet's capo.
    each chord, at that capo, costs less.
 10. When I'm strumming, a chord is marked only if none of its shapes at that capo can be strummed,
     and I can strum all the rest.
+11. On any sheet that I'm given, a chord that I pinned has exactly my frets.
+12. No other choice of candidates that keeps my pins, at that capo, costs less.
 
 ## Other rules
 - Reach is in frets, counting both ends, so a reach of 4 covers frets 1 to 4. It's the same all
@@ -60,9 +66,9 @@ sheet's capo.
   was first written.
 - A shape can be strummed if at least `strum` strings sound, and every muted string is on the
   thumb's side of all that sound. `strum` is 4 by default, and 0 turns strumming off.
-- A chord's candidates are the first `choices` sets of frets on its list that can be strummed,
-  however far down they are, with their allowed fingerings. A playable chord that has none keeps its
-  ordinary best `choices`, and is marked "pick this". With strumming off, none is marked.
+- An unpinned chord's candidates are the first `choices` sets of frets on its list that can be
+  strummed, however far down they are, with their allowed fingerings. A playable chord that has none
+  keeps its ordinary best `choices`, and is marked "pick this". With strumming off, none is marked.
 - A `strum` above the number of strings is accepted, and marks every chord.
 - The total penalty counts a chord each time that it's played, once through the song. The cost is
   that plus `smoothness` times the movement.
@@ -74,8 +80,26 @@ sheet's capo.
   least movement, then the lowest capo. Other ties may go either way, but the same call always gives
   the same sheet.
 - A number that's out of range is refused first, even for an empty song. That includes a negative
-  `strum`, and a highest capo below the chart's. Next comes the first unknown name. Then, if no capo
-  can play the song, the error names the first chord that's unplayable at the chart's capo.
+  `strum`, a highest capo below the chart's, and a pin's fret outside 0 to 127. Next comes the
+  song's first unknown name, and then the first pin that's at fault. Then, if no capo can play the
+  song, the error names the first chord that's unplayable at the chart's capo.
 - An empty song gives an empty sheet, at the chart's capo.
 - On six strings, at the default settings, 200 chords with eight different ones take under 2 seconds
   over eight capos. So does a repeating jazz standard with 22 different chords.
+
+### Pins
+- A sheet takes a list of pins, which is empty by default. A pin is a chord's name and, for each
+  string in the tuning's order, muted, open or a fret counted from the nut. It has no fingers.
+- A pinned chord's candidates are just those frets, with their allowed fingerings and their usual
+  penalty, however far down its list they are and whatever `choices` is.
+- A pin applies to the same chord by any name. The entry has the name as the song first wrote it.
+- A pin for a chord that isn't in the song changes nothing, even if its frets couldn't be played.
+- Pins are checked in order, used or not, even for an empty song. Each is refused for an unknown
+  name as in a song, or else as a bad pin for the wrong number of strings, or else as a bad pin for
+  being a chord's second, even with the same frets. The error has the pin's own name.
+- A pin doesn't move with the capo, and its open strings ring from the capo. A fret that the capo is
+  on isn't taken to mean open.
+- A pinned chord is unplayable at a capo where its frets break any of rules 1 to 5, or where they
+  can't be strummed and another of its shapes can. If none can, it keeps its frets and is marked.
+- If that's why a song is refused, the error is that the chord can't be played as it's pinned. It
+  has the name as the song first wrote it, and isn't a bad pin.
