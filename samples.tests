@@ -1,5 +1,6 @@
 // What the other tests share.
 
+import ./fingering { Stop }
 import ./names { Chord, Spelling, read_chord }
 import ./shape { Fret, Finger, Guitar, Pitch, Press, Shape, Touch }
 
@@ -15,6 +16,15 @@ pub fn strings(frets: Str, fingers: Str) -> List<Touch> {
     'x' => Touch.muted
     '0' => :open
     else => :pressed(Press { fret: digit(frets[s]), finger: digit(fingers[s]) })
+  })
+}
+
+// Reads frets that have no fingers, in the same form.
+pub fn stops(frets: Str) -> List<Stop> {
+  frets.bytes.map(byte => match byte {
+    'x' => Stop.muted
+    '0' => :open
+    else => :fretted(digit(byte))
   })
 }
 

@@ -124,6 +124,30 @@ pub fn best_shapes(guitar: Guitar, chord: Chord, limit: Int, strum: Int = 0) -> 
   shortlist.shapes
 }
 
+// Returns the shape on a chord's list that has these frets, however far down it is, or none if it
+// isn't there. This follows just one branch of the search.
+pub fn shape_with(guitar: Guitar, chord: Chord, stops: [Stop], strum: Int = 0) -> Shape? {
+  require stops.size == guitar.tuning.size, strum >= 0
+
+  if strum > guitar.tuning.size { return none }
+
+  goal = goal_for(guitar, chord, strum)
+  var draft = Draft {}
+  for string, stop in stops {
+    if stop is :muted {
+      if not draft.can_mute(goal, stops.size - string) { return none }
+      draft = draft.muted()
+    } else {
+      choice = try goal.outlooks[string].choices.first_where(one => one.stop == stop)
+      draft = try draft.sounding(goal, stops[..string], choice)
+    }
+  }
+
+  penalty = try least_penalty(goal, draft, goal.outlooks[stops.size], 0)
+  easiest = easiest_fingering(stops) else panic("the draft was counted at four fingers or fewer")
+  Shape { strings: easiest.strings, penalty: penalty + easiest.effort }
+}
+
 fn goal_for(guitar: Guitar, chord: Chord, strum: Int) -> Goal {
   proved require 0 <= strum <= guitar.tuning.size
 

@@ -99,6 +99,33 @@ test "a strum passes over shapes that are too thin, or that mute a string in its
   expect strummed == all.filter(shape => plain.can_strum(shape.strings, 1))
 }
 
+fn penalty_with(capo: Fret, name: Str, wanted: Str, strum: Int) -> Int? {
+  shape_with(Guitar { ..standard(), capo }, chord(name), samples.stops(wanted), strum)?.penalty
+}
+
+test penalty_with {
+  0, "C", "x32010", 5   => 14
+  0, "C", "8aa988", 6   => 32
+  2, "D", "x54030", 0   => 14
+  0, "C", "x3x010", 0   => 27
+  // These can't be strummed.
+  0, "C", "x3x010", 1   => none
+  0, "C", "x32010", 6   => none
+  0, "C", "8aa988", 7   => none
+  // A wrong note, a missing one, no notes at all and the wrong bass.
+  0, "C", "x32000", 0   => none
+  0, "C", "x32x10", 0   => none
+  0, "C", "xxxxxx", 0   => none
+  0, "C/E", "x32010", 0 => none
+  // Five fingers, and five frets.
+  0, "C7", "332313", 0  => none
+  0, "C", "x35010", 0   => none
+  // Under the capo, and behind it.
+  3, "Ab", "466544", 0  => 18
+  4, "Ab", "466544", 0  => none
+  5, "Ab", "466544", 0  => none
+}
+
 // A shape without its fingers, with -1 for a muted string and 0 for an open one.
 fn pattern(strings: [Touch]) -> List<Int> {
   strings.map(touch => match touch {
@@ -150,6 +177,25 @@ test "every shape is found on a guitar's first frets, and a limit keeps just the
   set_time_limit(120s)
   name = each("C", "Bm7", "D/F#", "Am/G", "G13")
   expect expect_plain_answer(Guitar { ..standard(), last_fret: 4 }, chord(name)) > 0
+}
+
+test "a set of frets gets just the shape that it has on the chord's list" {
+  set_time_limit(120s)
+  guitar = Guitar { tuning: [67, 60, 64, 69], capo: each(0, 2), last_fret: 7, reach: 3 }
+  (wanted, strum) = (chord(each("C", "Am7", "G5/E")), each(0, 3))
+  all = best_shapes(guitar, wanted, Int.max_value(), strum)
+
+  // These run from the nut to past the end of the neck.
+  options: List<Stop> = [Stop.muted, :open] + List.filled_by(10, fret => Stop.fretted(fret))
+  var found = List<Shape>()
+  for number in 0..options.size.pow(4) {
+    stops = List.filled_by(4, s => options[number / options.size.pow(s) % options.size])
+    shape = shape_with(guitar, wanted, stops, strum) else continue
+    expect samples.stops(frets(shape)) == stops
+    found.push(shape)
+  }
+
+  expect all.size > 0 and found.size == all.size and found.all(shape => all.has(shape))
 }
 
 type Small = Int where 0 <= it <= 3
