@@ -20,6 +20,8 @@ test describe {
   :ambiguous_suffix("b5") => `the chord type "b5" would be read as part of a root or a bass`
   :no_root("H")           => `"H" doesn't begin with a note from A to G`
   :unplayable("Am")       => `"Am" can't be played with this tuning, capo and reach`
+  :wrong_size_pin("Em")   => `the pin for "Em" has the wrong number of strings`
+  :repeated_pin("Dbm")    => `the pin for "Dbm" is a second pin for the same chord`
 }
 
 test "every type can be played on every root in standard tuning" {

@@ -8,6 +8,8 @@ pub type Problem =
   | no_root(Text)
   | unknown_type(Text)
   | unplayable(Text)
+  | wrong_size_pin(Text)
+  | repeated_pin(Text)
 
 Problem is Shown {
   fn text(self) -> Text {
@@ -19,6 +21,8 @@ Problem is Shown {
       :no_root(name) => "\"{name}\" doesn't begin with a note from A to G"
       :unknown_type(name) => "\"{name}\" isn't a known type of chord"
       :unplayable(name) => "\"{name}\" can't be played with this tuning, capo and reach"
+      :wrong_size_pin(name) => "the pin for \"{name}\" has the wrong number of strings"
+      :repeated_pin(name) => "the pin for \"{name}\" is a second pin for the same chord"
     }
   }
 }

@@ -2,6 +2,7 @@
 
 import ./fingering { Stop }
 import ./names { Chord, Spelling, read_chord }
+import ./pins { Pin }
 import ./shape { Fret, Finger, Guitar, Pitch, Press, Shape, Touch }
 
 pub fn tuned(tuning: [Pitch]) -> Guitar { Guitar { tuning, capo: 0, last_fret: 15, reach: 4 } }
@@ -27,6 +28,8 @@ pub fn stops(frets: Str) -> List<Stop> {
     else => :fretted(digit(byte))
   })
 }
+
+pub fn pin(name: Str, frets: Str) -> Pin { Pin { name, frets: stops(frets) } }
 
 fn digit(byte: u8) -> Int { byte.to_digit(16) else panic("not a digit") }
 
