@@ -2,7 +2,9 @@
 
 pub module
 
+import ./fingering
 import ./names { Chord }
+import ./pins
 import ./problem
 import ./promises
 import ./ranking
@@ -18,6 +20,7 @@ pub type Finger = shape.Finger
 pub type Fret = shape.Fret
 pub type Guitar = shape.Guitar
 pub type Interval = names.Interval
+pub type Pin = pins.Pin
 pub type Pitch = shape.Pitch
 pub type Press = shape.Press
 pub type Problem = problem.Problem
@@ -26,6 +29,7 @@ pub type Sheet = sheet.Sheet
 pub type SheetOptions = sheet.SheetOptions
 pub type Smoothness = route.Smoothness
 pub type Spelling = names.Spelling
+pub type Stop = fingering.Stop
 pub type Touch = shape.Touch
 
 // A guitar and the chord types that its player uses. It never changes, so make another when she
@@ -133,6 +137,7 @@ export fn Chart.progression(
 
 // Returns a place for the capo, and one shape for each of a song's different chords. It has the
 // fewest chords that can't be strummed, and then the least cost, as a progression measures that.
+// A chord that's pinned keeps its frets, so a capo where they can't be played is passed over.
 export fn Chart.sheet(self, chords: [Text], options: SheetOptions) -> Sheet fails Problem {
   require options.choices >= 1, options.strum >= 0
   require (options.highest_capo else @guitar.capo) >= @guitar.capo

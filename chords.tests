@@ -24,6 +24,11 @@ test describe {
   :repeated_pin("Dbm")    => `the pin for "Dbm" is a second pin for the same chord`
 }
 
+test "a refusal says if it's because of a pin" {
+  expect describe(:unplayable_as_pinned("G"))
+    == `"G" can't be played as it's pinned, with this tuning, capo, reach and strum`
+}
+
 test "every type can be played on every root in standard tuning" {
   chart = Chart(standard(), spellings())
   for root in ["C", "Db", "D", "Eb", "E", "F", "F#", "G", "Ab", "A", "Bb", "B"] {

@@ -10,6 +10,7 @@ pub type Problem =
   | unplayable(Text)
   | wrong_size_pin(Text)
   | repeated_pin(Text)
+  | unplayable_as_pinned(Text)
 
 Problem is Shown {
   fn text(self) -> Text {
@@ -23,6 +24,8 @@ Problem is Shown {
       :unplayable(name) => "\"{name}\" can't be played with this tuning, capo and reach"
       :wrong_size_pin(name) => "the pin for \"{name}\" has the wrong number of strings"
       :repeated_pin(name) => "the pin for \"{name}\" is a second pin for the same chord"
+      :unplayable_as_pinned(name) =>
+        "\"{name}\" can't be played as it's pinned, with this tuning, capo, reach and strum"
     }
   }
 }

@@ -2,7 +2,9 @@
 
 part proofs/sheet
 
+import ./fingering { Stop }
 import ./names { Chord, Spelling }
+import ./pins { Pin, Pinned, read_pins }
 import ./problem { Problem }
 import ./promises
 import ./ranking
@@ -23,6 +25,8 @@ pub data SheetOptions {
   repeats: Bool = false,
   // With none, only the guitar's own capo is tried.
   highest_capo: Int? = none,
+  // The frets that some chords have to keep. They needn't all be in the song.
+  pins: List<Pin> = [],
 }
 
 pub data Entry {
@@ -72,26 +76,35 @@ pub fn best_sheet(
   }
 
   reading = read_song(spellings, written)
-  if try_capos(guitar, reading, options) is some(sheet) { return sheet }
+  pinned = read_pins(guitar, spellings, options.pins)
+  if try_capos(guitar, reading, pinned, options) is some(sheet) { return sheet }
 
-  at = first_unplayable(guitar, reading.chords) else panic("the guitar's own capo was tried")
+  at = first_unplayable(guitar, reading.chords, pinned, options.strum)
+    else panic("the guitar's own capo was tried")
+  if pinned.has(reading.chords[at]) { fail :unplayable_as_pinned(reading.names[at]) }
   fail :unplayable(reading.names[at])
 }
 
-fn first_unplayable(guitar: Guitar, chords: [Chord]) -> Size? {
+fn first_unplayable(guitar: Guitar, chords: [Chord], pinned: Pinned, strum: Int) -> Size? {
+  require strum >= 0
+
   claim (result is none) == plays_all(guitar, chords)
   claim if result is some(at) { is_first_unplayable(guitar, chords, at) }
 
   for at, chord in chords {
-    listed = search.best_shapes(guitar, chord, 1)
-    if listed.is_empty() { return at }
+    if pinned.get(chord) is some(frets) {
+      if pinned_candidates(guitar, chord, frets, strum) is none { return at }
+    } else {
+      listed = search.best_shapes(guitar, chord, 1)
+      if listed.is_empty() { return at }
+    }
   }
 
   none
 }
 
 // Returns none if no capo can play the song.
-fn try_capos(guitar: Guitar, reading: Reading, options: SheetOptions) -> Sheet? {
+fn try_capos(guitar: Guitar, reading: Reading, pinned: Pinned, options: SheetOptions) -> Sheet? {
   require options.choices >= 1, options.strum >= 0, reading.names.size == reading.chords.size
   proved require (options.highest_capo else guitar.capo) >= guitar.capo
 
@@ -126,7 +139,7 @@ fn try_capos(guitar: Guitar, reading: Reading, options: SheetOptions) -> Sheet? 
 
     moved = Guitar { ..copy guitar, capo }
     prove moved == promises.with_capo(guitar, capo)
-    next = sheet_at(moved, reading, options) else continue
+    next = sheet_at(moved, reading, pinned, options) else continue
     prove promises.is_right(guitar, reading.chords, options, next)
     if best is some(known) and rank(known, options) <= rank(next, options) {
       proof better_is_unbeaten(moved, reading.chords, options, next, known)
@@ -181,7 +194,7 @@ fn rank(sheet: Sheet, options: SheetOptions) -> (Int, Int, Int) {
 }
 
 // Returns the best sheet with the guitar's capo where it is, or none if a chord can't be played.
-fn sheet_at(guitar: Guitar, reading: Reading, options: SheetOptions) -> Sheet? {
+fn sheet_at(guitar: Guitar, reading: Reading, pinned: Pinned, options: SheetOptions) -> Sheet? {
   require options.choices >= 1, options.strum >= 0, reading.names.size == reading.chords.size
 
   claim (result is not none) == plays_all(guitar, reading.chords)
@@ -197,7 +210,12 @@ fn sheet_at(guitar: Guitar, reading: Reading, options: SheetOptions) -> Sheet? {
     invariant all.size == at
       and every done in 0..at { all[done].are_for(guitar, reading.chords[done], options) }
 
-    all.push(try candidates(guitar, chord, options))
+    found = match pinned.get(chord) {
+      some(frets) => pinned_candidates(guitar, chord, frets, options.strum)
+      none => candidates(guitar, chord, options)
+    }
+
+    all.push(try found)
   }
 
   played = Song { places: reading.places, repeats: options.repeats }
@@ -253,4 +271,16 @@ fn candidates(guitar: Guitar, chord: Chord, options: SheetOptions) -> Candidates
   }
 
   Candidates { shapes, is_marked }
+}
+
+// Returns none if the frets break a rule, or can't be strummed though another shape can. A mark
+// says that no shape can be strummed, and no mark says that this one can, so neither would be true.
+fn pinned_candidates(guitar: Guitar, chord: Chord, frets: [Stop], strum: Int) -> Candidates? {
+  require frets.size == guitar.tuning.size, strum >= 0
+
+  listed = try search.shape_with(guitar, chord, frets)
+  is_marked = search.shape_with(guitar, chord, frets, strum) is none
+  if is_marked and not search.best_shapes(guitar, chord, 1, strum).is_empty() { return none }
+
+  Candidates { shapes: refinger.with_allowed_fingers(guitar, chord, [listed]), is_marked }
 }

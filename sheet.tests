@@ -1,7 +1,7 @@
 import ./chords { Chart, Pitch }
 import ./exhaustive
 import ./plain
-import ./samples { frets, standard, tuned }
+import ./samples { frets, pin, standard, tuned }
 
 // The samples have all of the demo's other types that these songs use.
 fn chart_for(guitar: Guitar) -> Chart {
@@ -136,6 +136,135 @@ test "a jazz standard with 22 different chords gets its least cost" {
   )
 
   expect sheet.entries.size == 22 and sheet.penalty + 2 * sheet.movement == 1032
+}
+
+test "a pinned chord keeps its frets, and the rest are chosen around it" {
+  pins: List<Pin> = [pin("Em", "022000")]
+  once = sheet_of("G D Em C G D C", SheetOptions { pins })
+  expect printed(once) == [g, d, "Em 022000 -23--- (8)", c] and totals(once) == (100, 46)
+
+  again =
+    sheet_of("G D Em C G D C", SheetOptions { repeats: true, pins: pins + [pin("G", "320033")] })
+  expect totals(again) == (122, 48)
+  expect printed(again) == [
+    "G 320033 21--34 (15)",
+    "D xx0232 ---143 (20)",
+    "Em 022000 -12--- (8)",
+    "C x32050 -21-4- (22)",
+  ]
+}
+
+test "a pin may be far down its chord's list" {
+  expect frets(chart_for(standard()).shapes("C", 29)[28]) == "8aa988"
+
+  sheet = sheet_of("C G Am F", SheetOptions { choices: 1, pins: [pin("C", "8aa988")] })
+  expect totals(sheet) == (77, 60)
+  expect printed(sheet)
+    == ["C 8aa988 134211 (32)", g, "Am x02210 --241- (14)", "F 133211 134211 (18)"]
+}
+
+test "a pin applies by any name, and the entry has the song's" {
+  sheet = sheet_of("C#m A E B", SheetOptions { pins: [pin("Dbm", "x46654")] })
+  expect totals(sheet) == (73, 35)
+  expect printed(sheet) == [
+    "C#m x46654 -13421 (26)",
+    "A x02220 --123- (12)",
+    "E 022100 -231-- (10)",
+    "B x21402 -214-3 (25)",
+  ]
+}
+
+test "the capo is chosen around a pin, and never reaches its frets" {
+  options = SheetOptions { highest_capo: each(3, 15), pins: [pin("Ab", "466544")] }
+  sheet = sheet_of("Eb Ab Cm Bb", options)
+  expect sheet.capo == 3 and totals(sheet) == (59, 24)
+  expect printed(sheet) == [
+    "Eb x65040 -32-1- (14)",
+    "Ab 466544 134211 (18)",
+    "Cm x05540 --241- (14)",
+    "Bb 650006 32---4 (13)",
+  ]
+}
+
+test "a pin's frets count from the nut, and its open strings ring from the capo" {
+  dadgad = Guitar { ..tuned([38, 45, 50, 55, 57, 62]), capo: 2 }
+  sheet = sheet_of("E A B", SheetOptions { pins: [pin("A", "770670")] }, dadgad)
+  expect printed(sheet) == ["E 006400 --31-- (12)", "A 770670 23-14- (19)", "B x04464 --1141 (18)"]
+  expect sheet.capo == 2 and totals(sheet) == (49, 25)
+
+  // Each of these is its chord at just one capo.
+  for (name, shape, capo) in [("Em", "022000", 0), ("Fm", "033000", 1), ("Eb", "x65040", 3)] {
+    options = SheetOptions { highest_capo: 9, pins: [pin(name, shape)] }
+    expect sheet_of("Eb Ab Cm Bb {name}", options).capo == capo
+  }
+}
+
+test "a pin for a chord that isn't in the song changes nothing, even if it can't be played" {
+  pins: List<Pin> = [pin("F", each("133211", "xxxxxx", "1f1f1f")), pin("C/C", "x35553")]
+  sheet = sheet_of("G D Em C G D C", SheetOptions { pins })
+  expect sheet == sheet_of("G D Em C G D C")
+  expect printed(sheet) == [g, d, high_em, c] and totals(sheet) == (104, 43)
+}
+
+test "pins are checked after the song's names, and before a chord is called unplayable" {
+  short = SheetOptions { pins: [pin("Em", "02200")] }
+  twice = SheetOptions { pins: [pin("C#m", "x46654"), pin("Dbm", "x46654")] }
+  unknown = SheetOptions { pins: [pin("Hm", "022000")] }
+  cramped = Guitar { ..standard(), reach: 1, last_fret: 2 }
+  for (song, guitar) in [("G D", standard()), ("", standard()), ("F#", cramped)] {
+    expect sheet_of(song, short, guitar) fails :wrong_size_pin("Em")
+    expect sheet_of(song, twice, guitar) fails :repeated_pin("Dbm")
+    expect sheet_of(song, unknown, guitar) fails :no_root("Hm")
+  }
+
+  expect sheet_of("G H", each(short, twice, unknown)) fails :no_root("H")
+}
+
+test "a pin that breaks a rule at every capo makes its chord unplayable" {
+  // A wrong note, a missing one, none at all, the wrong bass, five fingers and five frets.
+  (name, shape) = each(
+    ("C", "x32000"),
+    ("C", "x32x10"),
+    ("C", "xxxxxx"),
+    ("C/E", "x32010"),
+    ("C7", "332313"),
+    ("C", "x35010"),
+  )
+
+  options = SheetOptions { strum: each(0, 4, 7), highest_capo: 5, pins: [pin(name, shape)] }
+  expect sheet_of("G {name}", options) fails :unplayable_as_pinned(name)
+}
+
+test "a pin is unplayable under the capo, behind it or past the end of the neck" {
+  (capo, last_fret) = each((4, 15), (5, 15), (0, 5))
+  guitar = Guitar { ..standard(), capo, last_fret }
+  expect sheet_of(
+    "G# Ab",
+    SheetOptions { pins: [pin("Ab", "466544")] },
+    guitar,
+  ) fails :unplayable_as_pinned("G#")
+}
+
+test "a refusal names the song's first unplayable chord, whether or not it's pinned" {
+  cramped = Guitar { ..standard(), reach: 1, last_fret: 2 }
+  options = SheetOptions { pins: [pin("A", "x02221"), pin("Em", "022000")] }
+  expect sheet_of("Em F# A", options, cramped) fails :unplayable("F#")
+  expect sheet_of("Em A F#", options, cramped) fails :unplayable_as_pinned("A")
+}
+
+test "a pin that can't be strummed is used only if strumming is off, or no shape can be" {
+  pins: List<Pin> = [pin("G", "3x0003")]
+  expect sheet_of("G", SheetOptions { pins }) fails :unplayable_as_pinned("G")
+  expect printed(sheet_of("G", SheetOptions { strum: 0, pins })) == ["G 3x0003 2----3 (25)"]
+  expect sheet_of("D", SheetOptions {
+    strum: 5,
+    pins: [pin("D", "xx0232")],
+  }) fails :unplayable_as_pinned("D")
+
+  // F5 can be strummed at capo 1, so that's no place for these frets.
+  options = SheetOptions { strum: 6, highest_capo: 1, pins: [pin("F5", "x8aaxx")] }
+  sheet = sheet_of("F5", options)
+  expect sheet.capo == 0 and printed(sheet) == ["F5 x8aaxx -134-- (47) marked"]
 }
 
 // A chord's candidates, taken from its whole list, and whether it's marked.
