@@ -272,9 +272,17 @@ fn plain_candidates(guitar: Guitar, name: Str, options: SheetOptions) -> (List<S
   all = chart_for(guitar).shapes(name, Int.max_value())
   strummed = all.filter(shape => plain.can_strum(shape.strings, options.strum))
   listed = if strummed.is_empty() { all } else { strummed }
-  shapes = listed.first_items(options.choices)
-    .flat_map(one => exhaustive.allowed_shapes(guitar, samples.chord(name), one))
+  kept = match pin_for(name, options) {
+    some(its) => listed.filter(shape => samples.stops(frets(shape)) == its.frets)
+    none => copy listed.first_items(options.choices)
+  }
+
+  shapes = kept.flat_map(one => exhaustive.allowed_shapes(guitar, samples.chord(name), one))
   (shapes, strummed.is_empty())
+}
+
+fn pin_for(name: Str, options: SheetOptions) -> Pin? {
+  options.pins.first_where(one => samples.chord(one.name) == samples.chord(name))
 }
 
 // Compares a sheet with every choice of candidates at every capo. Each chord has just one name.
@@ -299,8 +307,13 @@ fn expect_best_sheet(guitar: Guitar, song: [Text], options: SheetOptions) {
 
   chart = chart_for(guitar)
   (_, cost, capo) = ranks.min() else {
-    first = song.filter(name => chart.shapes(name, 1).is_empty())[0]
-    expect chart.sheet(song, options) fails :unplayable(first)
+    first = song.filter(name => plain_candidates(guitar, name, options).0.is_empty())[0]
+    if pin_for(first, options) is none {
+      expect chart.sheet(song, options) fails :unplayable(first)
+    } else {
+      expect chart.sheet(song, options) fails :unplayable_as_pinned(first)
+    }
+
     return
   }
 
@@ -321,14 +334,8 @@ fn expect_best_sheet(guitar: Guitar, song: [Text], options: SheetOptions) {
 type Sample = Int where 0 <= it < 4
 type Samples = List<Sample> where it.size <= 8
 
-test "no other capo or choice of candidates makes a better sheet" (
-  picks: Samples,
-  guitar_picks: [Sample; 4],
-  option_picks: [Sample; 4],
-  repeats: Bool,
-) {
-  set_time_limit(120s)
-
+// Returns a small instrument, and four chords to make songs from.
+fn sample_guitar(picks: [Sample; 4]) -> (Guitar, List<Text>) {
   // Each comes with chords that its open strings sound, with or without a capo.
   tunings: List<(List<Pitch>, List<Text>)> = [
     ([38, 45, 50, 54, 57], ["D", "D5", "G", "E"]),
@@ -337,7 +344,7 @@ test "no other capo or choice of candidates makes a better sheet" (
     ([40, 47, 52], ["E5", "F#5", "A5/E", "C"]),
   ]
 
-  [tuning, capo, frets_left, reach] = guitar_picks
+  [tuning, capo, frets_left, reach] = picks
   (pitches, known) = tunings[tuning]
   guitar = Guitar {
     tuning: pitches,
@@ -346,14 +353,65 @@ test "no other capo or choice of candidates makes a better sheet" (
     reach: reach + 1,
   }
 
-  [choices, smoothness, strum, extra_capos] = option_picks
-  expect_best_sheet(guitar, picks.map(pick => known[pick]), SheetOptions {
+  (guitar, known)
+}
+
+fn sample_options(guitar: Guitar, picks: [Sample; 4], repeats: Bool) -> SheetOptions {
+  [choices, smoothness, strum, extra_capos] = picks
+  SheetOptions {
     choices: 1 + choices,
     smoothness: [0, 1, 2, 1_000_000][smoothness],
     strum: [4, 0, 3, 5][strum],
     repeats,
     highest_capo: guitar.capo + extra_capos,
-  })
+  }
+}
+
+test "no other capo or choice of candidates makes a better sheet" (
+  picks: Samples,
+  guitar_picks: [Sample; 4],
+  option_picks: [Sample; 4],
+  repeats: Bool,
+) {
+  set_time_limit(120s)
+  (guitar, known) = sample_guitar(guitar_picks)
+  options = sample_options(guitar, option_picks, repeats)
+  expect_best_sheet(guitar, picks.map(pick => known[pick]), options)
+}
+
+test "no other capo or choice of candidates that keeps the pins makes a better sheet" (
+  picks: Samples,
+  guitar_picks: [Sample; 4],
+  option_picks: [Sample; 4],
+  repeats: Bool,
+  pin_picks: [(Sample, u8)?; 4],
+) {
+  set_time_limit(120s)
+  (guitar, known) = sample_guitar(guitar_picks)
+  var options = sample_options(guitar, option_picks, repeats)
+
+  // Each pin is from anywhere on its chord's list, at a capo that may or may not be tried.
+  for at, name in known {
+    (capo, place) = pin_picks[at] else continue
+    all = chart_for(Guitar { ..guitar, capo: min(capo, 2) }).shapes(name, Int.max_value())
+    if not all.is_empty() { options.pins.push(pin(name, frets(all[place % all.size]))) }
+  }
+
+  expect_best_sheet(guitar, picks.map(pick => known[pick]), options)
+}
+
+test "each of a chord's shapes can be pinned, whichever capo and strum it suits" {
+  set_time_limit(120s)
+  guitar = Guitar { ..tuned([50, 55, 59, 64]), last_fret: 7 }
+  (name, strum) = (each("G", "F5", "Am/F#"), each(0, 3, 4))
+  for shape in chart_for(Guitar { ..guitar, capo: each(0, 2) }).shapes(name, Int.max_value()) {
+    expect_best_sheet(guitar, ["Em", name, "C", name], SheetOptions {
+      choices: 2,
+      strum,
+      highest_capo: 3,
+      pins: [pin(name, frets(shape))],
+    })
+  }
 }
 
 test "at smoothness 0, movement decides between capos that are equally easy" {
