@@ -41,12 +41,22 @@ struct Shape {
   int64_t penalty;             // Lower is better.
 };
 
+// The frets that a chord has to keep on a sheet, under any of its names.
+struct Pin {
+  static constexpr int64_t muted = -1, open = 0;
+
+  std::string name;
+  // For each string in the tuning's order, `muted`, `open` or a fret counted from the nut.
+  std::vector<int64_t> frets;
+};
+
 struct SheetOptions {
   int64_t choices = 20;    // How many sets of frets are considered for each chord.
   int64_t smoothness = 2;  // How many points of penalty one unit of movement is worth.
   int64_t strum = 4;       // How many strings have to sound. 0 turns strumming off.
   bool repeats = false;    // Whether the song goes round again.
   std::optional<int64_t> highest_capo = {};  // Without one, only the chart's own capo is tried.
+  std::vector<Pin> pins = {};                // Their chords needn't all be in the song.
 };
 
 // One of a song's different chords.
@@ -73,6 +83,7 @@ struct Error : std::runtime_error {
     // A number was out of range, text wasn't UTF-8, memory ran out or the library has a bug. Its
     // message is for the programmer.
     stopped,
+    bad_pin,  // A pin has the wrong number of strings, or is its chord's second.
   } kind;
 
   Error(Kind why, const std::string &message) : std::runtime_error(message), kind(why) {}
@@ -88,7 +99,10 @@ inline Error::Kind kind_of(const chords_Problem &problem) {
   switch (problem.kind) {
     case chords_Problem_no_root:
     case chords_Problem_unknown_type: return Error::bad_name;
-    case chords_Problem_unplayable: return Error::unplayable;
+    case chords_Problem_unplayable:
+    case chords_Problem_unplayable_as_pinned: return Error::unplayable;
+    case chords_Problem_wrong_size_pin:
+    case chords_Problem_repeated_pin: return Error::bad_pin;
     default: return Error::bad_spelling;
   }
 }
@@ -127,6 +141,22 @@ inline std::vector<chords_Text> lend(const std::vector<std::string> &names) {
   std::vector<chords_Text> lent;
   for (const std::string &name : names) lent.push_back(lend(name));
   return lent;
+}
+
+inline std::vector<chords_Stop> to_stops(const std::vector<int64_t> &frets) {
+  std::vector<chords_Stop> stops;
+  for (int64_t fret : frets) {
+    chords_Stop &stop = stops.emplace_back();
+    if (fret == Pin::muted) {
+      stop.kind = chords_Stop_muted;
+    } else if (fret == Pin::open) {
+      stop.kind = chords_Stop_open;
+    } else {
+      stop.kind = chords_Stop_fretted;
+      stop.fretted = fret;
+    }
+  }
+  return stops;
 }
 
 inline Touch to_touch(const chords_Touch &touch) {
@@ -220,7 +250,8 @@ class Chart {
 
   // Returns a place for the capo, and one shape for each of a song's different chords. It has the
   // fewest chords that can't be strummed, and then the least sum of its penalty and `smoothness`
-  // times its movement.
+  // times its movement. A chord that's pinned keeps its frets, so a capo where they can't be played
+  // is passed over. So is one where they can't be strummed, and another of its shapes can.
   Sheet sheet(const std::vector<std::string> &names, const SheetOptions &options = {}) const {
     chords_SheetOptions lent_options{};
     lent_options.choices = options.choices;
@@ -228,6 +259,15 @@ class Chart {
     lent_options.strum = options.strum;
     lent_options.repeats = options.repeats;
     if (options.highest_capo) lent_options.highest_capo = {true, *options.highest_capo};
+
+    // A pin's stops stay where they are when the outer vector grows.
+    std::vector<std::vector<chords_Stop>> stops;
+    std::vector<chords_Pin> pins;
+    for (const Pin &pin : options.pins) {
+      std::vector<chords_Stop> &its = stops.emplace_back(detail::to_stops(pin.frets));
+      pins.push_back({detail::lend(pin.name), {its.data(), its.size(), 0}});
+    }
+    lent_options.pins = {pins.data(), pins.size(), 0};
 
     std::vector<chords_Text> lent = detail::lend(names);
     detail::Heap heap;

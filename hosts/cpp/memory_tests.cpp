@@ -70,6 +70,11 @@ static void test_every_call_wherever_it_stops() {
   expect_no_leak([&] { two_strings.progression({"C"}); });
   expect_no_leak([&] { chart.sheet({"C", "G7", "C"}, {2, 2, 4, true, 1}); });
   expect_no_leak([&] { two_strings.sheet({"C"}); });
+
+  chords::Pin c{"C", {-1, 3, 2, 0, 1, 0}};
+  expect_no_leak([&] { chart.sheet({"C", "G7", "C"}, {2, 2, 4, true, 1, {c}}); });
+  expect_no_leak([&] { chart.sheet({"C"}, {2, 2, 6, true, 1, {c}}); });
+  expect_no_leak([&] { chart.sheet({"C"}, {2, 2, 4, true, 1, {c, c}}); });
   EXPECT(chart.shapes("C")[0].penalty == 14);
 }
 

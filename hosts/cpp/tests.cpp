@@ -15,6 +15,7 @@
 using chords::Chart;
 using chords::Error;
 using chords::Guitar;
+using chords::Pin;
 using chords::Shape;
 using chords::Sheet;
 using chords::SheetOptions;
@@ -280,6 +281,60 @@ static void test_sheet_refusals() {
   EXPECT(chart.sheet({"F#m"}, {20, 2, 4, false, INT64_MAX}).capo == 2);
 }
 
+static SheetOptions pinning(std::vector<Pin> pins) { return {20, 2, 4, false, {}, pins}; }
+
+static void test_pins() {
+  Chart chart(standard, spellings);
+  std::vector<std::string> song{"G", "D", "Em", "C", "G", "D", "C"};
+  Pin em{"Em", {Pin::open, 2, 2, 0, 0, 0}}, c_sharp{"Dbm", {Pin::muted, 4, 6, 6, 5, 4}};
+  Sheet sheet = chart.sheet(song, pinning({c_sharp, em}));
+  EXPECT(text_of(sheet.entries[2].shape) == "o2[2]2[3]ooo");
+  EXPECT(sheet.penalty == 100 && sheet.movement == 46);
+
+  sheet = chart.sheet({"C#m", "A", "E", "B"}, pinning({c_sharp, em}));
+  EXPECT(text_of(sheet.entries[0].shape) == "x4[1]6[3]6[4]5[2]4[1]");
+  EXPECT(sheet.entries[0].name == "C#m" && sheet.penalty == 73 && sheet.movement == 35);
+
+  auto with = [&](std::vector<Pin> pins) { return [=] { chart.sheet(song, pinning(pins)); }; };
+  EXPECT(is_refused(Error::bad_pin, "\"Em\" has the wrong", with({{"Em", {0, 2, 2, 0, 0}}})));
+  EXPECT(is_refused(Error::bad_pin, "\"Em\" has the wrong", with({{"Em", {}}})));
+  EXPECT(is_refused(Error::bad_pin, "\"Dbm\" is a second", with({{"C#m", em.frets}, c_sharp})));
+  EXPECT(is_refused(Error::bad_name, "\"Hm\"", with({{"Hm", em.frets}})));
+  EXPECT(is_refused(Error::unplayable, "\"C\" can't be played as", with({{"B#", em.frets}})));
+  EXPECT(is_refused(Error::unplayable, "\"Em\"", with({{"Em", {0, 2, 2, 0, 0, 127}}})));
+  EXPECT(is_refused(Error::stopped, "valid Fret", with({{"Em", {0, 2, 2, 0, 0, 128}}})));
+  EXPECT(is_refused(Error::stopped, "valid Fret", with({{"Em", {-2, 2, 2, 0, 0, 0}}})));
+}
+
+static Pin pin_of(const std::string &name, const Shape &shape) {
+  Pin pin{name, {}};
+  for (Touch touch : shape.strings) {
+    pin.frets.push_back(touch.kind == Touch::muted ? Pin::muted : touch.fret);
+  }
+  return pin;
+}
+
+// Every chord has a pin, from the end of its list, and the song uses 60 of them.
+static void test_many_pins() {
+  Chart chart(standard, spellings);
+  SheetOptions options{20, 2, 0, true, INT64_MAX};
+  std::vector<std::string> names;
+  std::vector<Shape> wanted;
+  for (int i = 0; i < 60; i++) {
+    names.push_back(notes[i * 7 % 12] + spellings[i % 5].suffix);
+    wanted.push_back(chart.shapes(names[i], INT64_MAX).back());
+    options.pins.push_back(pin_of(names[i], wanted[i]));
+    for (const std::string &bass : notes) {
+      options.pins.push_back(pin_of(names[i] + "/" + bass, wanted[i]));
+    }
+  }
+  for (int i = 60; i < 100000; i++) names.push_back(names[i % 60]);
+
+  Sheet sheet = chart.sheet(names, options);
+  EXPECT(sheet.entries.size() == 60 && sheet.places.size() == names.size());
+  for (int i = 0; i < 60; i++) EXPECT(have_same_frets(sheet.entries[i].shape, wanted[i]));
+}
+
 static std::vector<std::string> words_of(const std::string &text) {
   std::istringstream stream(text);
   return {std::istream_iterator<std::string>(stream), {}};
@@ -400,6 +455,8 @@ int main() {
   test_a_song_takes_under_half_a_second();
   test_sheet();
   test_sheet_refusals();
+  test_pins();
+  test_many_pins();
   test_a_sheet_takes_under_two_seconds();
   test_a_large_sheet();
   test_large_inputs();
