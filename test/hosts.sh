@@ -45,6 +45,32 @@ END
 dist/demo --sheet --repeats 40,45,50,55,59,64 0 4 Em C G D > dist/demo.txt
 test "$(head -n 1 dist/demo.txt)" = "capo 0, penalty 58, movement 24"
 
+dist/demo --sheet --pin Em 022000 40,45,50,55,59,64 0 4 G D Em C G D C > dist/demo.txt
+diff - dist/demo.txt <<'END'
+capo 0, penalty 100, movement 46
+G       frets  3  2  o  o  o  3   fingers 3 2 - - - 4
+D       frets  x  x  o  2  3  2   fingers - - - 2 4 3
+Em      frets  o  2  2  o  o  o   fingers - 2 3 - - -
+C       frets  x  3  2  o  1  o   fingers - 3 2 - 1 -
+song: G D Em C G D C
+END
+
+dist/demo --sheet --pin C 8,10,10,9,8,8 --pin Am xo221o 40,45,50,55,59,64 0 4 C Am > dist/demo.txt
+grep -q '^C       frets  8 10 10  9  8  8 ' dist/demo.txt
+grep -q '^Am      frets  x  o  2  2  1  o ' dist/demo.txt
+
+refuses() {
+  message=$1 status=0
+  shift
+  dist/demo "$@" 2> dist/demo.txt || status=$?
+  test "$status $(cat dist/demo.txt)" = "1 $message"
+}
+
+refuses 'the pin for "Em" has the wrong number of strings' \
+  --sheet --pin Em 02200 40,45,50,55,59,64 0 4 G D
+refuses "\"y\" isn't a number" --sheet --pin Em 02200y 40,45,50,55,59,64 0 4 G D
+refuses '--pin needs a name and frets' --sheet --pin Em
+
 # However long a name is, it doesn't run into the next word.
 dist/demo 40,45,50,55,59,64 0 4 Cmaj7/G Bbmaj7/F F#m7b5/Bb > dist/demo.txt
 test "$(grep -c ' frets ' dist/demo.txt)" = 3

@@ -31,6 +31,23 @@ static std::vector<int64_t> read_tuning(const std::string &text) {
   return tuning;
 }
 
+// Reads frets such as "x32010" or, with commas, "8,10,10,9,8,8". An open string is "0" or "o".
+static std::vector<int64_t> read_frets(const std::string &text) {
+  std::vector<int64_t> frets;
+  auto add = [&](const std::string &part) {
+    if (part == "x") frets.push_back(chords::Pin::muted);
+    else frets.push_back(part == "o" ? chords::Pin::open : read_number(part));
+  };
+
+  if (text.find(',') == std::string::npos) {
+    for (char part : text) add({part});
+  } else {
+    std::istringstream parts(text);
+    for (std::string part; std::getline(parts, part, ',');) add(part);
+  }
+  return frets;
+}
+
 static void print(const std::string &name, const chords::Shape &shape, bool is_marked = false) {
   std::cout << std::left << std::setw(7) << name << std::right << " frets";
   for (chords::Touch touch : shape.strings) {
@@ -68,10 +85,16 @@ static std::optional<chords::SheetOptions> take_sheet_options(std::vector<std::s
       if (next == args.end()) throw std::invalid_argument(option + " needs a number");
       return read_number(*next++);
     };
+    auto pin = [&] {
+      if (args.end() - next < 2) throw std::invalid_argument(option + " needs a name and frets");
+      std::string name = *next++;
+      return chords::Pin{name, read_frets(*next++)};
+    };
 
     if (option == "--repeats") options.repeats = true;
     else if (option == "--strum") options.strum = number();
     else if (option == "--highest-capo") options.highest_capo = number();
+    else if (option == "--pin") options.pins.push_back(pin());
     else throw std::invalid_argument("\"" + option + "\" isn't an option");
   }
 
@@ -83,9 +106,10 @@ int main(int argc, char **argv) try {
   std::vector<std::string> args(argv + 1, argv + argc);
   std::optional<chords::SheetOptions> sheet_options = take_sheet_options(args);
   if (args.size() < 4) {
-    std::cerr << "usage: demo [--sheet [--strum N] [--repeats] [--highest-capo N]] "
-                 "TUNING CAPO REACH CHORD...\n"
-                 "TUNING is a MIDI note for each string, such as 40,45,50,55,59,64\n";
+    std::cerr << "usage: demo [--sheet [--strum N] [--repeats] [--highest-capo N] "
+                 "[--pin NAME FRETS]...] TUNING CAPO REACH CHORD...\n"
+                 "TUNING is a MIDI note for each string, such as 40,45,50,55,59,64\n"
+                 "FRETS has x, 0 or a fret for each string, such as x32010 or 8,10,10,9,8,8\n";
     return 2;
   }
 
