@@ -1,6 +1,8 @@
 // What a song sheet has to be. `Chart.sheet` is proved against this.
 
+import ./fingering { Stop, has_stops }
 import ./names { Chord, Spelling }
+import ./pins { Pin, Pinned }
 import ./problem { Problem }
 import ./ranking
 import ./refinger
@@ -49,6 +51,48 @@ pub spec fn is_first_unknown(spellings: [Spelling], written: [Text], problem: Pr
       and not is_known(spellings, name)
       and every earlier in 0..at { is_known(spellings, written[earlier]) }
   }
+}
+
+// **Which pins are accepted.**
+pub spec fn are_good_pins(guitar: Guitar, spellings: [Spelling], pins: [Pin]) -> Bool {
+  every at in 0..pins.size { is_good_pin(guitar, spellings, pins, at) }
+}
+
+pub spec fn is_good_pin(guitar: Guitar, spellings: [Spelling], pins: [Pin], at: Int) -> Bool {
+  0 <= at < pins.size
+    and is_known(spellings, pins[at].name)
+    and pins[at].frets.size == guitar.tuning.size
+    and every earlier in 0..at {
+      not are_one_chord(spellings, pins[earlier].name, pins[at].name)
+    }
+}
+
+pub spec fn is_first_bad_pin(
+  guitar: Guitar,
+  spellings: [Spelling],
+  pins: [Pin],
+  problem: Problem,
+) -> Bool {
+  any at, pin in pins {
+    not is_good_pin(guitar, spellings, pins, at)
+      and (every earlier in 0..at { is_good_pin(guitar, spellings, pins, earlier) })
+      and if not is_known(spellings, pin.name) {
+        problem is :no_root(named) | :unknown_type(named) and named == pin.name
+      } else if pin.frets.size != guitar.tuning.size {
+        problem is :wrong_size_pin(named) and named == pin.name
+      } else {
+        problem is :repeated_pin(named) and named == pin.name
+      }
+  }
+}
+
+// **What's pinned.** A pin applies to the chord that its name means, and to no other.
+pub spec fn lists_pins(spellings: [Spelling], pins: [Pin], pinned: Pinned) -> Bool {
+  every chord: Chord { pinned.get(chord) == pin_for(spellings, pins, chord) }
+}
+
+pub spec fn pin_for(spellings: [Spelling], pins: [Pin], chord: Chord) -> List<Stop>? {
+  pins.first_where(pin => names.is_name_of(spellings, pin.name, chord))?.frets
 }
 
 // **The same chord.** The sheet has an entry for each of `chords`, and no two of those are the
@@ -217,6 +261,12 @@ pub spec fn can_play_name(guitar: Guitar, spellings: [Spelling], name: Str) -> B
 
 pub spec fn is_known(spellings: [Spelling], name: Str) -> Bool {
   any chord: Chord { names.is_name_of(spellings, name, chord) }
+}
+
+pub spec fn are_one_chord(spellings: [Spelling], a: Str, b: Str) -> Bool {
+  any chord: Chord {
+    names.is_name_of(spellings, a, chord) and names.is_name_of(spellings, b, chord)
+  }
 }
 
 pub spec fn is_tried(guitar: Guitar, options: SheetOptions, capo: Int) -> Bool {

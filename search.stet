@@ -129,22 +129,58 @@ pub fn best_shapes(guitar: Guitar, chord: Chord, limit: Int, strum: Int = 0) -> 
 pub fn shape_with(guitar: Guitar, chord: Chord, stops: [Stop], strum: Int = 0) -> Shape? {
   require stops.size == guitar.tuning.size, strum >= 0
 
+  claim (result is not none) == ranking.can_play(guitar, chord, strum, stops)
+  claim if result is some(shape) {
+    has_stops(shape.strings, stops)
+      and rules.is_right(guitar, chord, shape.strings)
+      and rules.suits_strum(shape.strings, strum)
+      and ranking.is_scored(guitar, chord, shape)
+  }
+
   if strum > guitar.tuning.size { return none }
 
   goal = goal_for(guitar, chord, strum)
+  spec is_right = ranking.can_play(guitar, chord, strum, stops)
+  prove if is_right { leads_to(goal, [], stops) } by {
+    prove every strings: List<Touch> {
+      if has_stops(strings, stops)
+          and rules.is_right(guitar, chord, strings)
+          and rules.suits_strum(strings, strum) {
+        leads_to(goal, [], stops)
+      }
+    } by {
+      right_is_playable(goal, strings, stops)
+    }
+  }
+
   var draft = Draft {}
   for string, stop in stops {
+    invariant draft.sums_up(goal, stops[..string]) and can_begin(goal, stops[..string])
+
+    prove stops[..string + 1] == stops[..string] + [stop]
+    prove if is_right { can_begin(goal, stops[..string] + [stop]) } by {
+      start_can_begin(goal, stops[..string] + [stop], stops)
+    }
+
     if stop is :muted {
+      proof muting_is_summed(goal, draft, stops[..string])
       if not draft.can_mute(goal, stops.size - string) { return none }
       draft = draft.muted()
     } else {
       choice = try goal.outlooks[string].choices.first_where(one => one.stop == stop)
+      proof sounding_is_summed(goal, draft, stops[..string], choice)
       draft = try draft.sounding(goal, stops[..string], choice)
     }
   }
 
+  proof last_penalty_is_exact(goal, draft, stops)
+  proof if is_right { least_penalty_is_a_bound(goal, draft, stops, stops) }
   penalty = try least_penalty(goal, draft, goal.outlooks[stops.size], 0)
+
+  // So the panic below can't happen.
+  prove fewest_fingers(stops) <= 4
   easiest = easiest_fingering(stops) else panic("the draft was counted at four fingers or fewer")
+  proof playable_is_right(goal, stops, easiest.strings)
   Shape { strings: easiest.strings, penalty: penalty + easiest.effort }
 }
 
