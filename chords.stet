@@ -4,7 +4,7 @@ pub module
 
 import ./fingering
 import ./names { Chord }
-import ./pins
+import ./pins { Pinned }
 import ./problem
 import ./promises
 import ./ranking
@@ -143,12 +143,17 @@ export fn Chart.sheet(self, chords: [Text], options: SheetOptions) -> Sheet fail
   require (options.highest_capo else @guitar.capo) >= @guitar.capo
 
   claim succeeds == promises.has_sheet(@guitar, @spellings, chords, options)
-  claim if fails problem { promises.is_refusal(@guitar, @spellings, chords, problem) }
+  claim if fails problem {
+    promises.is_refusal(@guitar, @spellings, chords, options, problem)
+  }
+
   claim if succeeds {
     any different: List<Chord> {
-      promises.lists_chords(@spellings, chords, different, result)
-        and promises.is_right(@guitar, different, options, result)
-        and promises.is_best(@guitar, different, options, result)
+      promises.lists_chords(@spellings, chords, different, result) and any pinned: Pinned {
+        promises.lists_pins(@spellings, options.pins, pinned)
+          and promises.is_right(@guitar, different, pinned, options, result)
+          and promises.is_best(@guitar, different, pinned, options, result)
+      }
     }
   }
 
@@ -158,6 +163,19 @@ export fn Chart.sheet(self, chords: [Text], options: SheetOptions) -> Sheet fail
       result.places.get(at) is some(place)
         and result.entries.get(place) is some(entry)
         and @serves(name, result.capo, options.strum, entry)
+    }
+  }
+
+  // Wherever she wrote a chord that she pinned, by any name, it has her frets.
+  claim if succeeds {
+    every at, name in chords {
+      every pin in options.pins {
+        if promises.are_one_chord(@spellings, pin.name, name) {
+          result.places.get(at) is some(place)
+            and result.entries.get(place) is some(entry)
+            and fingering.has_stops(entry.shape.strings, pin.frets)
+        }
+      }
     }
   }
 

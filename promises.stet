@@ -12,35 +12,44 @@ import ./shape { Guitar, Shape, Touch }
 import ./sheet { Entry, Sheet, SheetOptions }
 import ./song { Song }
 
-// **When there's a sheet.** Some capo that may be tried can play every name.
+// **When there's a sheet.** The pins are good, and some capo that may be tried can play every name.
 pub spec fn has_sheet(
   guitar: Guitar,
   spellings: [Spelling],
   written: [Text],
   options: SheetOptions,
 ) -> Bool {
-  any capo in guitar.capo..=guitar.last_fret {
-    is_tried(guitar, options, capo)
-      and every name in written { can_play_name(with_capo(guitar, capo), spellings, name) }
+  are_good_pins(guitar, spellings, options.pins) and any capo in guitar.capo..=guitar.last_fret {
+    is_tried(guitar, options, capo) and every name in written {
+      can_play_name(with_capo(guitar, capo), spellings, options, name)
+    }
   }
 }
 
-// **Refusals.** An unknown name comes before a chord that can't be played at the guitar's own capo.
+// **Refusals.** The song's unknown names come first, then the pins, and then a chord that can't be
+// played at the guitar's own capo.
 pub spec fn is_refusal(
   guitar: Guitar,
   spellings: [Spelling],
   written: [Text],
+  options: SheetOptions,
   problem: Problem,
 ) -> Bool {
   if not every name in written { is_known(spellings, name) } {
     return is_first_unknown(spellings, written, problem)
   }
 
+  if not are_good_pins(guitar, spellings, options.pins) {
+    return is_first_bad_pin(guitar, spellings, options.pins, problem)
+  }
+
   any at, name in written {
-    problem is :unplayable(named)
+    problem is :unplayable(named) | :unplayable_as_pinned(named)
       and named == name
-      and not can_play_name(guitar, spellings, name)
-      and every earlier in 0..at { can_play_name(guitar, spellings, written[earlier]) }
+      and (problem is :unplayable_as_pinned(_))
+        == (any pin in options.pins { are_one_chord(spellings, pin.name, name) })
+      and not can_play_name(guitar, spellings, options, name)
+      and every earlier in 0..at { can_play_name(guitar, spellings, options, written[earlier]) }
   }
 }
 
@@ -134,14 +143,21 @@ pub spec fn is_first_name(written: [Text], places: [Size], index: Int, name: Tex
 }
 
 // **Shapes, marks and totals,** at the sheet's capo.
-pub spec fn is_right(guitar: Guitar, chords: [Chord], options: SheetOptions, sheet: Sheet) -> Bool {
+pub spec fn is_right(
+  guitar: Guitar,
+  chords: [Chord],
+  pinned: Pinned,
+  options: SheetOptions,
+  sheet: Sheet,
+) -> Bool {
   is_tried(guitar, options, sheet.capo)
-    and is_right_at(with_capo(guitar, sheet.capo), chords, options, sheet)
+    and is_right_at(with_capo(guitar, sheet.capo), chords, pinned, options, sheet)
 }
 
 pub spec fn is_right_at(
   guitar: Guitar,
   chords: [Chord],
+  pinned: Pinned,
   options: SheetOptions,
   sheet: Sheet,
 ) -> Bool {
@@ -149,7 +165,7 @@ pub spec fn is_right_at(
   shapes = sheet.entries.map(entry => entry.shape)
   sheet.entries.size == chords.size
     and (every index, entry in sheet.entries {
-      is_entry_for(guitar, chords[index], options, entry)
+      is_entry_for(guitar, chords[index], pinned, options, entry)
     })
     and sheet.penalty == played.penalty_of(shapes)
     and sheet.movement == played.movement_of(shapes)
@@ -158,10 +174,11 @@ pub spec fn is_right_at(
 pub spec fn is_entry_for(
   guitar: Guitar,
   chord: Chord,
+  pinned: Pinned,
   options: SheetOptions,
   entry: Entry,
 ) -> Bool {
-  is_candidate(guitar, chord, options, entry.shape)
+  is_candidate(guitar, chord, pinned.get(chord), options, entry.shape)
     and rules.is_right(guitar, chord, entry.shape.strings)
     and ranking.is_scored_as_fingered(guitar, chord, entry.shape)
     and entry.is_marked == not can_play(guitar, chord, options.strum)
@@ -169,10 +186,16 @@ pub spec fn is_entry_for(
 }
 
 // **Which sheet.** No choice of candidates, at any capo that may be tried, would be preferred.
-pub spec fn is_best(guitar: Guitar, chords: [Chord], options: SheetOptions, sheet: Sheet) -> Bool {
+pub spec fn is_best(
+  guitar: Guitar,
+  chords: [Chord],
+  pinned: Pinned,
+  options: SheetOptions,
+  sheet: Sheet,
+) -> Bool {
   every capo in guitar.capo..=guitar.last_fret {
     if is_tried(guitar, options, capo) {
-      is_unbeaten_at(with_capo(guitar, capo), chords, options, sheet)
+      is_unbeaten_at(with_capo(guitar, capo), chords, pinned, options, sheet)
     }
   }
 }
@@ -180,11 +203,14 @@ pub spec fn is_best(guitar: Guitar, chords: [Chord], options: SheetOptions, shee
 pub spec fn is_unbeaten_at(
   guitar: Guitar,
   chords: [Chord],
+  pinned: Pinned,
   options: SheetOptions,
   sheet: Sheet,
 ) -> Bool {
+  opaque
+
   every other: List<Shape> {
-    if are_candidates(guitar, chords, options, other) {
+    if are_candidates(guitar, chords, pinned, options, other) {
       not is_preferred(guitar, chords, options, other, sheet)
     }
   }
@@ -223,27 +249,42 @@ pub spec fn marks_needed(guitar: Guitar, chords: [Chord], options: SheetOptions)
 pub spec fn are_candidates(
   guitar: Guitar,
   chords: [Chord],
+  pinned: Pinned,
   options: SheetOptions,
   shapes: [Shape],
 ) -> Bool {
   shapes.size == chords.size and every index, chord in chords {
-    can_play(guitar, chord, 0) and is_candidate(guitar, chord, options, shapes[index])
+    has_candidates(guitar, chord, pinned.get(chord), options.strum)
+      and is_candidate(guitar, chord, pinned.get(chord), options, shapes[index])
   }
 }
 
 // **Candidates.** The best `choices` that can be strummed, or else the ordinary best, with their
-// allowed fingerings. The claims of `best_shapes` say what makes them the best.
+// allowed fingerings. The claims of `best_shapes` say what makes them the best. A pinned chord has
+// just its pin's frets, with their allowed fingerings and their usual penalty.
 pub spec fn is_candidate(
   guitar: Guitar,
   chord: Chord,
+  pin: List<Stop>?,
   options: SheetOptions,
   shape: Shape,
 ) -> Bool {
+  if pin is some(frets) {
+    return has_stops(shape.strings, frets) and ranking.is_scored_as_fingered(guitar, chord, shape)
+  }
+
   if options.choices < 1 or options.strum < 0 { return false }
   strum = if can_play(guitar, chord, options.strum) { options.strum } else { 0 }
   any listed in search.best_shapes(guitar, chord, options.choices, strum) {
     refinger.is_fingering_of(listed, shape)
   }
+}
+
+// A pin's frets have to meet the rules, and be ready to strum if any of the chord's shapes is.
+pub spec fn has_candidates(guitar: Guitar, chord: Chord, pin: List<Stop>?, strum: Int) -> Bool {
+  frets = pin else return can_play(guitar, chord, 0)
+  ranking.can_play(guitar, chord, 0, frets)
+    and (ranking.can_play(guitar, chord, strum, frets) or not can_play(guitar, chord, strum))
 }
 
 // Whether any shape at all meets the rules for a chord, and suits `strum`.
@@ -253,9 +294,15 @@ pub spec fn can_play(guitar: Guitar, chord: Chord, strum: Int) -> Bool {
   }
 }
 
-pub spec fn can_play_name(guitar: Guitar, spellings: [Spelling], name: Str) -> Bool {
+pub spec fn can_play_name(
+  guitar: Guitar,
+  spellings: [Spelling],
+  options: SheetOptions,
+  name: Str,
+) -> Bool {
   any chord: Chord {
-    names.is_name_of(spellings, name, chord) and can_play(guitar, chord, 0)
+    names.is_name_of(spellings, name, chord)
+      and has_candidates(guitar, chord, pin_for(spellings, options.pins, chord), options.strum)
   }
 }
 

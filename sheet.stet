@@ -2,7 +2,7 @@
 
 part proofs/sheet
 
-import ./fingering { Stop }
+import ./fingering { Stop, has_stops }
 import ./names { Chord, Spelling }
 import ./pins { Pin, Pinned, read_pins }
 import ./problem { Problem }
@@ -66,12 +66,17 @@ pub fn best_sheet(
     and (options.highest_capo else guitar.capo) >= guitar.capo
 
   claim succeeds == promises.has_sheet(guitar, spellings, written, options)
-  claim if fails problem { promises.is_refusal(guitar, spellings, written, problem) }
+  claim if fails problem {
+    promises.is_refusal(guitar, spellings, written, options, problem)
+  }
+
   claim if succeeds {
     any chords: List<Chord> {
-      promises.lists_chords(spellings, written, chords, result)
-        and promises.is_right(guitar, chords, options, result)
-        and promises.is_best(guitar, chords, options, result)
+      promises.lists_chords(spellings, written, chords, result) and any pinned: Pinned {
+        promises.lists_pins(spellings, options.pins, pinned)
+          and promises.is_right(guitar, chords, pinned, options, result)
+          and promises.is_best(guitar, chords, pinned, options, result)
+      }
     }
   }
 
@@ -79,21 +84,28 @@ pub fn best_sheet(
   pinned = read_pins(guitar, spellings, options.pins)
   if try_capos(guitar, reading, pinned, options) is some(sheet) { return sheet }
 
-  at = first_unplayable(guitar, reading.chords, pinned, options.strum)
+  at = first_unplayable(guitar, reading.chords, pinned, options)
     else panic("the guitar's own capo was tried")
   if pinned.has(reading.chords[at]) { fail :unplayable_as_pinned(reading.names[at]) }
   fail :unplayable(reading.names[at])
 }
 
-fn first_unplayable(guitar: Guitar, chords: [Chord], pinned: Pinned, strum: Int) -> Size? {
-  require strum >= 0
+fn first_unplayable(
+  guitar: Guitar,
+  chords: [Chord],
+  pinned: Pinned,
+  options: SheetOptions,
+) -> Size? {
+  require options.strum >= 0
 
-  claim (result is none) == plays_all(guitar, chords)
-  claim if result is some(at) { is_first_unplayable(guitar, chords, at) }
+  claim (result is none) == plays_all(guitar, chords, pinned, options.strum)
+  claim if result is some(at) {
+    is_first_unplayable(guitar, chords, pinned, options.strum, at)
+  }
 
   for at, chord in chords {
     if pinned.get(chord) is some(frets) {
-      if pinned_candidates(guitar, chord, frets, strum) is none { return at }
+      if pinned_candidates(guitar, chord, frets, options) is none { return at }
     } else {
       listed = search.best_shapes(guitar, chord, 1)
       if listed.is_empty() { return at }
@@ -110,48 +122,42 @@ fn try_capos(guitar: Guitar, reading: Reading, pinned: Pinned, options: SheetOpt
 
   claim (result is not none) == any capo in guitar.capo..=guitar.last_fret {
     promises.is_tried(guitar, options, capo)
-      and plays_all(promises.with_capo(guitar, capo), reading.chords)
+      and plays_all(promises.with_capo(guitar, capo), reading.chords, pinned, options.strum)
   }
 
   claim if result is some(sheet) {
     reading.is_shown_by(sheet)
-      and promises.is_right(guitar, reading.chords, options, sheet)
-      and promises.is_best(guitar, reading.chords, options, sheet)
+      and promises.is_right(guitar, reading.chords, pinned, options, sheet)
+      and promises.is_best(guitar, reading.chords, pinned, options, sheet)
   }
 
   var best: Sheet? = none
   for capo in guitar.capo..min(options.highest_capo else guitar.capo, guitar.last_fret) + 1 {
     invariant (best is not none) == any tried in guitar.capo..capo {
-      plays_all(promises.with_capo(guitar, tried), reading.chords)
+      plays_all(promises.with_capo(guitar, tried), reading.chords, pinned, options.strum)
     }
 
     invariant if best is some(known) {
       known.capo < capo
         and reading.is_shown_by(known)
-        and promises.is_right(guitar, reading.chords, options, known)
+        and promises.is_right(guitar, reading.chords, pinned, options, known)
     }
 
     invariant if best is some(known) {
-      every tried in guitar.capo..capo {
-        promises.is_unbeaten_at(promises.with_capo(guitar, tried), reading.chords, options, known)
-      }
+      is_best_below(guitar, reading.chords, pinned, options, known, capo)
     }
 
     moved = Guitar { ..copy guitar, capo }
     prove moved == promises.with_capo(guitar, capo)
     next = sheet_at(moved, reading, pinned, options) else continue
-    prove promises.is_right(guitar, reading.chords, options, next)
+    prove promises.is_right(guitar, reading.chords, pinned, options, next)
     if best is some(known) and rank(known, options) <= rank(next, options) {
-      proof better_is_unbeaten(moved, reading.chords, options, next, known)
+      proof better_is_unbeaten(moved, reading.chords, pinned, options, next, known)
       continue
     }
 
-    prove every tried in guitar.capo..capo {
-      promises.is_unbeaten_at(promises.with_capo(guitar, tried), reading.chords, options, next)
-    } by {
-      if best is some(known) {
-        better_is_unbeaten(promises.with_capo(guitar, tried), reading.chords, options, known, next)
-      }
+    proof if best is some(known) {
+      better_is_best_below(guitar, reading.chords, pinned, options, known, next, capo)
     }
 
     best = next
@@ -197,21 +203,22 @@ fn rank(sheet: Sheet, options: SheetOptions) -> (Int, Int, Int) {
 fn sheet_at(guitar: Guitar, reading: Reading, pinned: Pinned, options: SheetOptions) -> Sheet? {
   require options.choices >= 1, options.strum >= 0, reading.names.size == reading.chords.size
 
-  claim (result is not none) == plays_all(guitar, reading.chords)
+  claim (result is not none) == plays_all(guitar, reading.chords, pinned, options.strum)
   claim if result is some(sheet) {
     sheet.capo == guitar.capo
       and reading.is_shown_by(sheet)
-      and promises.is_right_at(guitar, reading.chords, options, sheet)
-      and promises.is_unbeaten_at(guitar, reading.chords, options, sheet)
+      and promises.is_right_at(guitar, reading.chords, pinned, options, sheet)
+      and promises.is_unbeaten_at(guitar, reading.chords, pinned, options, sheet)
   }
 
   var all = List<Candidates>()
   for at, chord in reading.chords {
-    invariant all.size == at
-      and every done in 0..at { all[done].are_for(guitar, reading.chords[done], options) }
+    invariant all.size == at and every done in 0..at {
+      all[done].are_for(guitar, reading.chords[done], pinned.get(reading.chords[done]), options)
+    }
 
     found = match pinned.get(chord) {
-      some(frets) => pinned_candidates(guitar, chord, frets, options.strum)
+      some(frets) => pinned_candidates(guitar, chord, frets, options)
       none => candidates(guitar, chord, options)
     }
 
@@ -234,11 +241,11 @@ fn sheet_at(guitar: Guitar, reading: Reading, pinned: Pinned, options: SheetOpti
   }
 
   prove every at, entry in sheet.entries {
-    promises.is_entry_for(guitar, reading.chords[at], options, entry)
+    promises.is_entry_for(guitar, reading.chords[at], pinned, options, entry)
   }
 
   prove every other: List<Shape> {
-    if promises.are_candidates(guitar, reading.chords, options, other) {
+    if promises.are_candidates(guitar, reading.chords, pinned, options, other) {
       route.is_route(lists, other)
     }
   }
@@ -251,7 +258,7 @@ fn candidates(guitar: Guitar, chord: Chord, options: SheetOptions) -> Candidates
   require options.choices >= 1, options.strum >= 0
 
   claim (result is not none) == promises.can_play(guitar, chord, 0)
-  claim if result is some(found) { found.are_for(guitar, chord, options) }
+  claim if result is some(found) { found.are_for(guitar, chord, none, options) }
 
   var listed = search.best_shapes(guitar, chord, options.choices, options.strum)
   is_marked = listed.is_empty()
@@ -275,12 +282,37 @@ fn candidates(guitar: Guitar, chord: Chord, options: SheetOptions) -> Candidates
 
 // Returns none if the frets break a rule, or can't be strummed though another shape can. A mark
 // says that no shape can be strummed, and no mark says that this one can, so neither would be true.
-fn pinned_candidates(guitar: Guitar, chord: Chord, frets: [Stop], strum: Int) -> Candidates? {
-  require frets.size == guitar.tuning.size, strum >= 0
+fn pinned_candidates(
+  guitar: Guitar,
+  chord: Chord,
+  frets: List<Stop>,
+  options: SheetOptions,
+) -> Candidates? {
+  require frets.size == guitar.tuning.size, options.strum >= 0
+
+  claim (result is not none) == promises.has_candidates(guitar, chord, frets, options.strum)
+  claim if result is some(found) { found.are_for(guitar, chord, frets, options) }
 
   listed = try search.shape_with(guitar, chord, frets)
-  is_marked = search.shape_with(guitar, chord, frets, strum) is none
-  if is_marked and not search.best_shapes(guitar, chord, 1, strum).is_empty() { return none }
+  is_marked = search.shape_with(guitar, chord, frets, options.strum) is none
+  if is_marked and not search.best_shapes(guitar, chord, 1, options.strum).is_empty() {
+    return none
+  }
 
-  Candidates { shapes: refinger.with_allowed_fingers(guitar, chord, [listed]), is_marked }
+  spec easiest = listed
+  shapes = refinger.with_allowed_fingers(guitar, chord, [listed])
+  prove every shape: Shape {
+    shapes.has(shape) == promises.is_candidate(guitar, chord, frets, options, shape)
+  } by {
+    same_frets_are_refingered(guitar, chord, frets, easiest, shape)
+  }
+
+  prove is_marked == not promises.can_play(guitar, chord, options.strum)
+  prove every shape in shapes { is_marked or rules.suits_strum(shape.strings, options.strum) } by {
+    if not is_marked {
+      strum_goes_by_frets(guitar, chord, frets, shape.strings, options.strum)
+    }
+  }
+
+  Candidates { shapes, is_marked }
 }

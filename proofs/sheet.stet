@@ -19,15 +19,23 @@ spec fn Reading.is_shown_by(self, sheet: Sheet) -> Bool {
     and every index, entry in sheet.entries { entry.name == @names[index] }
 }
 
-spec fn plays_all(guitar: Guitar, chords: [Chord]) -> Bool {
-  every chord in chords { promises.can_play(guitar, chord, 0) }
+spec fn plays_all(guitar: Guitar, chords: [Chord], pinned: Pinned, strum: Int) -> Bool {
+  every chord in chords {
+    promises.has_candidates(guitar, chord, pinned.get(chord), strum)
+  }
 }
 
-spec fn Candidates.are_for(self, guitar: Guitar, chord: Chord, options: SheetOptions) -> Bool {
-  promises.can_play(guitar, chord, 0)
+spec fn Candidates.are_for(
+  self,
+  guitar: Guitar,
+  chord: Chord,
+  pin: List<Stop>?,
+  options: SheetOptions,
+) -> Bool {
+  promises.has_candidates(guitar, chord, pin, options.strum)
     and @is_marked == not promises.can_play(guitar, chord, options.strum)
     and (every shape: Shape {
-      @shapes.has(shape) == promises.is_candidate(guitar, chord, options, shape)
+      @shapes.has(shape) == promises.is_candidate(guitar, chord, pin, options, shape)
     })
     and every shape in @shapes {
       rules.is_right(guitar, chord, shape.strings)
@@ -36,10 +44,18 @@ spec fn Candidates.are_for(self, guitar: Guitar, chord: Chord, options: SheetOpt
     }
 }
 
-spec fn is_first_unplayable(guitar: Guitar, chords: [Chord], at: Int) -> Bool {
+spec fn is_first_unplayable(
+  guitar: Guitar,
+  chords: [Chord],
+  pinned: Pinned,
+  strum: Int,
+  at: Int,
+) -> Bool {
   0 <= at < chords.size
-    and not promises.can_play(guitar, chords[at], 0)
-    and every earlier in 0..at { promises.can_play(guitar, chords[earlier], 0) }
+    and not promises.has_candidates(guitar, chords[at], pinned.get(chords[at]), strum)
+    and every earlier in 0..at {
+      promises.has_candidates(guitar, chords[earlier], pinned.get(chords[earlier]), strum)
+    }
 }
 
 spec fn comes_first(a: Sheet, b: Sheet, smoothness: Int) -> Bool {
@@ -55,14 +71,90 @@ spec fn comes_first(a: Sheet, b: Sheet, smoothness: Int) -> Bool {
 proof fn better_is_unbeaten(
   guitar: Guitar,
   chords: [Chord],
+  pinned: Pinned,
   options: SheetOptions,
   worse: Sheet,
   better: Sheet,
 ) {
-  require promises.is_unbeaten_at(guitar, chords, options, worse)
+  require promises.is_unbeaten_at(guitar, chords, pinned, options, worse)
   require better.places == worse.places, comes_first(better, worse, options.smoothness)
 
-  claim promises.is_unbeaten_at(guitar, chords, options, better)
+  claim promises.is_unbeaten_at(guitar, chords, pinned, options, better)
+}
+
+// Whether no capo below `end` has a better sheet.
+spec fn is_best_below(
+  guitar: Guitar,
+  chords: [Chord],
+  pinned: Pinned,
+  options: SheetOptions,
+  sheet: Sheet,
+  end: Int,
+) -> Bool {
+  every capo in guitar.capo..end {
+    promises.is_unbeaten_at(promises.with_capo(guitar, capo), chords, pinned, options, sheet)
+  }
+}
+
+proof fn better_is_best_below(
+  guitar: Guitar,
+  chords: [Chord],
+  pinned: Pinned,
+  options: SheetOptions,
+  worse: Sheet,
+  better: Sheet,
+  end: Int,
+) {
+  require is_best_below(guitar, chords, pinned, options, worse, end)
+  require better.places == worse.places, comes_first(better, worse, options.smoothness)
+
+  claim every capo in guitar.capo..end {
+    promises.is_unbeaten_at(promises.with_capo(guitar, capo), chords, pinned, options, better)
+  } by {
+    better_is_unbeaten(promises.with_capo(guitar, capo), chords, pinned, options, worse, better)
+  }
+}
+
+proof fn same_frets_are_refingered(
+  guitar: Guitar,
+  chord: Chord,
+  frets: List<Stop>,
+  listed: Shape,
+  shape: Shape,
+) {
+  require has_stops(listed.strings, frets), ranking.is_scored(guitar, chord, listed)
+
+  claim if has_stops(shape.strings, frets) and ranking.is_scored_as_fingered(guitar, chord, shape) {
+    refinger.is_fingering_of(listed, shape)
+  }
+
+  prove every same: List<Stop> {
+    if has_stops(listed.strings, same) { same == frets }
+  }
+
+  prove every same: List<Stop> {
+    if has_stops(shape.strings, frets) and has_stops(shape.strings, same) { same == frets }
+  }
+}
+
+proof fn strum_goes_by_frets(
+  guitar: Guitar,
+  chord: Chord,
+  frets: [Stop],
+  strings: [Touch],
+  strum: Int,
+) {
+  require ranking.can_play(guitar, chord, strum, frets), has_stops(strings, frets)
+
+  claim rules.suits_strum(strings, strum)
+
+  prove every other: List<Touch> {
+    if has_stops(other, frets) and rules.suits_strum(other, strum) {
+      rules.suits_strum(strings, strum)
+    }
+  } by {
+    fingers_leave_strum_alone(other, strings, strum)
+  }
 }
 
 proof fn fingers_leave_strum_alone(from: [Touch], to: [Touch], strum: Int) {
