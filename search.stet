@@ -157,7 +157,6 @@ pub fn shape_with(guitar: Guitar, chord: Chord, stops: [Stop], strum: Int = 0) -
   for string, stop in stops {
     invariant draft.sums_up(goal, stops[..string]) and can_begin(goal, stops[..string])
 
-    prove stops[..string + 1] == stops[..string] + [stop]
     prove if is_right { can_begin(goal, stops[..string] + [stop]) } by {
       start_can_begin(goal, stops[..string] + [stop], stops)
     }

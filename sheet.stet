@@ -148,7 +148,6 @@ fn try_capos(guitar: Guitar, reading: Reading, pinned: Pinned, options: SheetOpt
     }
 
     moved = Guitar { ..copy guitar, capo }
-    prove moved == promises.with_capo(guitar, capo)
     next = sheet_at(moved, reading, pinned, options) else continue
     prove promises.is_right(guitar, reading.chords, pinned, options, next)
     if best is some(known) and rank(known, options) <= rank(next, options) {

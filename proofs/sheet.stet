@@ -110,8 +110,6 @@ proof fn better_is_best_below(
 
   claim every capo in guitar.capo..end {
     promises.is_unbeaten_at(promises.with_capo(guitar, capo), chords, pinned, options, better)
-  } by {
-    better_is_unbeaten(promises.with_capo(guitar, capo), chords, pinned, options, worse, better)
   }
 }
 
@@ -147,14 +145,6 @@ proof fn strum_goes_by_frets(
   require ranking.can_play(guitar, chord, strum, frets), has_stops(strings, frets)
 
   claim rules.suits_strum(strings, strum)
-
-  prove every other: List<Touch> {
-    if has_stops(other, frets) and rules.suits_strum(other, strum) {
-      rules.suits_strum(strings, strum)
-    }
-  } by {
-    fingers_leave_strum_alone(other, strings, strum)
-  }
 }
 
 proof fn fingers_leave_strum_alone(from: [Touch], to: [Touch], strum: Int) {
