@@ -3,7 +3,8 @@
 A library for C++ programs. Give it a tuning, a capo position, a player's reach and the notes of
 each chord type. For a chord name it returns ranked shapes with finger numbers, and for a
 progression it picks shapes and fingers that need little movement. For a song it makes a sheet, with
-a place for the capo and one shape for each chord, ready to strum.
+a place for the capo and one shape for each chord, ready to strum. She can pin the shapes that she
+already knows.
 
 ```cpp
 #include <cstdio>
@@ -30,6 +31,7 @@ int main() {
   chords::SheetOptions options;
   options.repeats = true;
   options.highest_capo = 7;
+  options.pins = {{"A", {7, 7, chords::Pin::open, 6, 7, chords::Pin::open}}};
   chords::Sheet sheet = chart.sheet({"E", "C#m7", "A", "E", "B"}, options);
   for (size_t place : sheet.places) std::puts(sheet.entries[place].name.c_str());
 }
@@ -73,6 +75,19 @@ Bb      frets  6  5  o  o  o  6   fingers 3 2 - - - 4
 song: Eb Ab Cm Bb
 ```
 
+So may `--pin NAME FRETS`, once for each pin. `x` is muted and `0` is open. If a fret has two
+digits, put commas between them all, as in `8,10,10,9,8,8`.
+
+```console
+$ out/demo --sheet --pin Em 022000 40,45,50,55,59,64 0 4 G D Em C G D C
+capo 0, penalty 100, movement 46
+G       frets  3  2  o  o  o  3   fingers 3 2 - - - 4
+D       frets  x  x  o  2  3  2   fingers - - - 2 4 3
+Em      frets  o  2  2  o  o  o   fingers - 2 3 - - -
+C       frets  x  3  2  o  1  o   fingers - 3 2 - 1 -
+song: G D Em C G D C
+```
+
 ## How it chooses
 
 - **A name** is a root from A to G, any sharps or flats (`#`, `b`, `♯`, `♭`), one of your suffixes,
@@ -96,6 +111,13 @@ song: Eb Ab Cm Bb
   "pick this". `strum` is 4 by default, and 0 turns strumming off.
 - **Its capo** is from the chart's to `highest_capo`. The fewest marks win, then the least cost,
   then at smoothness 0 the least movement, and then the lowest capo.
+- **A pin** makes its frets a chord's only candidates, by any of that chord's names. The fingers,
+  the other chords and the capo are chosen around it. A pin for a chord that isn't in the song
+  changes nothing, but every pin is checked: the wrong number of strings, or a second pin for one
+  chord, is an `Error::bad_pin`.
+- **A pin doesn't lift the rules.** A capo is passed over if the pinned frets don't sound the chord
+  there or are out of reach, or if they can't be strummed and another shape can. If no capo is left,
+  the song is refused with `Error::unplayable`. So G pinned to 3x0003 needs a `strum` of 0.
 
 **On a twelve-string, a shape may split a pair,** since each string is on its own. To get by, give a
 tuning of six strings, with just each pair's lower pitch, and press both strings of a pair together.
@@ -122,6 +144,10 @@ strings at the default settings, and the ranges are over random songs in several
 | 200 chords, with 22 different, many on open strings | 1 | 0.1 s, and up to 1 s, or 7 s with `strum` 0 |
 | 1,000 chords, with 60 different in random order | 1 | 0.2 s, and up to 10 s |
 | 2,000 chords, with 200 different in random order | 1 | 2 s, or far longer |
+
+Pins leave fewer candidates, but the worst case stays, since the fingers still have to be chosen.
+With every chord pinned and in random order, 200 different chords took 0.1 s and 300 took 3 s. A
+trial with 780 was stopped after 100 s.
 
 ## What's proved
 
@@ -153,14 +179,20 @@ These hold for every tuning, capo, reach and set of spellings. The claims are in
   chord's candidates, and meets the rules above at the sheet's capo. An entry is marked exactly when
   no shape at all for that chord and capo can be strummed, and the rest can be. With strumming off,
   none is marked. The totals are those of the shapes that are shown.
+- **Pins.** Wherever the song has a chord that's pinned, by any name, it has exactly the pin's
+  frets. Its candidates are those frets with the fingerings that were found, at their usual penalty.
+  What's said here of entries and the best sheet holds with pins too, so no other choice that keeps
+  them costs less.
 - **The best sheet.** No other choice of one candidate for each chord, at any capo from the chart's
   to the highest, comes before it by marks, cost, movement at smoothness 0 and capo, in that order.
   So none at its own capo costs less. A set of frets that can be strummed is left out of the
-  candidates only for `choices` others whose penalty is no higher. As in a progression, the
-  fingerings are those that were found.
+  candidates only for a pin, or for `choices` others whose penalty is no higher. As in a
+  progression, the fingerings are those that were found.
 - **A sheet's refusals.** If its numbers are in range, a song is refused only for its first unknown
-  name or, if it has none and no capo can play it, for its first chord that's unplayable at the
-  chart's capo. All this about sheets is stated in [promises.stet](promises.stet).
+  name, or else for the first pin that's unknown or bad, or else, if no capo can play it, for its
+  first chord that's unplayable at the chart's capo. A pinned chord is unplayable just where its
+  frets break the rules above, or can't be strummed though another shape can. All this about sheets
+  is stated in [promises.stet](promises.stet).
 
 ### Where the proofs stop
 
@@ -172,9 +204,10 @@ These hold for every tuning, capo, reach and set of spellings. The claims are in
   every string ([exhaustive.tests](exhaustive.tests)), mostly on five and six strings.
 - **Also only tested:** that shapes with the same penalty keep their order, among a sheet's
   candidates too; that a progression of one chord gives its first shape; that a third time round a
-  song adds as much movement as the second; which reason a bad name or spelling is given, and its
-  words; the C++ wrapper; that a call which runs out of memory frees what it held; and sharing a
-  chart between threads.
+  song adds as much movement as the second; that an unused pin doesn't change which of two tied
+  sheets is given; which reason a bad name or spelling is given, and each error's words; the C++
+  wrapper; that a call which runs out of memory frees what it held; and sharing a chart between
+  threads.
 - **The proofs cover calls that return.** They say nothing of time, memory or stack. Indexes,
   overflow and the ranges of arguments are checked at run time, and throw `Error::stopped`.
 
