@@ -151,63 +151,65 @@ trial with 780 was stopped after 100 s.
 
 ## What's proved
 
-These hold for every tuning, capo, reach and set of spellings. The claims are in
-[chords.stet](chords.stet).
+These hold for every tuning, capo, reach and set of spellings, with the limits that are listed after
+them. The claims are in [chords.stet](chords.stet), the rules for a shape are in
+[rules.stet](rules.stet), and those for a sheet are in [promises.stet](promises.stet).
 
 - **Names.** A name that's a root, one of your suffixes and perhaps a bass is read as just that
   chord, and any other name is refused. Spellings are refused only if a type requires no notes, or
   its suffix is repeated or would be read as part of a root or a bass.
-- **Shapes.** Each shape sounds all the required notes and none outside the chord, and has a named
-  bass as its lowest pitch. It needs at most four fingers, with no open or muted string under a
-  barre, and stays within the reach, above the capo and on the neck. These rules are in
-  [rules.stet](rules.stet), and hold whichever fingers a progression or a sheet gives. Each call
-  checks them too, and that check is proved never to fail.
+- **Shapes.** Every shape, in a list, a progression or a sheet, sounds all the required notes and
+  none outside the chord. A named bass is its lowest pitch. It's pressed with at most four fingers,
+  and has no open or muted string under a barre. It stays within the reach, above the capo and on
+  the neck. Muting a string isn't counted as using a finger.
 - **Nothing is missed.** If any shape meets those rules, you're offered one. A playable set of frets
-  is left out only when you already have as many shapes as you asked for, and none of them has a
-  higher penalty than it would get. No set of frets is offered twice.
-- **Ranking.** Shapes come in order of penalty, and there are no more than you asked for. What a
-  shape pays for muted strings, high frets, a wide span, notes left out and its lowest note is
-  exactly what [ranking.stet](ranking.stet) says, in a progression too.
-- **Progressions.** One is refused only if a chord is unknown or can't be played, and the error
-  names the first such chord. Otherwise it has the frets of one of each chord's offered shapes, in
-  order, with a penalty that's at most 2 above that shape's. No other choice among the offered
-  shapes, and the other fingerings that were found for them, has a lower sum, or is as easy with
-  less movement. No slide along the neck is free, even across chords of open strings
-  ([route.stet](route.stet)).
-- **A sheet's entries.** There's one for each different chord, in order of first appearance, with
-  its first name, and each place plays the chord that was written there. Its shape is one of that
-  chord's candidates, and meets the rules above at the sheet's capo. An entry is marked exactly when
-  no shape at all for that chord and capo can be strummed, and the rest can be. With strumming off,
-  none is marked. The totals are those of the shapes that are shown.
-- **Pins.** Wherever the song has a chord that's pinned, by any name, it has exactly the pin's
-  frets. Its candidates are those frets with the fingerings that were found, at their usual penalty.
-  What's said here of entries and the best sheet holds with pins too, so no other choice that keeps
-  them costs less.
-- **The best sheet.** No other choice of one candidate for each chord, at any capo from the chart's
-  to the highest, comes before it by marks, cost, movement at smoothness 0 and capo, in that order.
-  So none at its own capo costs less. A set of frets that can be strummed is left out of the
-  candidates only for a pin, or for `choices` others whose penalty is no higher. As in a
-  progression, the fingerings are those that were found.
-- **A sheet's refusals.** If its numbers are in range, a song is refused only for its first unknown
-  name, or else for the first pin that's unknown or bad, or else, if no capo can play it, for its
-  first chord that's unplayable at the chart's capo. A pinned chord is unplayable just where its
-  frets break the rules above, or can't be strummed though another shape can. All this about sheets
-  is stated in [promises.stet](promises.stet).
+  is left out only if you already have as many as you asked for, and none of those has a higher
+  penalty. No set of frets is offered twice.
+- **Ranking.** Shapes come in order of penalty, and there are no more than you asked for. The
+  penalty for muted strings, high frets, a wide span, notes left out and the lowest note is exactly
+  what [ranking.stet](ranking.stet) says.
+- **Progressions.** Each chord gets one of its best `choices` sets of frets, with a penalty that's
+  at most 2 above the one on its list. No other choice of those frets and their fingerings costs
+  less, or is as easy with less movement. A slide along the neck counts as movement, even across
+  chords of open strings. A progression is refused only for its first chord that's unknown or can't
+  be played.
+- **A sheet's entries.** There's one for each different chord, in order of first appearance, under
+  the name that was first written. Each place in the song plays the chord that was written there.
+  The totals are those of the shapes that are shown.
+- **Strumming.** An entry is marked "pick this" exactly when none of that chord's shapes can be
+  strummed at the sheet's capo. Every other entry can be strummed. With strumming off, none is
+  marked.
+- **Pins.** A chord that's pinned, by any of its names, has exactly the pin's frets, at their usual
+  penalty.
+- **The best sheet.** Each chord gets one of its candidates, as "How it chooses" describes them. No
+  other choice of candidates that keeps the pins makes a better sheet, at any capo from the chart's
+  to the highest. Fewer marks are better, then less cost, then less movement if smoothness is 0, and
+  then a lower capo.
+- **A sheet's refusals.** If its numbers are in range, a song is refused only for these reasons, in
+  this order: its first unknown name, the first pin that's unknown or bad, or that no capo can play
+  it. In the last case, the error names the first chord that's unplayable at the chart's capo. A
+  pinned chord is unplayable only where its frets break the rules for shapes, or where they can't be
+  strummed and another of its shapes can.
 
 ### Where the proofs stop
 
-- **The fingers' part of the penalty, and the formula for movement, are only tested.** That
-  includes where a shape puts the hand. The proofs above use whatever those give. Both are compared
-  with the plain formulas in [plain.tests](plain.tests).
-- **It's only tested that no allowed fingering is overlooked,** that a chord's list has the easiest
-  one, and that fingers don't cross on one fret. Those are compared with trying every finger on
-  every string ([exhaustive.tests](exhaustive.tests)), mostly on five and six strings.
-- **Also only tested:** that shapes with the same penalty keep their order, among a sheet's
-  candidates too; that a progression of one chord gives its first shape; that a third time round a
-  song adds as much movement as the second; that an unused pin doesn't change which of two tied
-  sheets is given; which reason a bad name or spelling is given, and each error's words; the C++
-  wrapper; that a call which runs out of memory frees what it held; and sharing a chart between
-  threads.
+- **The C++ wrapper is only tested.** The proofs are about the library beneath
+  [chords.hpp](hosts/cpp/chords.hpp), which passes in your guitar, options and pins, and hands back
+  the shapes and errors.
+- **"Best" and "costs less" rest on two formulas that are only tested.** One is the fingers' part of
+  the penalty. The other is movement, including where a shape puts the hand. Tests compare both with
+  the plain formulas in [plain.tests](plain.tests).
+- **They also cover only the fingerings that the library finds.** It's only tested that it overlooks
+  none that's allowed, that a chord's list has the easiest, and that fingers don't cross on one
+  fret. Those tests try every finger on every string ([exhaustive.tests](exhaustive.tests)), mostly
+  on five and six strings.
+- **Ties are only tested:** that shapes with the same penalty keep their order, that a progression
+  of one chord gives its first shape, and that an unused pin doesn't change which of two tied sheets
+  is given.
+- **Some of what an error says is only tested:** its words, the reason that it gives for a bad name
+  or spelling, and the name that it quotes when a chord in a list or a progression is unknown.
+- **Also only tested:** that a third time round a song adds as much movement as the second, that a
+  call which runs out of memory frees what it held, and sharing a chart between threads.
 - **The proofs cover calls that return.** They say nothing of time, memory or stack. Indexes,
   overflow and the ranges of arguments are checked at run time, and throw `Error::stopped`.
 
