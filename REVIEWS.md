@@ -17,7 +17,8 @@ All of it went through the release build, from C++.
   largest `choices`, a 64 KB stack, eight threads on one chart, and a chart that outlives its
   arguments. Each worked or threw the right error, and AddressSanitizer reported nothing.
 - About 80,000 songs with 8 to 24 different chords were timed over eight capos, in open tunings too,
-  with and without pins. None at the default settings took over 1 s, and no other over 5 s.
+  with and without pins. None took over 5 s, and the kinds that NOTES.md promises in 2 s took under
+  1 s.
 
 ### For the owner to decide
 README.md, NOTES.md or a ticket allows each of these, but each could hurt a player. The commands
@@ -41,8 +42,8 @@ are the demo's arguments, and STD is `40,45,50,55,59,64`.
    the slowest of 765 took 11 s. Nothing like a real song came near that. Should a call take a time
    limit?
 5. **A twelve-string's best shape may split a pair.** `52,40,57,45,62,50,67,55,59,59,64,64 0 4 C`
-   first gives x x x 3 2 2 o o 1 1 o o, which mutes one A string and frets the other. G and Am split
-   a pair too. Should a tuning be able to name its pairs?
+   first gives x x x 3 2 2 o o 1 1 o o, which mutes one A string and frets the other. G's splits a
+   pair too. Should a tuning be able to name its pairs?
 6. **Muting takes no finger, even between two open strings.** `STD 0 4 Bdim/F` first gives 120x01,
    so the player has to find a way to damp the G string, or skip it. If it rings, it's outside the
    chord. That's rare: 3 of about 8,000 first shapes in three tunings. Should it count as a finger?
