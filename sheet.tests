@@ -252,19 +252,34 @@ test "a refusal names the song's first unplayable chord, whether or not it's pin
   expect sheet_of("Em A F#", options, cramped) fails :unplayable_as_pinned("A")
 }
 
-test "a pin that can't be strummed is used only if strumming is off, or no shape can be" {
-  pins: List<Pin> = [pin("G", "3x0003")]
-  expect sheet_of("G", SheetOptions { pins }) fails :unplayable_as_pinned("G")
-  expect printed(sheet_of("G", SheetOptions { strum: 0, pins })) == ["G 3x0003 2----3 (25)"]
-  expect sheet_of("D", SheetOptions {
-    strum: 5,
-    pins: [pin("D", "xx0232")],
-  }) fails :unplayable_as_pinned("D")
+test "a pin that can't be strummed is marked, and the other chords can still be strummed" {
+  bass = sheet_of("G D/F# Em C", SheetOptions { pins: [pin("D/F#", "2x0232")] })
+  expect printed(bass) == [g, "D/F# 2x0232 2--343 (35) marked", "Em 022000 -23--- (8)", c]
+  expect totals(bass) == (70, 19)
 
-  // F5 can be strummed at capo 1, so that's no place for these frets.
+  thin = sheet_of("E5 A D", SheetOptions { pins: [pin("E5", "022xxx")] })
+  expect totals(thin) == (65, 8)
+  expect printed(thin)
+    == ["E5 022xxx -12--- (35) marked", "A x02220 --123- (12)", "D xx0232 ---132 (18)"]
+}
+
+test "a pin is marked exactly when its own frets can't be strummed" {
+  (strum, mark) = each((4, " marked"), (0, ""))
+  sheet = sheet_of("G D", SheetOptions { strum, pins: [pin("G", "3x0003")] })
+  expect printed(sheet) == ["G 3x0003 2----3 (25){mark}", "D xx0232 ---131 (19)"]
+  expect totals(sheet) == (44, 5)
+
+  for strings in [4, 5] {
+    options = SheetOptions { strum: strings, pins: [pin("D", "xx0232")] }
+    expect sheet_of("D", options).entries[0].is_marked == (strings == 5)
+  }
+}
+
+test "a capo isn't passed over because a pin can't be strummed" {
+  // F5 has shapes that can be strummed at capo 1, and none at capo 0.
   options = SheetOptions { strum: 6, highest_capo: 1, pins: [pin("F5", "x8aaxx")] }
   sheet = sheet_of("F5", options)
-  expect sheet.capo == 0 and printed(sheet) == ["F5 x8aaxx -134-- (47) marked"]
+  expect sheet.capo == 1 and printed(sheet) == ["F5 x8aaxx -134-- (45) marked"]
 }
 
 // A chord's candidates, taken from its whole list, and whether it's marked.
