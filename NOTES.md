@@ -1,11 +1,7 @@
 # Notes
 
 ## Open questions
-- **Should a pin that can't be strummed be marked "pick this", when the chord has other shapes that
-  can be?** Rule 10 forbids both marking it and leaving it unmarked, and the ticket for pins doesn't
-  change that rule. So that capo is passed over, and the song is refused if no capo is left. For
-  example, G pinned to 3x0003 needs a `strum` of 0. To allow it, rule 10 would have to say "none of
-  its candidates".
+None.
 
 ## Rules that must always hold
 Rules 1 to 5 hold whichever fingers a progression or a sheet gives me. On a sheet, they hold at the
@@ -23,8 +19,8 @@ sheet's capo. They and rule 10 hold for a chord that I pinned, too.
 8. A progression never gives me a fingering more than 2 harder than the easiest for its frets.
 9. On a sheet, a chord has one shape throughout my song, and no other choice of one candidate for
    each chord, at that capo, costs less.
-10. When I'm strumming, a chord is marked only if none of its shapes at that capo can be strummed,
-    and I can strum all the rest.
+10. When I'm strumming, a chord is marked only if none of its candidates at that capo can be
+    strummed, and I can strum all the rest.
 11. On any sheet that I'm given, a chord that I pinned has exactly my frets.
 12. No other choice of candidates that keeps my pins, at that capo, costs less.
 
@@ -99,7 +95,8 @@ sheet's capo. They and rule 10 hold for a chord that I pinned, too.
   being a chord's second, even with the same frets. The error has the pin's own name.
 - A pin doesn't move with the capo, and its open strings ring from the capo. A fret that the capo is
   on isn't taken to mean open.
-- A pinned chord is unplayable at a capo where its frets break any of rules 1 to 5, or where they
-  can't be strummed and another of its shapes can. If none can, it keeps its frets and is marked.
+- A pinned chord is unplayable at a capo where its frets break any of rules 1 to 5.
+- When I'm strumming, a pinned chord is marked exactly when its frets can't be strummed, whatever
+  its other shapes are. That never rules out a capo or a song, and the mark counts like any other.
 - If that's why a song is refused, the error is that the chord can't be played as it's pinned. It
   has the name as the song first wrote it, and isn't a bad pin.

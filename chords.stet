@@ -162,7 +162,7 @@ export fn Chart.sheet(self, chords: [Text], options: SheetOptions) -> Sheet fail
     every at, name in chords {
       result.places.get(at) is some(place)
         and result.entries.get(place) is some(entry)
-        and @serves(name, result.capo, options.strum, entry)
+        and @serves(name, result.capo, options, entry)
     }
   }
 
@@ -212,19 +212,18 @@ spec fn Chart.plays_as_fingered(self, name: Str, found: Shape) -> Bool {
   }
 }
 
-// Whether an entry meets the rules for a name at a capo, and can be strummed if any shape there
-// can.
-spec fn Chart.serves(self, name: Str, capo: Int, strum: Int, entry: Entry) -> Bool {
+// Whether an entry meets the rules for a name at a capo, and is marked just if it can't be
+// strummed. Unless she pinned it, that's only so if no shape there can be.
+spec fn Chart.serves(self, name: Str, capo: Int, options: SheetOptions, entry: Entry) -> Bool {
   guitar = promises.with_capo(@guitar, capo)
   guitar.capo == capo and any chord: Chord {
     @means(name, chord)
       and rules.is_right(guitar, chord, entry.shape.strings)
-      and if entry.is_marked {
-        strum > 0 and every strings: List<Touch> {
-          not (rules.is_right(guitar, chord, strings) and rules.suits_strum(strings, strum))
+      and entry.is_marked == not rules.suits_strum(entry.shape.strings, options.strum)
+      and if entry.is_marked and promises.pin_for(@spellings, options.pins, chord) is none {
+        every strings: List<Touch> {
+          not (rules.is_right(guitar, chord, strings) and rules.suits_strum(strings, options.strum))
         }
-      } else {
-        rules.suits_strum(entry.shape.strings, strum)
       }
   }
 }

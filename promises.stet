@@ -21,7 +21,7 @@ pub spec fn has_sheet(
 ) -> Bool {
   are_good_pins(guitar, spellings, options.pins) and any capo in guitar.capo..=guitar.last_fret {
     is_tried(guitar, options, capo) and every name in written {
-      can_play_name(with_capo(guitar, capo), spellings, options, name)
+      can_play_name(with_capo(guitar, capo), spellings, options.pins, name)
     }
   }
 }
@@ -48,8 +48,8 @@ pub spec fn is_refusal(
       and named == name
       and (problem is :unplayable_as_pinned(_))
         == (any pin in options.pins { are_one_chord(spellings, pin.name, name) })
-      and not can_play_name(guitar, spellings, options, name)
-      and every earlier in 0..at { can_play_name(guitar, spellings, options, written[earlier]) }
+      and not can_play_name(guitar, spellings, options.pins, name)
+      and every earlier in 0..at { can_play_name(guitar, spellings, options.pins, written[earlier]) }
   }
 }
 
@@ -181,7 +181,7 @@ pub spec fn is_entry_for(
   is_candidate(guitar, chord, pinned.get(chord), options, entry.shape)
     and rules.is_right(guitar, chord, entry.shape.strings)
     and ranking.is_scored_as_fingered(guitar, chord, entry.shape)
-    and entry.is_marked == not can_play(guitar, chord, options.strum)
+    and entry.is_marked == needs_mark(guitar, chord, pinned.get(chord), options.strum)
     and (entry.is_marked or rules.suits_strum(entry.shape.strings, options.strum))
 }
 
@@ -211,7 +211,7 @@ pub spec fn is_unbeaten_at(
 
   every other: List<Shape> {
     if are_candidates(guitar, chords, pinned, options, other) {
-      not is_preferred(guitar, chords, options, other, sheet)
+      not is_preferred(guitar, chords, pinned, options, other, sheet)
     }
   }
 }
@@ -221,12 +221,13 @@ pub spec fn is_unbeaten_at(
 pub spec fn is_preferred(
   guitar: Guitar,
   chords: [Chord],
+  pinned: Pinned,
   options: SheetOptions,
   other: [Shape],
   sheet: Sheet,
 ) -> Bool {
   marks = sheet.entries.count(entry => entry.is_marked)
-  other_marks = marks_needed(guitar, chords, options)
+  other_marks = marks_needed(guitar, chords, pinned, options.strum)
   if other_marks != marks { return other_marks < marks }
 
   played = Song { places: sheet.places, repeats: options.repeats }
@@ -242,8 +243,14 @@ pub spec fn is_preferred(
   guitar.capo < sheet.capo
 }
 
-pub spec fn marks_needed(guitar: Guitar, chords: [Chord], options: SheetOptions) -> Int {
-  chords.count(chord => not can_play(guitar, chord, options.strum))
+pub spec fn marks_needed(guitar: Guitar, chords: [Chord], pinned: Pinned, strum: Int) -> Int {
+  chords.count(chord => needs_mark(guitar, chord, pinned.get(chord), strum))
+}
+
+// **Marks.** A pinned chord goes by its own frets, whatever its other shapes are.
+pub spec fn needs_mark(guitar: Guitar, chord: Chord, pin: List<Stop>?, strum: Int) -> Bool {
+  frets = pin else return not can_play(guitar, chord, strum)
+  not ranking.can_play(guitar, chord, strum, frets)
 }
 
 pub spec fn are_candidates(
@@ -254,7 +261,7 @@ pub spec fn are_candidates(
   shapes: [Shape],
 ) -> Bool {
   shapes.size == chords.size and every index, chord in chords {
-    has_candidates(guitar, chord, pinned.get(chord), options.strum)
+    has_candidates(guitar, chord, pinned.get(chord))
       and is_candidate(guitar, chord, pinned.get(chord), options, shapes[index])
   }
 }
@@ -280,11 +287,10 @@ pub spec fn is_candidate(
   }
 }
 
-// A pin's frets have to meet the rules, and be ready to strum if any of the chord's shapes is.
-pub spec fn has_candidates(guitar: Guitar, chord: Chord, pin: List<Stop>?, strum: Int) -> Bool {
+// A pin's frets have to meet the rules. Strumming has no say in whether a chord can be played.
+pub spec fn has_candidates(guitar: Guitar, chord: Chord, pin: List<Stop>?) -> Bool {
   frets = pin else return can_play(guitar, chord, 0)
   ranking.can_play(guitar, chord, 0, frets)
-    and (ranking.can_play(guitar, chord, strum, frets) or not can_play(guitar, chord, strum))
 }
 
 // Whether any shape at all meets the rules for a chord, and suits `strum`.
@@ -294,15 +300,10 @@ pub spec fn can_play(guitar: Guitar, chord: Chord, strum: Int) -> Bool {
   }
 }
 
-pub spec fn can_play_name(
-  guitar: Guitar,
-  spellings: [Spelling],
-  options: SheetOptions,
-  name: Str,
-) -> Bool {
+pub spec fn can_play_name(guitar: Guitar, spellings: [Spelling], pins: [Pin], name: Str) -> Bool {
   any chord: Chord {
     names.is_name_of(spellings, name, chord)
-      and has_candidates(guitar, chord, pin_for(spellings, options.pins, chord), options.strum)
+      and has_candidates(guitar, chord, pin_for(spellings, pins, chord))
   }
 }
 

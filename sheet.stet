@@ -98,10 +98,8 @@ fn first_unplayable(
 ) -> Size? {
   require options.strum >= 0
 
-  claim (result is none) == plays_all(guitar, chords, pinned, options.strum)
-  claim if result is some(at) {
-    is_first_unplayable(guitar, chords, pinned, options.strum, at)
-  }
+  claim (result is none) == plays_all(guitar, chords, pinned)
+  claim if result is some(at) { is_first_unplayable(guitar, chords, pinned, at) }
 
   for at, chord in chords {
     if pinned.get(chord) is some(frets) {
@@ -122,7 +120,7 @@ fn try_capos(guitar: Guitar, reading: Reading, pinned: Pinned, options: SheetOpt
 
   claim (result is not none) == any capo in guitar.capo..=guitar.last_fret {
     promises.is_tried(guitar, options, capo)
-      and plays_all(promises.with_capo(guitar, capo), reading.chords, pinned, options.strum)
+      and plays_all(promises.with_capo(guitar, capo), reading.chords, pinned)
   }
 
   claim if result is some(sheet) {
@@ -134,7 +132,7 @@ fn try_capos(guitar: Guitar, reading: Reading, pinned: Pinned, options: SheetOpt
   var best: Sheet? = none
   for capo in guitar.capo..min(options.highest_capo else guitar.capo, guitar.last_fret) + 1 {
     invariant (best is not none) == any tried in guitar.capo..capo {
-      plays_all(promises.with_capo(guitar, tried), reading.chords, pinned, options.strum)
+      plays_all(promises.with_capo(guitar, tried), reading.chords, pinned)
     }
 
     invariant if best is some(known) {
@@ -202,7 +200,7 @@ fn rank(sheet: Sheet, options: SheetOptions) -> (Int, Int, Int) {
 fn sheet_at(guitar: Guitar, reading: Reading, pinned: Pinned, options: SheetOptions) -> Sheet? {
   require options.choices >= 1, options.strum >= 0, reading.names.size == reading.chords.size
 
-  claim (result is not none) == plays_all(guitar, reading.chords, pinned, options.strum)
+  claim (result is not none) == plays_all(guitar, reading.chords, pinned)
   claim if result is some(sheet) {
     sheet.capo == guitar.capo
       and reading.is_shown_by(sheet)
@@ -289,7 +287,7 @@ fn pinned_candidates(
 ) -> Candidates? {
   require frets.size == guitar.tuning.size, options.strum >= 0
 
-  claim (result is not none) == promises.has_candidates(guitar, chord, frets, options.strum)
+  claim (result is not none) == promises.has_candidates(guitar, chord, frets)
   claim if result is some(found) { found.are_for(guitar, chord, frets, options) }
 
   listed = try search.shape_with(guitar, chord, frets)
@@ -306,7 +304,6 @@ fn pinned_candidates(
     same_frets_are_refingered(guitar, chord, frets, easiest, shape)
   }
 
-  prove is_marked == not promises.can_play(guitar, chord, options.strum)
   prove every shape in shapes { is_marked or rules.suits_strum(shape.strings, options.strum) } by {
     if not is_marked {
       strum_goes_by_frets(guitar, chord, frets, shape.strings, options.strum)

@@ -285,13 +285,14 @@ test "a capo isn't passed over because a pin can't be strummed" {
 // A chord's candidates, taken from its whole list, and whether it's marked.
 fn plain_candidates(guitar: Guitar, name: Str, options: SheetOptions) -> (List<Shape>, Bool) {
   all = chart_for(guitar).shapes(name, Int.max_value())
-  strummed = all.filter(shape => plain.can_strum(shape.strings, options.strum))
-  listed = if strummed.is_empty() { all } else { strummed }
-  kept = match pin_for(name, options) {
-    some(its) => listed.filter(shape => samples.stops(frets(shape)) == its.frets)
-    none => copy listed.first_items(options.choices)
+  possible = match pin_for(name, options) {
+    some(its) => all.filter(shape => samples.stops(frets(shape)) == its.frets)
+    none => all
   }
 
+  strummed = possible.filter(shape => plain.can_strum(shape.strings, options.strum))
+  listed = if strummed.is_empty() { possible } else { strummed }
+  kept = listed.first_items(options.choices)
   shapes = kept.flat_map(one => exhaustive.allowed_shapes(guitar, samples.chord(name), one))
   (shapes, strummed.is_empty())
 }

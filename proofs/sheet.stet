@@ -19,10 +19,8 @@ spec fn Reading.is_shown_by(self, sheet: Sheet) -> Bool {
     and every index, entry in sheet.entries { entry.name == @names[index] }
 }
 
-spec fn plays_all(guitar: Guitar, chords: [Chord], pinned: Pinned, strum: Int) -> Bool {
-  every chord in chords {
-    promises.has_candidates(guitar, chord, pinned.get(chord), strum)
-  }
+spec fn plays_all(guitar: Guitar, chords: [Chord], pinned: Pinned) -> Bool {
+  every chord in chords { promises.has_candidates(guitar, chord, pinned.get(chord)) }
 }
 
 spec fn Candidates.are_for(
@@ -32,8 +30,8 @@ spec fn Candidates.are_for(
   pin: List<Stop>?,
   options: SheetOptions,
 ) -> Bool {
-  promises.has_candidates(guitar, chord, pin, options.strum)
-    and @is_marked == not promises.can_play(guitar, chord, options.strum)
+  promises.has_candidates(guitar, chord, pin)
+    and @is_marked == promises.needs_mark(guitar, chord, pin, options.strum)
     and (every shape: Shape {
       @shapes.has(shape) == promises.is_candidate(guitar, chord, pin, options, shape)
     })
@@ -44,17 +42,11 @@ spec fn Candidates.are_for(
     }
 }
 
-spec fn is_first_unplayable(
-  guitar: Guitar,
-  chords: [Chord],
-  pinned: Pinned,
-  strum: Int,
-  at: Int,
-) -> Bool {
+spec fn is_first_unplayable(guitar: Guitar, chords: [Chord], pinned: Pinned, at: Int) -> Bool {
   0 <= at < chords.size
-    and not promises.has_candidates(guitar, chords[at], pinned.get(chords[at]), strum)
+    and not promises.has_candidates(guitar, chords[at], pinned.get(chords[at]))
     and every earlier in 0..at {
-      promises.has_candidates(guitar, chords[earlier], pinned.get(chords[earlier]), strum)
+      promises.has_candidates(guitar, chords[earlier], pinned.get(chords[earlier]))
     }
 }
 
