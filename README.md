@@ -116,8 +116,9 @@ song: G D Em C G D C
   changes nothing, but every pin is checked: the wrong number of strings, or a second pin for one
   chord, is an `Error::bad_pin`.
 - **A pin doesn't lift the rules.** A capo is passed over if the pinned frets don't sound the chord
-  there or are out of reach, or if they can't be strummed and another shape can. If no capo is left,
-  the song is refused with `Error::unplayable`. So G pinned to 3x0003 needs a `strum` of 0.
+  there or are out of reach. If no capo is left, the song is refused with `Error::unplayable`.
+- **A pin that can't be strummed,** such as D/F# as 2x0232, is marked "pick this", whatever the
+  chord's other shapes are. That never rules out a capo or a song.
 
 **On a twelve-string, a shape may split a pair,** since each string is on its own. To get by, give a
 tuning of six strings, with just each pair's lower pitch, and press both strings of a pair together.
@@ -176,9 +177,9 @@ them. The claims are in [chords.stet](chords.stet), the rules for a shape are in
 - **A sheet's entries.** There's one for each different chord, in order of first appearance, under
   the name that was first written. Each place in the song plays the chord that was written there.
   The totals are those of the shapes that are shown.
-- **Strumming.** An entry is marked "pick this" exactly when none of that chord's shapes can be
-  strummed at the sheet's capo. Every other entry can be strummed. With strumming off, none is
-  marked.
+- **Strumming.** An entry is marked "pick this" exactly when its shape can't be strummed. Unless the
+  chord is pinned, that's only so when none of its shapes can be strummed at the sheet's capo. With
+  strumming off, none is marked. Strumming never decides whether a song gets a sheet.
 - **Pins.** A chord that's pinned, by any of its names, has exactly the pin's frets, at their usual
   penalty.
 - **The best sheet.** Each chord gets one of its candidates, as "How it chooses" describes them. No
@@ -188,8 +189,7 @@ them. The claims are in [chords.stet](chords.stet), the rules for a shape are in
 - **A sheet's refusals.** If its numbers are in range, a song is refused only for these reasons, in
   this order: its first unknown name, the first pin that's unknown or bad, or that no capo can play
   it. In the last case, the error names the first chord that's unplayable at the chart's capo. A
-  pinned chord is unplayable only where its frets break the rules for shapes, or where they can't be
-  strummed and another of its shapes can.
+  pinned chord is unplayable only where its frets break the rules for shapes.
 
 ### Where the proofs stop
 

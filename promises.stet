@@ -49,7 +49,9 @@ pub spec fn is_refusal(
       and (problem is :unplayable_as_pinned(_))
         == (any pin in options.pins { are_one_chord(spellings, pin.name, name) })
       and not can_play_name(guitar, spellings, options.pins, name)
-      and every earlier in 0..at { can_play_name(guitar, spellings, options.pins, written[earlier]) }
+      and every earlier in 0..at {
+        can_play_name(guitar, spellings, options.pins, written[earlier])
+      }
   }
 }
 

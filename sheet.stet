@@ -33,7 +33,7 @@ pub data Entry {
   // As it was first written.
   name: Text,
   shape: Shape,
-  // Whether it's marked "pick this", because none of the chord's shapes can be strummed.
+  // Whether it's marked "pick this", because none of the chord's candidates can be strummed.
   is_marked: Bool,
 }
 
@@ -277,8 +277,7 @@ fn candidates(guitar: Guitar, chord: Chord, options: SheetOptions) -> Candidates
   Candidates { shapes, is_marked }
 }
 
-// Returns none if the frets break a rule, or can't be strummed though another shape can. A mark
-// says that no shape can be strummed, and no mark says that this one can, so neither would be true.
+// Returns none if the frets break a rule.
 fn pinned_candidates(
   guitar: Guitar,
   chord: Chord,
@@ -292,9 +291,6 @@ fn pinned_candidates(
 
   listed = try search.shape_with(guitar, chord, frets)
   is_marked = search.shape_with(guitar, chord, frets, options.strum) is none
-  if is_marked and not search.best_shapes(guitar, chord, 1, options.strum).is_empty() {
-    return none
-  }
 
   spec easiest = listed
   shapes = refinger.with_allowed_fingers(guitar, chord, [listed])

@@ -63,7 +63,9 @@ struct SheetOptions {
 struct Entry {
   std::string name;  // As it was first written.
   Shape shape;
-  bool is_marked;  // Whether to say "pick this", because none of its shapes can be strummed.
+  // Whether to say "pick this", because its pin can't be strummed or, if it has no pin, because
+  // none of its shapes can be.
+  bool is_marked;
 };
 
 struct Sheet {
@@ -251,7 +253,7 @@ class Chart {
   // Returns a place for the capo, and one shape for each of a song's different chords. It has the
   // fewest chords that can't be strummed, and then the least sum of its penalty and `smoothness`
   // times its movement. A chord that's pinned keeps its frets, so a capo where they can't be played
-  // is passed over. So is one where they can't be strummed, and another of its shapes can.
+  // is passed over. If they can't be strummed, it's marked.
   Sheet sheet(const std::vector<std::string> &names, const SheetOptions &options = {}) const {
     chords_SheetOptions lent_options{};
     lent_options.choices = options.choices;
