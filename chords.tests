@@ -76,6 +76,34 @@ fn written(shapes: [Shape]) -> Text {
   shapes.map(one => "{frets(one)} {samples.fingers(one.strings)} ({one.penalty})").join(", ")
 }
 
+// A chart with the types that the tests of barres use, as the demo spells them.
+fn barre_chart(guitar: Guitar = standard()) -> Chart {
+  Chart(guitar, [
+    Spelling { suffix: "m", required: [0, 3, 7], optional: [] },
+    Spelling { suffix: "dim", required: [0, 3, 6], optional: [] },
+    Spelling { suffix: "m7b5", required: [0, 3, 6, 10], optional: [] },
+    Spelling { suffix: "13", required: [0, 4, 10, 21], optional: [7, 14] },
+  ])
+}
+
+test "a full barre comes before a long one that has to bend clear of a string" {
+  listed = barre_chart().shapes("Fm7b5", 5)
+  expect written(listed[..4])
+    == "121141 121141 (21), 12110x 1423-- (22), 123141 123141 (23), xx3444 --1234 (23)"
+  expect written(listed[4..]) == "121101 1412-3 (25)"
+  expect barre_chart().progression(["Fm7b5"], 20, 2) == listed[..1]
+  expect barre_chart().sheet(["Fm7b5"], SheetOptions {}).entries[0].shape == listed[0]
+
+  open_c = barre_chart(samples.tuned([36, 43, 48, 55, 60, 64])).shapes("C#m", 2)
+  expect written(open_c) == "xx1110 --123- (14), 111110 11123- (19)"
+}
+
+test "a long barre that has to bend is still allowed, and a short one costs no more" {
+  sheet = barre_chart().sheet(["Fdim"], SheetOptions { pins: [samples.pin("Fdim", "123104")] })
+  expect written([sheet.entries[0].shape]) == "123104 1231-4 (41)"
+  expect written(barre_chart().shapes("F#13", 1)) == "211120 21113- (19)"
+}
+
 test "E Em E holds the full E, and lifts the index finger" {
   (choices, smoothness) = each((20, 2), (1, 0))
   expect written(route_of(["E", "Em", "E"], choices, smoothness))
