@@ -36,7 +36,9 @@ sheet's capo. They and rule 10 hold for a chord that I pinned, too.
 - A higher-numbered finger is never on a lower fret, and the thumb isn't used.
 - Fingers don't cross on one fret: a higher-numbered finger is never nearer the thumb's side, so an
   A is never fingered 2-1-3. The easiest fingering is chosen from those that keep to this.
-- A barre may stop short of a string that rings beyond it, at a penalty.
+- A barre may stop short of a string that rings beyond it. If it has to bend clear of one that's
+  open or on a lower fret, that costs 6, or 18 if it lies across four strings or more, counting both
+  ends. That goes for any finger, in lists, progressions and sheets.
 - Any string may be muted, even between two that sound, and muting takes no finger.
 - The root isn't implied. A type that leaves 0 out of its required notes may get rootless shapes.
 - A note that's both required and optional is required.

@@ -102,6 +102,13 @@ test "a barre's allowed fingerings are all found, on six strings and more" {
   expect_fingerings(stops_of(each("133211", "x13331", "x35553", "131211", "310033", "1133311")))
 }
 
+test "a barre of any length is weighed rightly, whatever is under it and beyond it" {
+  // With a lower fret before it, the barre isn't the index finger's.
+  before = each("", "1")
+  barre = each("22", "222", "232", "2222", "2342", "23332", "23452")
+  expect_fingerings(stops_of(before + barre + each("", "x", "0", "1", "3", "x0")))
+}
+
 test "the middle finger is skipped when it would have to twist past a barre" {
   expect fingers("111xx1") == "111--3"
   expect_fingerings(stops_of(each("111xx1", "111001", "1111xx1", "111xx12")))

@@ -48,7 +48,9 @@ pub fn effort(strings: [Touch]) -> Int {
     if last > first {
       covered = last - first + 1
       total += if finger == 1 { min(covered, 3) } else { 4 + covered }
-      if strings[last + 1..].any(touch => rings_from_behind(touch, fret)) { total += 6 }
+      if strings[last + 1..].any(touch => rings_from_behind(touch, fret)) {
+        total += if covered >= 4 { 18 } else { 6 }
+      }
     }
 
     if previous is some((its_finger, its_fret, its_string)) {
