@@ -94,7 +94,9 @@ song: G D Em C G D C
   and perhaps `/` and a bass. `6/9` is a valid suffix, but write `(b5)` and not `b5`.
 - **Frets** count from the nut, even with a capo. A finger that's on several strings is a barre.
 - **Shapes** are ranked by a penalty for fingers, barres, stretches, high frets, muted strings,
-  optional notes left out, and a lowest note that isn't the root or the named bass.
+  optional notes left out, and a lowest note that isn't the root or the named bass. A barre costs
+  more if it has to bend clear of a ringing string, and far more if it also lies across four strings
+  or more.
 - **A progression** considers each chord's best `choices` sets of frets. Each may be played with any
   fingering whose penalty is at most 2 above the one on the chord's list, so E Em E holds the full E
   and lifts the index finger. A shape comes back with the penalty of the fingers that it shows.

@@ -95,7 +95,7 @@ test "a full barre comes before a long one that has to bend clear of a string" {
   expect barre_chart().sheet(["Fm7b5"], SheetOptions {}).entries[0].shape == listed[0]
 
   open_c = barre_chart(samples.tuned([36, 43, 48, 55, 60, 64])).shapes("C#m", 2)
-  expect written(open_c) == "xx1110 --123- (14), 111110 11123- (19)"
+  expect written(open_c) == "xx1110 --123- (14), 111110 11134- (19)"
 }
 
 test "a long barre that has to bend is still allowed, and a short one costs no more" {

@@ -265,5 +265,8 @@ fn barre_effort(stops: [Stop], finger: Finger, from: Spot, to: Spot) -> Int {
   })
 
   flat = if finger == 1 { min(width + 1, 3) } else { 5 + width }
-  if must_bend { flat + 6 } else { flat }
+  if not must_bend { return flat }
+
+  // Few hands can do that with a finger that lies across four strings or more.
+  flat + if width + 1 >= 4 { 18 } else { 6 }
 }
