@@ -252,6 +252,31 @@ test "a refusal names the song's first unplayable chord, whether or not it's pin
   expect sheet_of("Em A F#", options, cramped) fails :unplayable_as_pinned("A")
 }
 
+// The words that a song is refused with.
+fn refusal_of(song: Str, options: SheetOptions, guitar: Guitar = standard()) -> Text {
+  _ = sheet_of(song, options, guitar) catch problem { return "{problem}" }
+  "it wasn't refused"
+}
+
+test "a refusal doesn't blame a chord that can be played at a higher capo" {
+  eb = pin("Eb", "x65040")
+  slipped = SheetOptions { highest_capo: 7, pins: [eb, pin("Ab", "466545")] }
+  expect refusal_of("Eb Ab Cm Bb", slipped).starts_with(`"Ab" can't be played as it's pinned`)
+
+  mended = sheet_of("Eb Ab Cm Bb", SheetOptions { ..slipped, pins: [eb, pin("Ab", "466544")] })
+  expect mended.capo == 3 and totals(mended) == (59, 24)
+
+  // F# needs capo 1 here, and no capo will do for F13.
+  cramped = Guitar { ..standard(), reach: 1, last_fret: 2 }
+  expect sheet_of("F# F13", SheetOptions { highest_capo: 2 }, cramped) fails :unplayable("F13")
+}
+
+test "a refusal says if each chord has a capo, and none suits them all" {
+  options = SheetOptions { highest_capo: 7, pins: [pin("Eb", "x65040"), pin("Em", "022000")] }
+  expect refusal_of(each("Eb Em", "Em Eb"), options)
+    == `no one capo suits every chord, and "Eb" can't be played at the chart's capo`
+}
+
 test "a pin that can't be strummed is marked, and the other chords can still be strummed" {
   bass = sheet_of("G D/F# Em C", SheetOptions { pins: [pin("D/F#", "2x0232")] })
   expect printed(bass) == [g, "D/F# 2x0232 2--343 (35) marked", "Em 022000 -23--- (8)", c]
