@@ -23,6 +23,8 @@ sheet's capo. They and rule 10 hold for a chord that I pinned, too.
     strummed, and I can strum all the rest.
 11. On any sheet that I'm given, a chord that I pinned has exactly my frets.
 12. No other choice of candidates that keeps my pins, at that capo, costs less.
+13. If some chord in my song can't be played at any capo that's tried, a refusal as unplayable names
+    the first such chord. Any reason that it gives is true.
 
 ## Other rules
 - Reach is in frets, counting both ends, so a reach of 4 covers frets 1 to 4. It's the same all
@@ -79,8 +81,10 @@ sheet's capo. They and rule 10 hold for a chord that I pinned, too.
   the same sheet.
 - A number that's out of range is refused first, even for an empty song. That includes a negative
   `strum`, a highest capo below the chart's, and a pin's fret outside 0 to 127. Next comes the
-  song's first unknown name, and then the first pin that's at fault. Then, if no capo can play the
-  song, the error names the first chord that's unplayable at the chart's capo.
+  song's first unknown name, and then the first pin that's at fault. Last, it's refused as
+  unplayable if no capo can play it.
+- If each chord has a capo but none suits them all, the error says so, and names the first chord
+  that's unplayable at the chart's capo.
 - An empty song gives an empty sheet, at the chart's capo.
 - On six strings, at the default settings, 200 chords with eight different ones take under 2 seconds
   over eight capos. So does a repeating jazz standard with 22 different chords.
@@ -100,5 +104,5 @@ sheet's capo. They and rule 10 hold for a chord that I pinned, too.
 - A pinned chord is unplayable at a capo where its frets break any of rules 1 to 5.
 - When I'm strumming, a pinned chord is marked exactly when its frets can't be strummed, whatever
   its other shapes are. That never rules out a capo or a song, and the mark counts like any other.
-- If that's why a song is refused, the error is that the chord can't be played as it's pinned. It
+- If it's unplayable at every capo, the error is that the chord can't be played as it's pinned. It
   has the name as the song first wrote it, and isn't a bad pin.

@@ -11,6 +11,7 @@ pub type Problem =
   | wrong_size_pin(Text)
   | repeated_pin(Text)
   | unplayable_as_pinned(Text)
+  | no_common_capo(Text)
 
 Problem is Shown {
   fn text(self) -> Text {
@@ -26,6 +27,8 @@ Problem is Shown {
       :repeated_pin(name) => "the pin for \"{name}\" is a second pin for the same chord"
       :unplayable_as_pinned(name) =>
         "\"{name}\" can't be played as it's pinned, with this tuning, capo, reach and strum"
+      :no_common_capo(name) =>
+        "no one capo suits every chord, and \"{name}\" can't be played at the chart's capo"
     }
   }
 }

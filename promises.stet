@@ -26,8 +26,8 @@ pub spec fn has_sheet(
   }
 }
 
-// **Refusals.** The song's unknown names come first, then the pins, and then a chord that can't be
-// played at the guitar's own capo.
+// **Refusals.** The song's unknown names come first, then the pins, and then a chord that no capo
+// can play. Only if there's none does the blame go by the guitar's own capo.
 pub spec fn is_refusal(
   guitar: Guitar,
   spellings: [Spelling],
@@ -43,15 +43,37 @@ pub spec fn is_refusal(
     return is_first_bad_pin(guitar, spellings, options.pins, problem)
   }
 
+  if every name in written { has_capo(guitar, spellings, options, name) } {
+    return any at, name in written {
+      problem is :no_common_capo(named)
+        and named == name
+        and not can_play_name(guitar, spellings, options.pins, name)
+        and every earlier in 0..at {
+          can_play_name(guitar, spellings, options.pins, written[earlier])
+        }
+    }
+  }
+
   any at, name in written {
     problem is :unplayable(named) | :unplayable_as_pinned(named)
       and named == name
       and (problem is :unplayable_as_pinned(_))
         == (any pin in options.pins { are_one_chord(spellings, pin.name, name) })
-      and not can_play_name(guitar, spellings, options.pins, name)
-      and every earlier in 0..at {
-        can_play_name(guitar, spellings, options.pins, written[earlier])
-      }
+      and not has_capo(guitar, spellings, options, name)
+      and every earlier in 0..at { has_capo(guitar, spellings, options, written[earlier]) }
+  }
+}
+
+// Whether some capo that may be tried can play a name.
+pub spec fn has_capo(
+  guitar: Guitar,
+  spellings: [Spelling],
+  options: SheetOptions,
+  name: Str,
+) -> Bool {
+  any capo in guitar.capo..=guitar.last_fret {
+    is_tried(guitar, options, capo)
+      and can_play_name(with_capo(guitar, capo), spellings, options.pins, name)
   }
 }
 

@@ -118,7 +118,7 @@ test "a song is refused for its first unknown name, or else if no capo can play 
   higher = SheetOptions { highest_capo: each(9, Int.max_value()) }
   sheet = sheet_of("F#", higher, cramped)
   expect sheet.capo == 1 and printed(sheet) == ["F# 20xx22 2---34 (39) marked"]
-  expect sheet_of("Em F#", higher, cramped) fails :unplayable("F#")
+  expect sheet_of("Em F#", higher, cramped) fails :no_common_capo("F#")
   expect sheet_of("F# H", higher, cramped) fails :no_root("H")
 }
 
@@ -326,14 +326,43 @@ fn pin_for(name: Str, options: SheetOptions) -> Pin? {
   options.pins.first_where(one => samples.chord(one.name) == samples.chord(name))
 }
 
+fn capos_tried(guitar: Guitar, options: SheetOptions) -> List<Fret> {
+  List
+    .filled_by(guitar.last_fret + 1, capo => Fret(capo))
+    .filter(capo => guitar.capo <= capo <= (options.highest_capo else guitar.capo))
+}
+
+fn has_none(guitar: Guitar, name: Str, options: SheetOptions) -> Bool {
+  plain_candidates(guitar, name, options).0.is_empty()
+}
+
+// Checks what's blamed for a song that no capo can play.
+fn expect_refusal(guitar: Guitar, song: [Text], options: SheetOptions) {
+  chart = chart_for(guitar)
+  hopeless = song.filter(name => {
+    capos_tried(guitar, options).all(capo => has_none(Guitar { ..guitar, capo }, name, options))
+  })
+
+  name = hopeless.first() else {
+    first = song.filter(one => has_none(guitar, one, options))[0]
+    expect chart.sheet(song, options) fails :no_common_capo(first)
+    return
+  }
+
+  if pin_for(name, options) is none {
+    expect chart.sheet(song, options) fails :unplayable(name)
+  } else {
+    expect chart.sheet(song, options) fails :unplayable_as_pinned(name)
+  }
+}
+
 // Compares a sheet with every choice of candidates at every capo. Each chord has just one name.
 fn expect_best_sheet(guitar: Guitar, song: [Text], options: SheetOptions) {
   different = Set.of(song).keys()
   places: List<Size> = song.map(name => different.find(name) else panic("it's in the song"))
 
   var ranks = List<(Int, (Int, Int), Int)>()
-  for capo in guitar.capo..=guitar.last_fret {
-    if capo > (options.highest_capo else guitar.capo) { break }
+  for capo in capos_tried(guitar, options) {
     all = different.map(name => plain_candidates(Guitar { ..guitar, capo }, name, options))
     if all.any(one => one.0.is_empty()) { continue }
     cost = exhaustive.least_song_cost(
@@ -348,13 +377,7 @@ fn expect_best_sheet(guitar: Guitar, song: [Text], options: SheetOptions) {
 
   chart = chart_for(guitar)
   (_, cost, capo) = ranks.min() else {
-    first = song.filter(name => plain_candidates(guitar, name, options).0.is_empty())[0]
-    if pin_for(first, options) is none {
-      expect chart.sheet(song, options) fails :unplayable(first)
-    } else {
-      expect chart.sheet(song, options) fails :unplayable_as_pinned(first)
-    }
-
+    expect_refusal(guitar, song, options)
     return
   }
 
@@ -452,6 +475,19 @@ test "each of a chord's shapes can be pinned, whichever capo and strum it suits"
       highest_capo: 3,
       pins: [pin(name, frets(shape))],
     })
+  }
+}
+
+test "the right chord is blamed, in any order and whichever capos are tried" {
+  // Em needs no capo, F5 needs capo 3, G is fine up to capo 2, C has a slip and Cmaj7 has no pin.
+  guitar = Guitar { tuning: [50, 55, 59, 64], capo: each(0, 1), last_fret: 5, reach: 3 }
+  pins: List<Pin> = [pin("Em", "2000"), pin("F5", "05xx"), pin("G", "5433"), pin("C", "2011")]
+  options = SheetOptions { choices: 1, highest_capo: each(2, 3), pins }
+  names: List<Text> = ["Em", "F5", "G", "C", "Cmaj7"]
+  for first in names {
+    for second in names {
+      for third in names { expect_best_sheet(guitar, [first, second, third], options) }
+    }
   }
 }
 
