@@ -121,6 +121,9 @@ song: G D Em C G D C
   there or are out of reach. If no capo is left, the song is refused with `Error::unplayable`.
 - **A pin that can't be strummed,** such as D/F# as 2x0232, is marked "pick this", whatever the
   chord's other shapes are. That never rules out a capo or a song.
+- **A song that's unplayable** is blamed on its first chord that can't be played at any capo that's
+  tried. If each chord has a capo but none suits them all, the error says that, and names the first
+  chord that's unplayable at the chart's capo.
 
 **On a twelve-string, a shape may split a pair,** since each string is on its own. To get by, give a
 tuning of six strings, with just each pair's lower pitch, and press both strings of a pair together.
@@ -190,7 +193,8 @@ them. The claims are in [chords.stet](chords.stet), the rules for a shape are in
   then a lower capo.
 - **A sheet's refusals.** If its numbers are in range, a song is refused only for these reasons, in
   this order: its first unknown name, the first pin that's unknown or bad, or that no capo can play
-  it. In the last case, the error names the first chord that's unplayable at the chart's capo. A
+  it. In the last case, the error names the first chord that no capo can play. If there's none, it
+  says that no one capo suits them all, and names the first that's unplayable at the chart's capo. A
   pinned chord is unplayable only where its frets break the rules for shapes.
 
 ### Where the proofs stop

@@ -84,33 +84,43 @@ pub fn best_sheet(
   pinned = read_pins(guitar, spellings, options.pins)
   if try_capos(guitar, reading, pinned, options) is some(sheet) { return sheet }
 
-  at = first_unplayable(guitar, reading.chords, pinned, options)
-    else panic("the guitar's own capo was tried")
-  if pinned.has(reading.chords[at]) { fail :unplayable_as_pinned(reading.names[at]) }
-  fail :unplayable(reading.names[at])
-}
+  for at, chord in reading.chords {
+    invariant every earlier in 0..at { has_capo(guitar, reading.chords[earlier], pinned, options) }
 
-fn first_unplayable(
-  guitar: Guitar,
-  chords: [Chord],
-  pinned: Pinned,
-  options: SheetOptions,
-) -> Size? {
-  require options.strum >= 0
-
-  claim (result is none) == plays_all(guitar, chords, pinned)
-  claim if result is some(at) { is_first_unplayable(guitar, chords, pinned, at) }
-
-  for at, chord in chords {
-    if pinned.get(chord) is some(frets) {
-      if pinned_candidates(guitar, chord, frets, options) is none { return at }
-    } else {
-      listed = search.best_shapes(guitar, chord, 1)
-      if listed.is_empty() { return at }
-    }
+    if is_ever_playable(guitar, chord, pinned, options) { continue }
+    if pinned.has(chord) { fail :unplayable_as_pinned(reading.names[at]) }
+    fail :unplayable(reading.names[at])
   }
 
-  none
+  at = reading.chords.find_where(chord => not is_playable(guitar, chord, pinned))
+    else panic("the guitar's own capo was tried")
+  fail :no_common_capo(reading.names[at])
+}
+
+// Whether a chord can be played at any capo that may be tried.
+fn is_ever_playable(guitar: Guitar, chord: Chord, pinned: Pinned, options: SheetOptions) -> Bool {
+  claim result == has_capo(guitar, chord, pinned, options)
+
+  for capo in guitar.capo..highest_capo(guitar, options) + 1 {
+    invariant every tried in guitar.capo..capo {
+      not promises.has_candidates(promises.with_capo(guitar, tried), chord, pinned.get(chord))
+    }
+
+    if is_playable(Guitar { ..copy guitar, capo }, chord, pinned) { return true }
+  }
+
+  false
+}
+
+fn highest_capo(guitar: Guitar, options: SheetOptions) -> Int {
+  min(options.highest_capo else guitar.capo, guitar.last_fret)
+}
+
+fn is_playable(guitar: Guitar, chord: Chord, pinned: Pinned) -> Bool {
+  claim result == promises.has_candidates(guitar, chord, pinned.get(chord))
+
+  frets = pinned.get(chord) else return not search.best_shapes(guitar, chord, 1).is_empty()
+  search.shape_with(guitar, chord, frets) is not none
 }
 
 // Returns none if no capo can play the song.
@@ -130,7 +140,7 @@ fn try_capos(guitar: Guitar, reading: Reading, pinned: Pinned, options: SheetOpt
   }
 
   var best: Sheet? = none
-  for capo in guitar.capo..min(options.highest_capo else guitar.capo, guitar.last_fret) + 1 {
+  for capo in guitar.capo..highest_capo(guitar, options) + 1 {
     invariant (best is not none) == any tried in guitar.capo..capo {
       plays_all(promises.with_capo(guitar, tried), reading.chords, pinned)
     }

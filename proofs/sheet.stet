@@ -42,12 +42,11 @@ spec fn Candidates.are_for(
     }
 }
 
-spec fn is_first_unplayable(guitar: Guitar, chords: [Chord], pinned: Pinned, at: Int) -> Bool {
-  0 <= at < chords.size
-    and not promises.has_candidates(guitar, chords[at], pinned.get(chords[at]))
-    and every earlier in 0..at {
-      promises.has_candidates(guitar, chords[earlier], pinned.get(chords[earlier]))
-    }
+spec fn has_capo(guitar: Guitar, chord: Chord, pinned: Pinned, options: SheetOptions) -> Bool {
+  any capo in guitar.capo..=guitar.last_fret {
+    promises.is_tried(guitar, options, capo)
+      and promises.has_candidates(promises.with_capo(guitar, capo), chord, pinned.get(chord))
+  }
 }
 
 spec fn comes_first(a: Sheet, b: Sheet, smoothness: Int) -> Bool {

@@ -102,7 +102,8 @@ inline Error::Kind kind_of(const chords_Problem &problem) {
     case chords_Problem_no_root:
     case chords_Problem_unknown_type: return Error::bad_name;
     case chords_Problem_unplayable:
-    case chords_Problem_unplayable_as_pinned: return Error::unplayable;
+    case chords_Problem_unplayable_as_pinned:
+    case chords_Problem_no_common_capo: return Error::unplayable;
     case chords_Problem_wrong_size_pin:
     case chords_Problem_repeated_pin: return Error::bad_pin;
     default: return Error::bad_spelling;

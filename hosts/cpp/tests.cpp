@@ -306,6 +306,18 @@ static void test_pins() {
   EXPECT(is_refused(Error::stopped, "valid Fret", with({{"Em", {-2, 2, 2, 0, 0, 0}}})));
 }
 
+static void test_what_a_refusal_blames() {
+  Chart chart(standard, spellings);
+  Pin eb{"Eb", {Pin::muted, 6, 5, 0, 4, 0}}, ab{"Ab", {4, 6, 6, 5, 4, 5}};
+  Pin em{"Em", {0, 2, 2, 0, 0, 0}};
+  auto with = [&](std::vector<std::string> song) {
+    return [=] { chart.sheet(song, {20, 2, 4, false, 7, {eb, ab, em}}); };
+  };
+
+  EXPECT(is_refused(Error::unplayable, "\"Ab\" can't be played as", with({"Eb", "Ab", "Cm", "Bb"})));
+  EXPECT(is_refused(Error::unplayable, "suits every chord, and \"Eb\"", with({"Eb", "Em"})));
+}
+
 static Pin pin_of(const std::string &name, const Shape &shape) {
   Pin pin{name, {}};
   for (Touch touch : shape.strings) {
@@ -456,6 +468,7 @@ int main() {
   test_sheet();
   test_sheet_refusals();
   test_pins();
+  test_what_a_refusal_blames();
   test_many_pins();
   test_a_sheet_takes_under_two_seconds();
   test_a_large_sheet();
