@@ -261,7 +261,8 @@ fn refusal_of(song: Str, options: SheetOptions, guitar: Guitar = standard()) -> 
 test "a refusal doesn't blame a chord that can be played at a higher capo" {
   eb = pin("Eb", "x65040")
   slipped = SheetOptions { highest_capo: 7, pins: [eb, pin("Ab", "466545")] }
-  expect refusal_of("Eb Ab Cm Bb", slipped).starts_with(`"Ab" can't be played as it's pinned`)
+  expect refusal_of("Eb Ab Cm Bb", slipped)
+    == `"Ab" can't be played as it's pinned: a note is outside the chord`
 
   mended = sheet_of("Eb Ab Cm Bb", SheetOptions { ..slipped, pins: [eb, pin("Ab", "466544")] })
   expect mended.capo == 3 and totals(mended) == (59, 24)
@@ -269,6 +270,23 @@ test "a refusal doesn't blame a chord that can be played at a higher capo" {
   // F# needs capo 1 here, and no capo will do for F13.
   cramped = Guitar { ..standard(), reach: 1, last_fret: 2 }
   expect sheet_of("F# F13", SheetOptions { highest_capo: 2 }, cramped) fails :unplayable("F13")
+}
+
+test "a refusal says what's wrong with a pin, at the chart's capo" {
+  (name, shape, capo, last_fret, reason) = each(
+    ("C", "x3x0xx", 0, 15, "a required note is missing"),
+    ("C", "x32000", 0, 15, "a note is outside the chord"),
+    ("D/F#", "xx0232", 0, 15, "the bass isn't lowest"),
+    ("Am/F#", "x02212", 0, 15, "the bass isn't lowest"),
+    ("G", "325433", 0, 15, "it needs too many fingers"),
+    ("C", "x32018", 0, 15, "it's wider than your reach"),
+    ("Bm", "x24432", 2, 15, "a fret isn't above the capo"),
+    ("C", "8aa988", 0, 9, "a fret is past the neck"),
+  )
+
+  options = SheetOptions { highest_capo: each(capo, 9), pins: [pin(name, shape)] }
+  expect refusal_of(name, options, Guitar { ..standard(), capo, last_fret })
+    == "\"{name}\" can't be played as it's pinned: {reason}"
 }
 
 test "a refusal says if each chord has a capo, and none suits them all" {
