@@ -105,4 +105,5 @@ sheet's capo. They and rule 10 hold for a chord that I pinned, too.
 - When I'm strumming, a pinned chord is marked exactly when its frets can't be strummed, whatever
   its other shapes are. That never rules out a capo or a song, and the mark counts like any other.
 - If it's unplayable at every capo, the error is that the chord can't be played as it's pinned. It
-  has the name as the song first wrote it, and isn't a bad pin.
+  has the name as the song first wrote it, and isn't a bad pin. It gives one thing that's wrong with
+  the frets at the chart's capo. If several are, any will do.

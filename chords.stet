@@ -16,6 +16,7 @@ import ./shape
 import ./sheet
 
 pub type Entry = sheet.Entry
+pub type Fault = problem.Fault
 pub type Finger = shape.Finger
 pub type Fret = shape.Fret
 pub type Guitar = shape.Guitar

@@ -25,8 +25,8 @@ test describe {
 }
 
 test "a refusal says if it's because of a pin" {
-  expect describe(:unplayable_as_pinned("G"))
-    == `"G" can't be played as it's pinned, with this tuning, capo, reach and strum`
+  expect describe(:unplayable_as_pinned("G", :too_wide))
+    == `"G" can't be played as it's pinned: it's wider than your reach`
 }
 
 test "every type can be played on every root in standard tuning" {

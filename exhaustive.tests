@@ -4,6 +4,7 @@
 import ./fingering { Stop }
 import ./names { Chord, Spelling }
 import ./plain
+import ./problem { Fault }
 import ./rules { passes_check }
 import ./samples
 import ./shape { Guitar, Press, Shape, Touch }
@@ -52,6 +53,36 @@ pub fn allowed_shapes(guitar: Guitar, chord: Chord, listed: Shape) -> List<Shape
 
   keep_allowed(all_fingerings(stops, []))
     .map(strings => Shape { strings, penalty: plain.penalty(guitar, chord, strings) })
+}
+
+// Each thing that's wrong with a set of frets.
+pub fn all_faults(guitar: Guitar, chord: Chord, stops: [Stop]) -> List<Fault> {
+  var pitches = List<Int>(), frets = List<Int>()
+  for s, stop in stops {
+    if stop is :open { pitches.push(guitar.tuning[s] + guitar.capo) }
+    if stop is :fretted(fret) {
+      pitches.push(guitar.tuning[s] + fret)
+      frets.push(fret)
+    }
+  }
+
+  required = chord.spelling.required.map(i => (chord.root + i) % 12)
+  spelled = required + chord.spelling.optional.map(i => (chord.root + i) % 12)
+  bass = if pitches.min() is some(lowest) and chord.bass is some(note) and lowest % 12 == note {
+    lowest
+  } else {
+    -1
+  }
+
+  Fault.all.filter(fault => match fault {
+    :missing_note => not required.all(note => pitches.any(pitch => pitch % 12 == note))
+    :outside_note => pitches.any(pitch => pitch != bass and not spelled.has(pitch % 12))
+    :bass_not_lowest => chord.bass is not none and bass == -1
+    :too_many_fingers => all_fingerings(stops, []).is_empty()
+    :too_wide => frets.any(low => frets.any(high => high - low + 1 > guitar.reach))
+    :not_above_capo => frets.any(fret => fret <= guitar.capo)
+    :past_neck => frets.any(fret => fret > guitar.last_fret)
+  })
 }
 
 // Tries every way to give each chord one of its options, where the first few have `start`.

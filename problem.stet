@@ -10,8 +10,19 @@ pub type Problem =
   | unplayable(Text)
   | wrong_size_pin(Text)
   | repeated_pin(Text)
-  | unplayable_as_pinned(Text)
+  | unplayable_as_pinned(Text, Fault)
   | no_common_capo(Text)
+
+// What's wrong with a pin's frets.
+pub table Fault   | words: Str {
+  missing_note     | "a required note is missing"
+  outside_note     | "a note is outside the chord"
+  bass_not_lowest  | "the bass isn't lowest"
+  too_many_fingers | "it needs too many fingers"
+  too_wide         | "it's wider than your reach"
+  not_above_capo   | "a fret isn't above the capo"
+  past_neck        | "a fret is past the neck"
+}
 
 Problem is Shown {
   fn text(self) -> Text {
@@ -25,8 +36,8 @@ Problem is Shown {
       :unplayable(name) => "\"{name}\" can't be played with this tuning, capo and reach"
       :wrong_size_pin(name) => "the pin for \"{name}\" has the wrong number of strings"
       :repeated_pin(name) => "the pin for \"{name}\" is a second pin for the same chord"
-      :unplayable_as_pinned(name) =>
-        "\"{name}\" can't be played as it's pinned, with this tuning, capo, reach and strum"
+      :unplayable_as_pinned(name, fault) =>
+        "\"{name}\" can't be played as it's pinned: {fault.words}"
       :no_common_capo(name) =>
         "no one capo suits every chord, and \"{name}\" can't be played at the chart's capo"
     }

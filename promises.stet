@@ -3,7 +3,7 @@
 import ./fingering { Stop, has_stops }
 import ./names { Chord, Spelling }
 import ./pins { Pin, Pinned }
-import ./problem { Problem }
+import ./problem { Fault, Problem }
 import ./ranking
 import ./refinger
 import ./rules
@@ -55,12 +55,45 @@ pub spec fn is_refusal(
   }
 
   any at, name in written {
-    problem is :unplayable(named) | :unplayable_as_pinned(named)
-      and named == name
-      and (problem is :unplayable_as_pinned(_))
-        == (any pin in options.pins { are_one_chord(spellings, pin.name, name) })
+    blames(guitar, spellings, options.pins, name, problem)
       and not has_capo(guitar, spellings, options, name)
       and every earlier in 0..at { has_capo(guitar, spellings, options, written[earlier]) }
+  }
+}
+
+// Whether a problem names a chord and, just if it's pinned, gives a true reason.
+pub spec fn blames(
+  guitar: Guitar,
+  spellings: [Spelling],
+  pins: [Pin],
+  name: Str,
+  problem: Problem,
+) -> Bool {
+  any chord: Chord {
+    names.is_name_of(spellings, name, chord) and match pin_for(spellings, pins, chord) {
+      some(frets) => problem is :unplayable_as_pinned(named, fault)
+        and named == name
+        and has_fault(guitar, chord, frets, fault)
+      none => problem is :unplayable(named) and named == name
+    }
+  }
+}
+
+// **What's wrong with a pin.** It has to be so whichever fingers are used.
+pub spec fn has_fault(guitar: Guitar, chord: Chord, frets: [Stop], fault: Fault) -> Bool {
+  every strings: List<Touch> {
+    if has_stops(strings, frets) {
+      match fault {
+        :missing_note => not rules.sounds_required_notes(guitar, chord, strings)
+        :outside_note => not rules.sounds_only_chord(guitar, chord, strings)
+        :bass_not_lowest => not rules.has_bass_lowest(guitar, chord, strings)
+        :too_many_fingers => not rules.fits_four_fingers(strings)
+        :too_wide =>
+          ranking.fret_range(frets) is some((low, high)) and high - low + 1 > guitar.reach
+        :not_above_capo => ranking.fret_range(frets) is some((low, _)) and low <= guitar.capo
+        :past_neck => ranking.fret_range(frets) is some((_, high)) and high > guitar.last_fret
+      }
+    }
   }
 }
 

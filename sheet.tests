@@ -1,6 +1,7 @@
 import ./chords { Chart, Pitch }
 import ./exhaustive
 import ./plain
+import ./problem { Fault }
 import ./samples { frets, pin, standard, tuned }
 
 // The samples have all of the demo's other types that these songs use.
@@ -221,35 +222,32 @@ test "pins are checked after the song's names, and before a chord is called unpl
 }
 
 test "a pin that breaks a rule at every capo makes its chord unplayable" {
-  // A wrong note, a missing one, none at all, the wrong bass, five fingers and five frets.
-  (name, shape) = each(
-    ("C", "x32000"),
-    ("C", "x32x10"),
-    ("C", "xxxxxx"),
-    ("C/E", "x32010"),
-    ("C7", "332313"),
-    ("C", "x35010"),
+  (name, shape, fault) = each(
+    ("C", "x32000", Fault.outside_note),
+    ("C", "x32x10", :missing_note),
+    ("C", "xxxxxx", :missing_note),
+    ("C/E", "x32010", :bass_not_lowest),
+    ("C7", "332313", :too_many_fingers),
+    ("C", "x35010", :too_wide),
   )
 
   options = SheetOptions { strum: each(0, 4, 7), highest_capo: 5, pins: [pin(name, shape)] }
-  expect sheet_of("G {name}", options) fails :unplayable_as_pinned(name)
+  expect sheet_of("G {name}", options) fails :unplayable_as_pinned(name, fault)
 }
 
 test "a pin is unplayable under the capo, behind it or past the end of the neck" {
-  (capo, last_fret) = each((4, 15), (5, 15), (0, 5))
+  (capo, last_fret, fault) =
+    each((4, 15, Fault.not_above_capo), (5, 15, :not_above_capo), (0, 5, :past_neck))
   guitar = Guitar { ..standard(), capo, last_fret }
-  expect sheet_of(
-    "G# Ab",
-    SheetOptions { pins: [pin("Ab", "466544")] },
-    guitar,
-  ) fails :unplayable_as_pinned("G#")
+  options = SheetOptions { pins: [pin("Ab", "466544")] }
+  expect sheet_of("G# Ab", options, guitar) fails :unplayable_as_pinned("G#", fault)
 }
 
 test "a refusal names the song's first unplayable chord, whether or not it's pinned" {
   cramped = Guitar { ..standard(), reach: 1, last_fret: 2 }
   options = SheetOptions { pins: [pin("A", "x02221"), pin("Em", "022000")] }
   expect sheet_of("Em F# A", options, cramped) fails :unplayable("F#")
-  expect sheet_of("Em A F#", options, cramped) fails :unplayable_as_pinned("A")
+  expect sheet_of("Em A F#", options, cramped) fails :unplayable_as_pinned("A", _)
 }
 
 // The words that a song is refused with.
@@ -367,11 +365,14 @@ fn expect_refusal(guitar: Guitar, song: [Text], options: SheetOptions) {
     return
   }
 
-  if pin_for(name, options) is none {
+  its = pin_for(name, options) else {
     expect chart.sheet(song, options) fails :unplayable(name)
-  } else {
-    expect chart.sheet(song, options) fails :unplayable_as_pinned(name)
+    return
   }
+
+  reasons = exhaustive.all_faults(guitar, samples.chord(name), its.frets)
+    .map(fault => "{Problem.unplayable_as_pinned(name, fault)}")
+  expect reasons.has(refusal_of(song.join(" "), options, guitar))
 }
 
 // Compares a sheet with every choice of candidates at every capo. Each chord has just one name.
@@ -506,6 +507,25 @@ test "the right chord is blamed, in any order and whichever capos are tried" {
     for second in names {
       for third in names { expect_best_sheet(guitar, [first, second, third], options) }
     }
+  }
+}
+
+// -1 is a muted string, and 0 is an open one.
+type Place = Int where -1 <= it <= 7
+
+test "any frets at all are either played, or refused for a true reason" (
+  places: [Place; 5],
+  guitar_picks: [Sample; 3],
+) {
+  set_time_limit(120s)
+  [capo, frets_left, reach] = guitar_picks
+  guitar = Guitar { tuning: [40, 45, 50, 55, 59], capo, last_fret: 4 + frets_left, reach: reach + 3 }
+  written = places.map(place => if place < 0 { "x" } else { "{place}" }).join("")
+  for name in ["Em", "G5", "Am/F#", "D13/F#"] {
+    expect_best_sheet(guitar, [name], SheetOptions {
+      highest_capo: capo + 1,
+      pins: [pin(name, written)],
+    })
   }
 }
 
