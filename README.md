@@ -124,6 +124,11 @@ song: G D Em C G D C
 - **A song that's unplayable** is blamed on its first chord that can't be played at any capo that's
   tried. If each chord has a capo but none suits them all, the error says that, and names the first
   chord that's unplayable at the chart's capo.
+- **If no capo can play a pin,** the error also says what's wrong with its frets: a required note is
+  missing, a note is outside the chord, the bass isn't lowest, it needs too many fingers, it's wider
+  than the reach, or a fret isn't above the capo or is past the neck. **That reason goes by the
+  chart's capo,** so open strings ring from there, even if the pin was meant for a higher one. If
+  several reasons are true, it gives one of them.
 
 **On a twelve-string, a shape may split a pair,** since each string is on its own. To get by, give a
 tuning of six strings, with just each pair's lower pitch, and press both strings of a pair together.
@@ -195,7 +200,8 @@ them. The claims are in [chords.stet](chords.stet), the rules for a shape are in
   this order: its first unknown name, the first pin that's unknown or bad, or that no capo can play
   it. In the last case, the error names the first chord that no capo can play. If there's none, it
   says that no one capo suits them all, and names the first that's unplayable at the chart's capo. A
-  pinned chord is unplayable only where its frets break the rules for shapes.
+  pinned chord is unplayable only where its frets break the rules for shapes, and the reason that's
+  given for it is true at the chart's capo.
 
 ### Where the proofs stop
 

@@ -14,7 +14,7 @@ pub type Problem =
   | no_common_capo(Text)
 
 // What's wrong with a pin's frets.
-pub table Fault   | words: Str {
+pub table Fault    | words: Str {
   missing_note     | "a required note is missing"
   outside_note     | "a note is outside the chord"
   bass_not_lowest  | "the bass isn't lowest"

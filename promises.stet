@@ -55,7 +55,10 @@ pub spec fn is_refusal(
   }
 
   any at, name in written {
-    blames(guitar, spellings, options.pins, name, problem)
+    (any chord: Chord {
+      names.is_name_of(spellings, name, chord)
+        and blames(guitar, chord, pin_for(spellings, options.pins, chord), name, problem)
+    })
       and not has_capo(guitar, spellings, options, name)
       and every earlier in 0..at { has_capo(guitar, spellings, options, written[earlier]) }
   }
@@ -64,19 +67,15 @@ pub spec fn is_refusal(
 // Whether a problem names a chord and, just if it's pinned, gives a true reason.
 pub spec fn blames(
   guitar: Guitar,
-  spellings: [Spelling],
-  pins: [Pin],
+  chord: Chord,
+  pin: List<Stop>?,
   name: Str,
   problem: Problem,
 ) -> Bool {
-  any chord: Chord {
-    names.is_name_of(spellings, name, chord) and match pin_for(spellings, pins, chord) {
-      some(frets) => problem is :unplayable_as_pinned(named, fault)
-        and named == name
-        and has_fault(guitar, chord, frets, fault)
-      none => problem is :unplayable(named) and named == name
-    }
-  }
+  frets = pin else return problem is :unplayable(named) and named == name
+  problem is :unplayable_as_pinned(named, fault)
+    and named == name
+    and has_fault(guitar, chord, frets, fault)
 }
 
 // **What's wrong with a pin.** It has to be so whichever fingers are used.

@@ -99,7 +99,7 @@ pub fn passes_check(guitar: Guitar, chord: Chord, strings: [Touch]) -> Bool {
     and check_hand(guitar, strings)
 }
 
-fn check_required(guitar: Guitar, chord: Chord, strings: [Touch]) -> Bool {
+pub fn check_required(guitar: Guitar, chord: Chord, strings: [Touch]) -> Bool {
   require strings.size == guitar.tuning.size
 
   claim result == sounds_required_notes(guitar, chord, strings)
@@ -107,7 +107,7 @@ fn check_required(guitar: Guitar, chord: Chord, strings: [Touch]) -> Bool {
   chord.spelling.required.all(interval => has_note(guitar, strings, chord.root + interval))
 }
 
-fn check_others(guitar: Guitar, chord: Chord, strings: [Touch]) -> Bool {
+pub fn check_others(guitar: Guitar, chord: Chord, strings: [Touch]) -> Bool {
   require strings.size == guitar.tuning.size
 
   claim result == sounds_only_chord(guitar, chord, strings)
@@ -121,7 +121,7 @@ fn check_others(guitar: Guitar, chord: Chord, strings: [Touch]) -> Bool {
   true
 }
 
-fn check_bass(guitar: Guitar, chord: Chord, strings: [Touch]) -> Bool {
+pub fn check_bass(guitar: Guitar, chord: Chord, strings: [Touch]) -> Bool {
   require strings.size == guitar.tuning.size
 
   claim result == has_bass_lowest(guitar, chord, strings)

@@ -4,7 +4,7 @@ part proofs/sheet
 
 import ./fingering { Stop, has_stops }
 import ./names { Chord, Spelling }
-import ./pins { Pin, Pinned, read_pins }
+import ./pins { Pin, Pinned, fault_in, read_pins }
 import ./problem { Problem }
 import ./promises
 import ./ranking
@@ -84,17 +84,27 @@ pub fn best_sheet(
   pinned = read_pins(guitar, spellings, options.pins)
   if try_capos(guitar, reading, pinned, options) is some(sheet) { return sheet }
 
+  problem = refusal(guitar, reading, pinned, options)
+  proof refusal_goes_by_names(guitar, spellings, written, options, reading, pinned, problem)
+  fail problem
+}
+
+// Says why no capo can play a song.
+fn refusal(guitar: Guitar, reading: Reading, pinned: Pinned, options: SheetOptions) -> Problem {
+  claim reading.is_refused_by(guitar, pinned, options, result)
+
   for at, chord in reading.chords {
     invariant every earlier in 0..at { has_capo(guitar, reading.chords[earlier], pinned, options) }
 
     if is_ever_playable(guitar, chord, pinned, options) { continue }
-    if pinned.has(chord) { fail :unplayable_as_pinned(reading.names[at]) }
-    fail :unplayable(reading.names[at])
+    frets = pinned.get(chord) else return :unplayable(reading.names[at])
+    fault = fault_in(guitar, chord, frets) else panic("the guitar's own capo was tried")
+    return :unplayable_as_pinned(reading.names[at], fault)
   }
 
   at = reading.chords.find_where(chord => not is_playable(guitar, chord, pinned))
     else panic("the guitar's own capo was tried")
-  fail :no_common_capo(reading.names[at])
+  :no_common_capo(reading.names[at])
 }
 
 // Whether a chord can be played at any capo that may be tried.
@@ -120,7 +130,7 @@ fn is_playable(guitar: Guitar, chord: Chord, pinned: Pinned) -> Bool {
   claim result == promises.has_candidates(guitar, chord, pinned.get(chord))
 
   frets = pinned.get(chord) else return not search.best_shapes(guitar, chord, 1).is_empty()
-  search.shape_with(guitar, chord, frets) is not none
+  fault_in(guitar, chord, frets) is none
 }
 
 // Returns none if no capo can play the song.

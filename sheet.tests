@@ -519,7 +519,13 @@ test "any frets at all are either played, or refused for a true reason" (
 ) {
   set_time_limit(120s)
   [capo, frets_left, reach] = guitar_picks
-  guitar = Guitar { tuning: [40, 45, 50, 55, 59], capo, last_fret: 4 + frets_left, reach: reach + 3 }
+  guitar = Guitar {
+    tuning: [40, 45, 50, 55, 59],
+    capo,
+    last_fret: 4 + frets_left,
+    reach: reach + 3,
+  }
+
   written = places.map(place => if place < 0 { "x" } else { "{place}" }).join("")
   for name in ["Em", "G5", "Am/F#", "D13/F#"] {
     expect_best_sheet(guitar, [name], SheetOptions {

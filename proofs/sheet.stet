@@ -49,6 +49,54 @@ spec fn has_capo(guitar: Guitar, chord: Chord, pinned: Pinned, options: SheetOpt
   }
 }
 
+// `promises.is_refusal`, in terms of a song's different chords.
+spec fn Reading.is_refused_by(
+  self,
+  guitar: Guitar,
+  pinned: Pinned,
+  options: SheetOptions,
+  problem: Problem,
+) -> Bool {
+  any at in 0..min(@chords.size, @names.size) {
+    if problem is :no_common_capo(named) {
+      named == @names[at]
+        and (every chord in @chords { has_capo(guitar, chord, pinned, options) })
+        and plays_all(guitar, @chords[..at], pinned)
+        and not promises.has_candidates(guitar, @chords[at], pinned.get(@chords[at]))
+    } else {
+      promises.blames(guitar, @chords[at], pinned.get(@chords[at]), @names[at], problem)
+        and (every earlier in 0..at { has_capo(guitar, @chords[earlier], pinned, options) })
+        and not has_capo(guitar, @chords[at], pinned, options)
+    }
+  }
+}
+
+proof fn refusal_goes_by_names(
+  guitar: Guitar,
+  spellings: [Spelling],
+  written: [Text],
+  options: SheetOptions,
+  reading: Reading,
+  pinned: Pinned,
+  problem: Problem,
+) {
+  require reading.reads(spellings, written), reading.is_refused_by(guitar, pinned, options, problem)
+  require promises.are_good_pins(guitar, spellings, options.pins)
+  require promises.lists_pins(spellings, options.pins, pinned)
+
+  claim promises.is_refusal(guitar, spellings, written, options, problem)
+
+  prove every at, place in reading.places {
+    promises.has_capo(guitar, spellings, options, written[at])
+      == has_capo(guitar, reading.chords[place], pinned, options)
+  }
+
+  prove every at, place in reading.places {
+    promises.can_play_name(guitar, spellings, options.pins, written[at])
+      == promises.has_candidates(guitar, reading.chords[place], pinned.get(reading.chords[place]))
+  }
+}
+
 spec fn comes_first(a: Sheet, b: Sheet, smoothness: Int) -> Bool {
   (a_marks, b_marks) =
     (a.entries.count(entry => entry.is_marked), b.entries.count(entry => entry.is_marked))

@@ -75,6 +75,7 @@ static void test_every_call_wherever_it_stops() {
   expect_no_leak([&] { chart.sheet({"C", "G7", "C"}, {2, 2, 4, true, 1, {c}}); });
   expect_no_leak([&] { chart.sheet({"C"}, {2, 2, 6, true, 1, {c}}); });
   expect_no_leak([&] { chart.sheet({"C"}, {2, 2, 4, true, 1, {c, c}}); });
+  expect_no_leak([&] { chart.sheet({"G7"}, {2, 2, 4, true, 1, {{"G7", c.frets}}}); });
   EXPECT(chart.shapes("C")[0].penalty == 14);
 }
 

@@ -314,7 +314,9 @@ static void test_what_a_refusal_blames() {
     return [=] { chart.sheet(song, {20, 2, 4, false, 7, {eb, ab, em}}); };
   };
 
-  EXPECT(is_refused(Error::unplayable, "\"Ab\" can't be played as", with({"Eb", "Ab", "Cm", "Bb"})));
+  EXPECT(is_refused(Error::unplayable,
+                    "\"Ab\" can't be played as it's pinned: a note is outside the chord",
+                    with({"Eb", "Ab", "Cm", "Bb"})));
   EXPECT(is_refused(Error::unplayable, "suits every chord, and \"Eb\"", with({"Eb", "Em"})));
 }
 
