@@ -354,11 +354,11 @@ static std::vector<std::string> words_of(const std::string &text) {
   return {std::istream_iterator<std::string>(stream), {}};
 }
 
-static Sheet sheet_within_two_seconds(const Chart &chart, const std::vector<std::string> &song,
-                                      const SheetOptions &options) {
+static Sheet sheet_within(int seconds, const Chart &chart, const std::vector<std::string> &song,
+                          const SheetOptions &options) {
   std::clock_t start = std::clock();
   Sheet sheet = chart.sheet(song, options);
-  EXPECT(std::clock() - start < 2 * CLOCKS_PER_SEC);
+  EXPECT(std::clock() - start < seconds * CLOCKS_PER_SEC);
   return sheet;
 }
 
@@ -380,17 +380,47 @@ static void test_a_sheet_takes_under_two_seconds() {
   for (const auto &[guitar, text] : songs) {
     std::vector<std::string> different = words_of(text), song;
     for (int i = 0; i < 200; i++) song.push_back(different[random() % 8]);
-    Sheet sheet = sheet_within_two_seconds(Chart(guitar, more), song, {20, 2, 4, false, 7});
+    Sheet sheet = sheet_within(2, Chart(guitar, more), song, {20, 2, 4, false, 7});
     EXPECT(sheet.entries.size() == 8 && sheet.places.size() == 200);
   }
 
   std::vector<std::string> jazz = words_of(
       "Fm7 Bbm7 Eb7 Abmaj7 Dbmaj7 Dm7 G7 Cmaj7 Cm7 Fm7 Bb7 Ebmaj7 Abmaj7 Am7 D7 Gmaj7 F#m7 B7 "
       "Emaj7 Caug Fm7 Bbm7 Eb7 Abmaj7 Dbmaj7 Dbm7 Cm7 Bdim Bbm7 Eb7 Abmaj7 Gm7b5 C7");
-  Sheet sheet = sheet_within_two_seconds(Chart(standard, more), jazz, {20, 2, 4, true});
+  Sheet sheet = sheet_within(2, Chart(standard, more), jazz, {20, 2, 4, true});
   EXPECT(sheet.entries.size() == 22 && sheet.penalty + 2 * sheet.movement == 1032);
-  sheet = sheet_within_two_seconds(Chart(standard, more), jazz, {20, 2, 4, true, 7});
+  sheet = sheet_within(2, Chart(standard, more), jazz, {20, 2, 4, true, 7});
   EXPECT(sheet.penalty + 2 * sheet.movement <= 1032);
+}
+
+// The open strings can sound many chords of these types.
+static const std::vector<Spelling> airy_spellings{
+    {"", {0, 4, 7}},                 {"m", {0, 3, 7}},            {"5", {0, 7}},
+    {"sus2", {0, 2, 7}},             {"sus4", {0, 5, 7}},         {"6", {0, 4, 9}, {7}},
+    {"m7", {0, 3, 10}, {7}},         {"maj7", {0, 4, 11}, {7}},   {"add9", {0, 4, 14}, {7}},
+    {"6/9", {0, 4, 9, 14}, {7}},     {"m9", {0, 3, 10, 14}, {7}}, {"7sus4", {0, 5, 10}, {7}},
+    {"m11", {0, 3, 10, 17}, {7, 14}},
+};
+
+// Plays four sections in the order of a song with verses and choruses.
+static std::vector<std::string> song_of(const std::vector<std::string> &sections) {
+  std::string text;
+  for (int section : {1, 2, 3, 4, 2, 3, 3, 4, 3, 3}) text += sections[section - 1] + " ";
+  return words_of(text);
+}
+
+static void test_a_song_with_200_choices_takes_under_ten_seconds() {
+  std::vector<std::string> song = song_of({
+      "Bb Gm11 Abadd9 Eb Fm11 Ebmaj7 C7sus4",
+      "Fm7/Eb Bb7sus4 Ab6 Gm C#/Eb Fm7",
+      "Fm9/G Eb/Eb Ab6/G Gm11/Eb Ab Ebadd9 Bbsus2 C#add9",
+      "Fm Bb7sus4 Ebsus4 Bb5 Bbsus2 Ab6/9 C7sus4",
+  });
+
+  Chart chart({standard.tuning, 0, 3, 22}, airy_spellings);
+  Sheet sheet = sheet_within(10, chart, song, {200, 5, 0, false, 7});
+  EXPECT(sheet.places.size() == 73 && sheet.capo == 6);
+  EXPECT(sheet.penalty + 5 * sheet.movement == 2693);
 }
 
 static void test_a_large_sheet() {
@@ -473,6 +503,7 @@ int main() {
   test_what_a_refusal_blames();
   test_many_pins();
   test_a_sheet_takes_under_two_seconds();
+  test_a_song_with_200_choices_takes_under_ten_seconds();
   test_a_large_sheet();
   test_large_inputs();
   test_threads_share_a_chart();
