@@ -423,6 +423,33 @@ static void test_a_song_with_200_choices_takes_under_ten_seconds() {
   EXPECT(sheet.penalty + 5 * sheet.movement == 2693);
 }
 
+// Each chord that may be played open could double the work. In each of these songs, at least half
+// of the chords may be, at one of the capos.
+static void test_songs_full_of_open_chords_take_seconds() {
+  const std::pair<int, const char *> open_chords[] = {
+      {2, "5"},     {4, "5"},     {7, "5"},      {9, "5"},    {2, "sus2"},
+      {7, "sus2"},  {9, "sus2"},  {2, "sus4"},   {4, "sus4"}, {9, "sus4"},
+      {4, "7sus4"}, {9, "7sus4"}, {11, "7sus4"}, {7, ""},     {7, "6"},
+      {7, "add9"},  {7, "6/9"},   {4, "m"},      {4, "m7"},   {4, "m11"},
+  };
+
+  Chart chart({standard.tuning, 0, 3, 22}, airy_spellings);
+  std::mt19937 random(4);
+  auto below = [&](size_t n) { return int(random() % n); };
+  for (int64_t smoothness : {2, 5, 20, 1000000}) {
+    int open_capo = below(8);
+    std::vector<std::string> sections(4);
+    for (int i = 0; i < 28; i++) {
+      auto [root, suffix] = open_chords[below(std::size(open_chords))];
+      if (i % 2 == 0) root = below(12);
+      sections[i / 7] += notes[(root + open_capo) % 12] + suffix + " ";
+    }
+
+    SheetOptions options{200, smoothness, 0, below(2) == 0, 7};
+    EXPECT(sheet_within(20, chart, song_of(sections), options).places.size() == 70);
+  }
+}
+
 static void test_a_large_sheet() {
   std::vector<std::string> names;
   for (int i = 0; i < 100000; i++) names.push_back(notes[i * 7 % 12] + spellings[i % 5].suffix);
@@ -504,6 +531,7 @@ int main() {
   test_many_pins();
   test_a_sheet_takes_under_two_seconds();
   test_a_song_with_200_choices_takes_under_ten_seconds();
+  test_songs_full_of_open_chords_take_seconds();
   test_a_large_sheet();
   test_large_inputs();
   test_threads_share_a_chart();
