@@ -88,6 +88,8 @@ sheet's capo. They and rule 10 hold for a chord that I pinned, too.
 - An empty song gives an empty sheet, at the chart's capo.
 - On six strings, at the default settings, 200 chords with eight different ones take under 2 seconds
   over eight capos. So does a repeating jazz standard with 22 different chords.
+- With 200 `choices` and strumming off, a song of 73 chords with 25 different ones takes under 10
+  seconds over eight capos, though at one of them the open strings can sound 13 of its chords.
 
 ### Pins
 - A sheet takes a list of pins, which is empty by default. A pin is a chord's name and, for each

@@ -62,22 +62,55 @@ pub spec fn cell(table: [List<Int>], i: Int, j: Int) -> Int {
   if 0 <= i < table.size and 0 <= j < table[i].size { table[i][j] } else { 0 }
 }
 
-// Returns the cheapest picks. Each node has to have an option.
-pub fn cheapest(network: Network) -> Solution {
+// Returns the cheapest picks, or none if they all cost at least `ceiling`. Each node has to have an
+// option.
+pub fn cheapest(network: Network, ceiling: Int) -> Solution? {
   require every costs in network.costs {
     every cost in costs { cost >= 0 }
   }
 
   proved require every link in network.links { link.is_never_negative() }
 
-  claim network.allows(result.picks) and result.cost == network.cost(result.picks)
-  claim every other: List<Size> {
-    if network.allows(other) { result.cost <= network.cost(other) }
+  claim if result is some(found) {
+    network.allows(found.picks) and found.cost == network.cost(found.picks) and found.cost < ceiling
   }
 
+  claim every other: List<Size> {
+    if network.allows(other) { (result?.cost else ceiling) <= network.cost(other) }
+  }
+
+  // Until it finds picks below the ceiling, the search takes the ceiling as the cost to beat.
   var best = solution_for(network, List.filled(network.costs.size, Size(0)))
+  best.cost = min(best.cost, ceiling)
   explore(network, Branch(network), edit best)
-  best
+  if best.cost < ceiling { best } else { none }
+}
+
+// Returns each node's options, less those that a quick look shows can't cost less than `ceiling`.
+pub fn contenders(network: Network, ceiling: Int) -> List<List<Size>> {
+  require every costs in network.costs {
+    every cost in costs { cost >= 0 }
+  }
+
+  proved require every link in network.links { link.is_never_negative() }
+
+  claim result.size == network.costs.size
+  claim every picks: List<Size> {
+    if network.allows(picks) and network.cost(picks) < ceiling {
+      every node, pick in picks { result[node].has(pick) }
+    }
+  }
+
+  var branch = Branch(network)
+  spec start = branch
+  loop {
+    invariant branch.is_valid(network) and branch.keeps(start, network, ceiling)
+
+    before = branch.floor
+    branch.sweep(network, 0, ceiling)
+    branch.sweep(network, 1, ceiling)
+    if branch.floor >= ceiling or not branch.is_closing_fast(before, ceiling) { return branch.live }
+  }
 }
 
 fn solution_for(network: Network, take picks: List<Size>) -> Solution {
@@ -136,9 +169,9 @@ fn Branch.new(network: Network) -> Branch {
 
 // Replaces `best` with the branch's cheapest picks, if they cost less.
 fn explore(network: Network, take start: Branch, edit best: Solution) {
-  proved require start.is_valid(network) and best.is_true(network)
+  proved require start.is_valid(network)
 
-  claim best.is_true(network) and best.cost <= old best.cost
+  claim best == old best or (best.is_true(network) and best.cost < old best.cost)
   claim every picks: List<Size> {
     if (old start).has(picks) { best.cost <= network.cost(picks) }
   }
@@ -157,8 +190,7 @@ fn explore(network: Network, take start: Branch, edit best: Solution) {
     if guess.cost < best.cost { best = guess }
     if branch.floor >= best.cost { return }
 
-    // Sweeping again is cheaper than branching, for as long as it closes the gap quickly.
-    if branch.floor - before > (best.cost - branch.floor) / 8 { continue }
+    if branch.is_closing_fast(before, best.cost) { continue }
 
     proof decided_has_one(branch, guess.picks)
     node = branch.busiest_node(network) else return
@@ -174,6 +206,11 @@ fn explore(network: Network, take start: Branch, edit best: Solution) {
     branch.live[node].retain(option => option != pick)
     proof split_loses_none(whole, tried, branch, node, pick)
   }
+}
+
+// Sweeping again is cheaper than branching, for as long as it closes the gap quickly.
+fn Branch.is_closing_fast(self, earlier_floor: Int, ceiling: Int) -> Bool {
+  @floor - earlier_floor > (ceiling - @floor) / 8
 }
 
 // Visits the nodes in order, or in reverse from side 1, and passes each one's extras on to those

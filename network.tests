@@ -30,9 +30,29 @@ fn plain_least(network: Network, start: [Size]) -> Int {
 test "no picks cost less, however the nodes are linked and however many costs tie" (seed: u64) {
   for (nodes, density, spread) in [(0, 4, 9), (1, 4, 9), (6, 4, 3), (6, 4, 1000), (7, 2, 20)] {
     network = random_network(seed, nodes, 4, density, spread)
-    found = cheapest(network)
+    found = cheapest(network, Int.max_value()) else panic("some picks cost less than that")
     expect found.picks.size == nodes and found.cost == plain_cost(network, found.picks)
     expect found.cost == plain_least(network, [])
+  }
+}
+
+test "a ceiling only rules out picks that cost at least as much" (seed: u64) {
+  network = random_network(seed, 5, 4, 3, 20)
+  least = plain_least(network, [])
+  for ceiling in [0, least, least + 1, least + 10] {
+    expect cheapest(network, ceiling)?.cost == if least < ceiling { least } else { none }
+
+    // Each of the node's other options is priced out, to see what this one could cost.
+    for node, kept in contenders(network, ceiling) {
+      for pick in 0..network.costs[node].size {
+        var forced = copy network
+        for other, edit cost in forced.costs[node] {
+          if other != pick { cost += ceiling }
+        }
+
+        expect kept.has(pick) or plain_least(forced, []) >= ceiling
+      }
+    }
   }
 }
 
@@ -42,6 +62,6 @@ test "a ring that can't please every link pays for the cheapest one" {
     Link { ends: [first, second], costs: [[cost, 0], [0, cost]] }
   })
 
-  expect cheapest(Network { costs: [[0, 1], [0, 0], [0, 0]], links })
+  expect cheapest(Network { costs: [[0, 1], [0, 0], [0, 0]], links }, 6)
     == Solution { picks: [0, 1, 1], cost: 5 }
 }

@@ -166,7 +166,7 @@ fn try_capos(guitar: Guitar, reading: Reading, pinned: Pinned, options: SheetOpt
     }
 
     moved = Guitar { ..copy guitar, capo }
-    next = sheet_at(moved, reading, pinned, options) else continue
+    next = sheet_at(moved, reading, pinned, options, best) else continue
     prove promises.is_right(guitar, reading.chords, pinned, options, next)
     if best is some(known) and rank(known, options) <= rank(next, options) {
       proof better_is_unbeaten(moved, reading.chords, pinned, options, next, known)
@@ -216,11 +216,27 @@ fn rank(sheet: Sheet, options: SheetOptions) -> (Int, Int, Int) {
   )
 }
 
-// Returns the best sheet with the guitar's capo where it is, or none if a chord can't be played.
-fn sheet_at(guitar: Guitar, reading: Reading, pinned: Pinned, options: SheetOptions) -> Sheet? {
+// Returns the best sheet with the guitar's capo where it is, or none if a chord can't be played. It
+// also gives up once it knows that `rival` is better, since that's far quicker than finding the
+// best.
+fn sheet_at(
+  guitar: Guitar,
+  reading: Reading,
+  pinned: Pinned,
+  options: SheetOptions,
+  rival: Sheet?,
+) -> Sheet? {
   require options.choices >= 1, options.strum >= 0, reading.names.size == reading.chords.size
+  proved require if rival is some(known) { reading.is_shown_by(known) }
 
-  claim (result is not none) == plays_all(guitar, reading.chords, pinned)
+  claim if result is not none { plays_all(guitar, reading.chords, pinned) }
+  claim if result is none {
+    match rival {
+      some(known) => promises.is_unbeaten_at(guitar, reading.chords, pinned, options, known)
+      none => not plays_all(guitar, reading.chords, pinned)
+    }
+  }
+
   claim if result is some(sheet) {
     sheet.capo == guitar.capo
       and reading.is_shown_by(sheet)
@@ -242,9 +258,27 @@ fn sheet_at(guitar: Guitar, reading: Reading, pinned: Pinned, options: SheetOpti
     all.push(try found)
   }
 
+  marks = all.count(one => one.is_marked)
+  prove marks == promises.marks_needed(guitar, reading.chords, pinned, options.strum)
+
+  var ceiling: Int? = none
+  if rival is some(known) {
+    (its_marks, its_cost, _) = rank(known, options)
+    if marks > its_marks { return none }
+
+    // At smoothness 0, the same cost can still win by its movement.
+    if marks == its_marks { ceiling = its_cost + 1 }
+  }
+
   played = Song { places: reading.places, repeats: options.repeats }
   lists = all.map(one => one.shapes)
-  shapes = played.arrange(lists, options.smoothness)
+  prove every other: List<Shape> {
+    if promises.are_candidates(guitar, reading.chords, pinned, options, other) {
+      route.is_route(lists, other)
+    }
+  }
+
+  shapes = try played.arrange(lists, options.smoothness, ceiling)
   sheet = Sheet {
     capo: guitar.capo,
     entries: List.filled_by(all.size, at => Entry {
@@ -259,12 +293,6 @@ fn sheet_at(guitar: Guitar, reading: Reading, pinned: Pinned, options: SheetOpti
 
   prove every at, entry in sheet.entries {
     promises.is_entry_for(guitar, reading.chords[at], pinned, options, entry)
-  }
-
-  prove every other: List<Shape> {
-    if promises.are_candidates(guitar, reading.chords, pinned, options, other) {
-      route.is_route(lists, other)
-    }
   }
 
   sheet

@@ -10,8 +10,8 @@ import ./shape { Shape }
 // `places` says which of the different chords is played at each place in the song.
 pub data Song { places: List<Size>, repeats: Bool }
 
-// A shape for each different chord, and what they cost over the whole song.
-data Arrangement { shapes: List<Shape>, cost: Int }
+// The cost to beat over the whole song and, once they're found, the shapes that have that cost.
+data Best { shapes: List<Shape>?, cost: Int }
 
 // How often the hand goes between two chords, in either direction. A change is from one straight to
 // the other, and a crossing has chords of open strings in between.
@@ -100,19 +100,31 @@ fn Song.tour(self) -> List<Size> {
 }
 
 // Returns one shape from each chord's options, with the least total of penalties and weighted
-// movement.
-pub fn Song.arrange(self, options: [List<Shape>], smoothness: Smoothness) -> List<Shape> {
+// movement. If that's at least `ceiling`, it may give up early and return none.
+pub fn Song.arrange(
+  self,
+  options: [List<Shape>],
+  smoothness: Smoothness,
+  ceiling: Int?,
+) -> List<Shape>? {
   require every chord in @places { chord < options.size }
+  require every shapes in options { shapes.size > 0 }
 
-  claim route.is_route(options, result)
+  claim if result is some(shapes) { route.is_route(options, shapes) }
+  claim if ceiling is none { result is not none }
   claim every other: List<Shape> {
-    if route.is_route(options, other) { @is_no_worse(result, other, smoothness) }
+    if route.is_route(options, other) {
+      match result {
+        some(shapes) => @is_no_worse(shapes, other, smoothness)
+        none => ceiling is some(least) and least <= @cost_of(other, smoothness)
+      }
+    }
   }
 
   // When movement costs nothing, it still has to decide between shapes that are equally easy.
   if smoothness == 0 {
     easiest = options.map(route.easiest_of)
-    shapes = @cheapest(easiest, 1)
+    shapes = try @cheapest(easiest, 1, none)
     prove every other: List<Shape> {
       if route.is_route(options, other) { @is_no_worse(shapes, other, 0) }
     } by {
@@ -122,22 +134,32 @@ pub fn Song.arrange(self, options: [List<Shape>], smoothness: Smoothness) -> Lis
     return shapes
   }
 
-  @cheapest(options, smoothness)
+  @cheapest(options, smoothness, ceiling)
 }
 
-fn Song.cheapest(self, options: [List<Shape>], smoothness: Smoothness) -> List<Shape> {
+fn Song.cheapest(
+  self,
+  options: [List<Shape>],
+  smoothness: Smoothness,
+  ceiling: Int?,
+) -> List<Shape>? {
   proved require every chord in @places { chord < options.size }
 
-  claim route.is_route(options, result)
+  claim if result is some(shapes) { route.is_route(options, shapes) }
+  claim if ceiling is none { result is not none }
   claim every other: List<Shape> {
     if route.is_route(options, other) {
-      @cost_of(result, smoothness) <= @cost_of(other, smoothness)
+      match result {
+        some(shapes) => @cost_of(shapes, smoothness) <= @cost_of(other, smoothness)
+        none => ceiling is some(least) and least <= @cost_of(other, smoothness)
+      }
     }
   }
 
-  var best: Arrangement? = none
+  var best = Best { shapes: none, cost: ceiling else Int.max_value() }
   @improve(options, smoothness, edit best)
-  (best else panic("each chord has a shape")).shapes
+  if best.shapes is none and ceiling is none { panic("each chord has a shape") }
+  best.shapes
 }
 
 // Replaces `best` with the cheapest choice among the options, if that costs less.
@@ -145,44 +167,97 @@ fn Song.cheapest(self, options: [List<Shape>], smoothness: Smoothness) -> List<S
 // A slide across open strings depends on three chords or more, and a network only links pairs. So
 // it leaves out the slides across a chord that may or may not be played open. If its answer does
 // play such a chord open, the two kinds of shape are tried separately.
-fn Song.improve(self, options: [List<Shape>], smoothness: Smoothness, edit best: Arrangement?) {
+fn Song.improve(self, options: [List<Shape>], smoothness: Smoothness, edit best: Best) {
   proved require every chord in @places { chord < options.size }
 
   claim best == old best
-    or (best is some(now)
-      and route.is_route(options, now.shapes)
-      and now.cost == @cost_of(now.shapes, smoothness))
-  claim if old best is some(before) { best is some(now) and now.cost <= before.cost }
+    or (best.shapes is some(now)
+      and route.is_route(options, now)
+      and best.cost == @cost_of(now, smoothness))
+  claim best.cost <= old best.cost
   claim every other: List<Shape> {
-    if route.is_route(options, other) {
-      best is some(now) and now.cost <= @cost_of(other, smoothness)
-    }
+    if route.is_route(options, other) { best.cost <= @cost_of(other, smoothness) }
   }
+
+  if options.any(shapes => shapes.is_empty()) { return }
 
   costs = @network_for(options, smoothness)
-  found = network.cheapest(costs)
+  answer = network.cheapest(costs, best.cost)
+  spec least = answer?.cost else best.cost
   prove every other: List<Shape> {
-    if route.is_route(options, other) { found.cost <= @cost_of(other, smoothness) }
+    if route.is_route(options, other) { least <= @cost_of(other, smoothness) }
   } by {
-    no_shapes_beat_network(self, options, smoothness, costs, found.cost, other)
+    no_shapes_beat_network(self, options, smoothness, costs, least, other)
   }
 
-  if best is some(known) and known.cost <= found.cost { return }
-
+  found = answer else return
   shapes = List.filled_by(options.size, chord => options[chord][found.picks[chord]])
-  for chord, shape in shapes {
-    invariant best == old best
-      and every done in 0..chord { is_open(shapes[done]) == are_open(options[done]) }
-
-    if not is_open(shape) or are_open(options[chord]) { continue }
-
-    // allow(may-not-terminate): each level decides whether one more chord is played open.
-    @improve(narrowed(options, chord, open: false), smoothness, edit best)
-    @improve(narrowed(options, chord, open: true), smoothness, edit best)
+  chord = @chord_to_split(options, shapes) else {
+    best = Best { shapes, cost: found.cost }
     return
   }
 
-  best = Arrangement { shapes, cost: found.cost }
+  // With its slides counted, the answer is still a cost to beat, and that rules out most shapes.
+  cost = @penalty(shapes) + smoothness * @movement(shapes)
+  if cost < best.cost { best = Best { shapes, cost } }
+  if best.cost <= found.cost { return }
+  left = @contenders(options, smoothness, costs, best.cost)
+
+  // Following the answer first lowers the cost to beat sooner.
+  // allow(may-not-terminate): each level decides whether one more chord is played open.
+  @improve(narrowed(left, chord, open: true), smoothness, edit best)
+  @improve(narrowed(left, chord, open: false), smoothness, edit best)
+}
+
+// Returns a chord that's played open but needn't be. The one that's played most may hide the most
+// slides, so deciding it first leaves far fewer splits to try.
+fn Song.chord_to_split(self, options: [List<Shape>], shapes: [Shape]) -> Size? {
+  require shapes.size == options.size
+
+  claim if result is some(chord) { chord < options.size }
+  claim if result is none {
+    every chord in 0..options.size { not is_open(shapes[chord]) or are_open(options[chord]) }
+  }
+
+  List
+    .filled_by(options.size, chord => Size(chord))
+    .filter(chord => is_open(shapes[chord]) and not are_open(options[chord]))
+    .max_by(chord => @places.count(place => place == chord))
+}
+
+// Drops shapes that can't be part of a choice that costs less than `ceiling`.
+fn Song.contenders(
+  self,
+  options: [List<Shape>],
+  smoothness: Smoothness,
+  costs: Network,
+  ceiling: Int,
+) -> List<List<Shape>> {
+  proved require @is_bounded_by(costs, options, smoothness)
+  proved require every link in costs.links { link.is_never_negative() }
+
+  claim result.size == options.size
+  claim every shapes: List<Shape> {
+    if route.is_route(result, shapes) { route.is_route(options, shapes) }
+  }
+
+  claim every shapes: List<Shape> {
+    if route.is_route(options, shapes) and @cost_of(shapes, smoothness) < ceiling {
+      route.is_route(result, shapes)
+    }
+  }
+
+  kept = network.contenders(costs, ceiling)
+  left = List.filled_by(options.size, chord => kept[chord].map(pick => options[chord][pick]))
+  prove every shapes: List<Shape> {
+    if route.is_route(options, shapes) and @cost_of(shapes, smoothness) < ceiling {
+      route.is_route(left, shapes)
+    }
+  } by {
+    cheap_shapes_are_kept(self, options, smoothness, costs, ceiling, kept, shapes)
+  }
+
+  left
 }
 
 // Leaves one chord with just its open shapes, or with just the others.

@@ -24,8 +24,8 @@ test "an open chord doesn't hide a slide from one chord to another" {
   song = Song { places: [0, 1, 2], repeats: false }
   far_or_near: List<Shape> = [barre(10, 1), barre(2, 9)]
   open_or_not: List<Shape> = each([open(0)], [barre(12, 0), open(0)])
-  expect song.arrange([[barre(1, 0)], open_or_not, far_or_near], 1).map(frets)
-    == ["111111", "000000", "222222"]
+  found = song.arrange([[barre(1, 0)], open_or_not, far_or_near], 1, none) else []
+  expect found.map(frets) == ["111111", "000000", "222222"]
 }
 
 // A third of them are open, and their penalties often tie.
@@ -53,14 +53,19 @@ test "no other shapes cost less, or at smoothness 0 are as easy with less moveme
   song = Song { places: chords.map(chord => Size(chord)), repeats }
 
   for smoothness in [0, 1, 3, 1_000_000] {
-    found = song.arrange(options, smoothness)
+    found = song.arrange(options, smoothness, none) else []
     expect found.size == options.size
     for chord, one in found { expect options[chord].has(one) }
 
     played = chords.map(chord => found[chord])
     expect song.penalty(found) == played.sum(one => one.penalty)
     expect song.movement(found) == plain.song_movement(played, repeats)
-    expect plain.song_cost(played, repeats, smoothness)
-      == exhaustive.least_song_cost(options, song.places, repeats, smoothness, [])
+    least = exhaustive.least_song_cost(options, song.places, repeats, smoothness, [])
+    expect plain.song_cost(played, repeats, smoothness) == least
+
+    // A ceiling loses nothing that's below it, and stops the search if nothing is.
+    below = song.arrange(options, smoothness, least.0 + 1) else []
+    expect plain.song_cost(chords.map(chord => below[chord]), repeats, smoothness) == least
+    if smoothness > 0 { expect song.arrange(options, smoothness, least.0) is none }
   }
 }

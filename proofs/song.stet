@@ -349,6 +349,32 @@ proof fn no_shapes_beat_network(
   prove are_picked(options, picks, shapes) and costs.allows(picks)
 }
 
+proof fn cheap_shapes_are_kept(
+  song: Song,
+  options: [List<Shape>],
+  smoothness: Int,
+  costs: Network,
+  ceiling: Int,
+  kept: [List<Size>],
+  shapes: List<Shape>,
+) {
+  require song.is_bounded_by(costs, options, smoothness), route.is_route(options, shapes)
+  require song.cost_of(shapes, smoothness) < ceiling, kept.size == options.size
+  require every picks: List<Size> {
+    if costs.allows(picks) and costs.cost(picks) < ceiling {
+      every node, pick in picks { kept[node].has(pick) }
+    }
+  }
+
+  claim every chord, shape in shapes {
+    any pick in kept[chord] { pick < options[chord].size and options[chord][pick] == shape }
+  }
+
+  picks: List<Size> =
+    List.filled_by(options.size, chord => Size(options[chord].find(shapes[chord]) else 0))
+  prove are_picked(options, picks, shapes) and costs.allows(picks)
+}
+
 // Smoothness 0.
 
 proof fn penalties_compare(places: [Size], shapes: [Shape], other: [Shape]) {
