@@ -156,9 +156,32 @@ strings at the default settings, and the ranges are over random songs in several
 | 1,000 chords, with 60 different in random order | 1 | 0.2 s, and up to 10 s |
 | 2,000 chords, with 200 different in random order | 1 | 2 s, or far longer |
 
+With `strum` 0 and 200 `choices`, a song of 73 chords with 25 different ones takes about 1.5 s over
+eight capos, though at one of them the open strings can sound 13 of its chords. Songs of that length
+that were made mostly of such chords took about 3 s, and up to 10 s.
+
 Pins leave fewer candidates, but the worst case stays, since the fingers still have to be chosen.
 With every chord pinned and in random order, 200 different chords took 0.1 s and 300 took 3 s. A
 trial with 780 was stopped after 100 s.
+
+**A sheet's memory grows with the square of `choices`, and a call has no limit on it.** For each two
+different chords that are next to each other anywhere in the song, it keeps 8 bytes for every pair
+of their candidates. Each set of frets gives two or three candidates, one for each fingering. The
+growth stops only when the chords have no more shapes, and each extra string gives them several
+times as many. So **a very large `choices` can take gigabytes.** This is the peak for G D Em C,
+repeating, with `strum` 0, a reach of 4 and 15 frets.
+
+| `choices` | Six strings, in standard tuning | Eight strings, 30,35,40,45,50,55,59,64 |
+|-|-|-|
+| 20 | 1 MB | 1 MB |
+| 200 | 10 MB | 8 MB |
+| 400 | 32 MB | 25 MB |
+| 800 | 78 MB | 85 MB |
+| 1,600 | 91 MB | 320 MB |
+| 1,000,000 | 91 MB | 3.1 GB |
+
+A song with more changes takes more, and so does one whose chords the open strings can sound. The
+song of 73 chords above takes 76 MB.
 
 ## What's proved
 

@@ -50,6 +50,7 @@ struct Pin {
   std::vector<int64_t> frets;
 };
 
+// A sheet's memory grows with the square of `choices`, and can reach gigabytes. See README.md.
 struct SheetOptions {
   int64_t choices = 20;    // How many sets of frets are considered for each chord.
   int64_t smoothness = 2;  // How many points of penalty one unit of movement is worth.
