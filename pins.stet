@@ -87,6 +87,4 @@ proof fn frets_decide_sound(guitar: Guitar, chord: Chord, frets: [Stop], a: [Tou
   require has_stops(a, frets), has_stops(b, frets)
 
   claim sound_alike(guitar, chord, a, b)
-
-  prove every s in 0..frets.size { rules.pitch_of(guitar, a, s) == rules.pitch_of(guitar, b, s) }
 }

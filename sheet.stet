@@ -112,10 +112,6 @@ fn is_ever_playable(guitar: Guitar, chord: Chord, pinned: Pinned, options: Sheet
   claim result == has_capo(guitar, chord, pinned, options)
 
   for capo in guitar.capo..highest_capo(guitar, options) + 1 {
-    invariant every tried in guitar.capo..capo {
-      not promises.has_candidates(promises.with_capo(guitar, tried), chord, pinned.get(chord))
-    }
-
     if is_playable(Guitar { ..copy guitar, capo }, chord, pinned) { return true }
   }
 

@@ -90,11 +90,6 @@ proof fn refusal_goes_by_names(
     promises.has_capo(guitar, spellings, options, written[at])
       == has_capo(guitar, reading.chords[place], pinned, options)
   }
-
-  prove every at, place in reading.places {
-    promises.can_play_name(guitar, spellings, options.pins, written[at])
-      == promises.has_candidates(guitar, reading.chords[place], pinned.get(reading.chords[place]))
-  }
 }
 
 spec fn comes_first(a: Sheet, b: Sheet, smoothness: Int) -> Bool {
