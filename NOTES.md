@@ -25,6 +25,7 @@ sheet's capo. They and rule 10 hold for a chord that I pinned, too.
 12. No other choice of candidates that keeps my pins, at that capo, costs less.
 13. If some chord in my song can't be played at any capo that's tried, a refusal as unplayable names
     the first such chord. Any reason that it gives is true.
+14. However quickly a sheet comes, no capo and no choice of candidates makes a better one.
 
 ## Other rules
 - Reach is in frets, counting both ends, so a reach of 4 covers frets 1 to 4. It's the same all
@@ -106,6 +107,6 @@ sheet's capo. They and rule 10 hold for a chord that I pinned, too.
 - A pinned chord is unplayable at a capo where its frets break any of rules 1 to 5.
 - When I'm strumming, a pinned chord is marked exactly when its frets can't be strummed, whatever
   its other shapes are. That never rules out a capo or a song, and the mark counts like any other.
-- If it's unplayable at every capo, the error is that the chord can't be played as it's pinned. It
-  has the name as the song first wrote it, and isn't a bad pin. It gives one thing that's wrong with
-  the frets at the chart's capo. If several are, any will do.
+- If a refusal is for a pinned chord that no capo can play, the error is that it can't be played as
+  it's pinned. It has the name as the song first wrote it, and isn't a bad pin. It gives one thing
+  that's wrong with the frets at the chart's capo. If several are, any will do.

@@ -1,4 +1,5 @@
-// Reads the shapes that a player already knows, and wants on her sheets.
+// Reads the shapes that a player already knows and wants on her sheets, and says what's wrong with
+// one that can't be played.
 
 import ./fingering { Stop, easiest_fingering, has_stops }
 import ./names { Chord, Spelling }

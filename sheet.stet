@@ -213,8 +213,7 @@ fn rank(sheet: Sheet, options: SheetOptions) -> (Int, Int, Int) {
 }
 
 // Returns the best sheet with the guitar's capo where it is, or none if a chord can't be played. It
-// also gives up once it knows that `rival` is better, since that's far quicker than finding the
-// best.
+// also gives up once it knows that `rival` is better, which is far quicker than finding the best.
 fn sheet_at(
   guitar: Guitar,
   reading: Reading,

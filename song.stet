@@ -197,7 +197,7 @@ fn Song.improve(self, options: [List<Shape>], smoothness: Smoothness, edit best:
     return
   }
 
-  // With its slides counted, the answer is still a cost to beat, and that rules out most shapes.
+  // With its slides counted, the answer is still a cost to beat, and that rules out many shapes.
   cost = @penalty(shapes) + smoothness * @movement(shapes)
   if cost < best.cost { best = Best { shapes, cost } }
   if best.cost <= found.cost { return }
