@@ -1,17 +1,17 @@
 import ./exhaustive
 import ./plain
-import ./samples { frets, spellings, standard }
+import ./samples { chart_for, frets, spellings, standard }
 
 test "a chart gives ranked shapes with their fingers" {
-  shapes = Chart(standard(), spellings()).shapes("C", 2)
+  shapes = chart_for(standard()).shapes("C", 2)
   expect shapes.map(frets) == ["x32010", "x32013"]
   expect shapes[0].strings == samples.strings("x32010", "-32-1-")
 }
 
 test "bad spellings and bad names are refused, with a reason" {
   expect Chart(standard(), spellings() + spellings()) fails :repeated_suffix("")
-  expect Chart(standard(), spellings()).shapes("Cdim", 1) fails :unknown_type("Cdim")
-  expect describe(:unknown_type("Cdim")) == `"Cdim" isn't a known type of chord`
+  expect chart_for(standard()).shapes("Cdim7", 1) fails :unknown_type("Cdim7")
+  expect describe(:unknown_type("Cdim7")) == `"Cdim7" isn't a known type of chord`
 }
 
 test describe {
@@ -30,7 +30,7 @@ test "a refusal says if it's because of a pin" {
 }
 
 test "every type can be played on every root in standard tuning" {
-  chart = Chart(standard(), spellings())
+  chart = chart_for(standard())
   for root in ["C", "Db", "D", "Eb", "E", "F", "F#", "G", "Ab", "A", "Bb", "B"] {
     for spelling in spellings() { expect chart.shapes(root + spelling.suffix, 3).size == 3 }
   }
@@ -44,11 +44,11 @@ test "an instrument may have any number of strings" {
     reach: 1,
   }
 
-  expect Chart(zither, spellings()).shapes("C5", 1).map(frets) == ["0".repeat(200)]
+  expect chart_for(zither).shapes("C5", 1).map(frets) == ["0".repeat(200)]
 }
 
 fn route_of(chords: [Text], choices: Int, smoothness: Smoothness) -> List<Shape> {
-  Chart(standard(), spellings()).progression(chords, choices, smoothness)
+  chart_for(standard()).progression(chords, choices, smoothness)
 }
 
 test "a progression takes the small F, whose fingers are already in place" {
@@ -57,51 +57,39 @@ test "a progression takes the small F, whose fingers are already in place" {
 }
 
 test "with no smoothness, movement still decides between shapes that are equally easy" {
-  tied = Chart(standard(), spellings()).shapes("Fmaj7", 2)
+  tied = chart_for(standard()).shapes("Fmaj7", 2)
   expect tied.map(frets) == ["132211", "xx3210"] and tied[0].penalty == tied[1].penalty
   expect route_of(["C", "Fmaj7"], 20, 0).map(frets) == ["x32010", "xx3210"]
   expect route_of(["F", "Fmaj7"], 20, 0).map(frets) == ["133211", "132211"]
 }
 
 test "a chord of open strings doesn't hide a slide along the neck" {
-  open_d = Chart(samples.tuned([38, 45, 50, 54, 57, 62]), spellings())
+  open_d = chart_for(samples.tuned([38, 45, 50, 54, 57, 62]))
   expect open_d.shapes("C", 1).map(frets) == ["aaaaaa"]
   expect open_d.progression(["C", "D", "Eb"], 20, 2).map(frets) == ["x3213x", "000000", "111111"]
   expect open_d.progression(["Eb", "D", "D", "C"], 20, 2).map(frets)
     == ["111111", "000000", "000000", "x3213x"]
 }
 
-// Prints each shape's frets, fingers and penalty.
-fn written(shapes: [Shape]) -> Text {
-  shapes.map(one => "{frets(one)} {samples.fingers(one.strings)} ({one.penalty})").join(", ")
-}
-
-// A chart with the types that the tests of barres use, as the demo spells them.
-fn barre_chart(guitar: Guitar = standard()) -> Chart {
-  Chart(guitar, [
-    Spelling { suffix: "m", required: [0, 3, 7], optional: [] },
-    Spelling { suffix: "dim", required: [0, 3, 6], optional: [] },
-    Spelling { suffix: "m7b5", required: [0, 3, 6, 10], optional: [] },
-    Spelling { suffix: "13", required: [0, 4, 10, 21], optional: [7, 14] },
-  ])
-}
+fn written(shapes: [Shape]) -> Text { shapes.map(samples.shape_text).join(", ") }
 
 test "a full barre comes before a long one that has to bend clear of a string" {
-  listed = barre_chart().shapes("Fm7b5", 5)
+  listed = chart_for(standard()).shapes("Fm7b5", 5)
   expect written(listed[..4])
     == "121141 121141 (21), 12110x 1423-- (22), 123141 123141 (23), xx3444 --1234 (23)"
   expect written(listed[4..]) == "121101 1412-3 (25)"
-  expect barre_chart().progression(["Fm7b5"], 20, 2) == listed[..1]
-  expect barre_chart().sheet(["Fm7b5"], SheetOptions {}).entries[0].shape == listed[0]
+  expect chart_for(standard()).progression(["Fm7b5"], 20, 2) == listed[..1]
+  expect chart_for(standard()).sheet(["Fm7b5"], SheetOptions {}).entries[0].shape == listed[0]
 
-  open_c = barre_chart(samples.tuned([36, 43, 48, 55, 60, 64])).shapes("C#m", 2)
+  open_c = chart_for(samples.tuned([36, 43, 48, 55, 60, 64])).shapes("C#m", 2)
   expect written(open_c) == "xx1110 --123- (14), 111110 11134- (19)"
 }
 
 test "a long barre that has to bend is still allowed, and a short one costs no more" {
-  sheet = barre_chart().sheet(["Fdim"], SheetOptions { pins: [samples.pin("Fdim", "123104")] })
+  sheet =
+    chart_for(standard()).sheet(["Fdim"], SheetOptions { pins: [samples.pin("Fdim", "123104")] })
   expect written([sheet.entries[0].shape]) == "123104 1231-4 (41)"
-  expect written(barre_chart().shapes("F#13", 1)) == "211120 21113- (19)"
+  expect written(chart_for(standard()).shapes("F#13", 1)) == "211120 21113- (19)"
 }
 
 test "E Em E holds the full E, and lifts the index finger" {
@@ -111,7 +99,7 @@ test "E Em E holds the full E, and lifts the index finger" {
 }
 
 test "the same fingers are chosen above a capo" {
-  chart = Chart(Guitar { ..standard(), capo: 2 }, spellings())
+  chart = chart_for(Guitar { ..standard(), capo: 2 })
   expect written(chart.progression(["F#", "F#m", "F#"], 20, 2))
     == "044300 -231-- (10), 044000 -23--- (8), 044300 -231-- (10)"
 }
@@ -137,20 +125,20 @@ test "a fingering that's 3 harder isn't used, though it would give a lower sum" 
 }
 
 test "no smoothness is worth a little finger laid across the strings" {
-  open_d = Chart(samples.tuned([38, 45, 50, 54, 57, 62]), spellings())
+  open_d = chart_for(samples.tuned([38, 45, 50, 54, 57, 62]))
   (choices, smoothness) = each((20, 2), (1, 1_000_000))
   expect written(open_d.progression(["G", "D", "A"], choices, smoothness))
     == "555555 111111 (15), 000000 ------ (0), 777777 111111 (19)"
 }
 
 test "a chord's own list has each set of frets once, with its easiest fingers" {
-  listed = Chart(standard(), spellings()).shapes("Em", Int.max_value())
+  listed = chart_for(standard()).shapes("Em", Int.max_value())
   expect written(listed[..1]) == "022000 -12--- (8)"
   expect listed.count(one => frets(one) == "022000") == 1
 }
 
 test "a progression of one chord gives the first shape on its list, fingers and all" {
-  chart = Chart(standard(), spellings())
+  chart = chart_for(standard())
   smoothness = each(0, 2)
   for root in ["C", "Db", "D", "Eb", "E", "F", "F#", "G", "Ab", "A", "Bb", "B"] {
     for spelling in spellings() {
@@ -167,13 +155,13 @@ test "a progression may be empty, have one chord, or repeat a chord" {
 }
 
 test "a progression names its first chord that's unknown or can't be played" {
-  chart = Chart(samples.tuned([40, 45]), spellings())
+  chart = chart_for(samples.tuned([40, 45]))
   expect chart.progression(["E5", "Am", "H"], 5, 2) fails :unplayable("Am")
   expect chart.progression(["E5", "H", "Am"], 5, 2) fails :no_root("H")
 }
 
 test "a chord that has fewer shapes than were asked for is still played" {
-  chart = Chart(Guitar { tuning: [40, 47], capo: 0, last_fret: 12, reach: 1 }, spellings())
+  chart = chart_for(Guitar { tuning: [40, 47], capo: 0, last_fret: 12, reach: 1 })
   expect chart.shapes("F5", 20).size == 1 and chart.shapes("E5", 20).size == 4
 
   choices = each(1, 2, 5, Int.max_value())
@@ -196,8 +184,8 @@ test "a progression is refused only for its first chord that has no shape" (
     reach: 3,
   }
 
-  chart = Chart(guitar, spellings())
-  known: List<Text> = ["E5", "G5", "A5", "D5/A", "G", "Em", "Cdim", "H"]
+  chart = chart_for(guitar)
+  known: List<Text> = ["E5", "G5", "A5", "D5/A", "G", "Em", "Cdim7", "H"]
   chords = picks.map(pick => known[pick])
 
   var playable = List<Text>(), first_problem: Problem? = none
@@ -236,7 +224,7 @@ test "no other route is cheaper, or as easy with less movement" (
   picks: Samples,
   smoothness: Smoothness,
 ) {
-  known: List<Text> = ["C", "F#m7", "Bb", "Em", "D/F#", "Ab13", "Fmaj7", "G5"]
+  known: List<Text> = ["C", "F#m7", "Bb", "Em", "D/F#", "Ab13rootless", "Fmaj7", "G5"]
   expect_best_route(standard(), picks.map(pick => known[pick]), smoothness)
 }
 
@@ -264,7 +252,7 @@ test "no other route is better in an open tuning, wherever its open chords fall"
 // Compares a progression with every other choice among each chord's best four sets of frets, and
 // their allowed fingerings.
 fn expect_best_route(guitar: Guitar, chords: [Text], smoothness: Smoothness) {
-  chart = Chart(guitar, spellings())
+  chart = chart_for(guitar)
   options = chords.map(name => {
     chord = samples.chord(name)
     chart.shapes(name, 4).flat_map(listed => exhaustive.allowed_shapes(guitar, chord, listed))

@@ -2,16 +2,8 @@ import ./exhaustive { all_fingerings, is_in_order, keep_allowed }
 import ./plain
 import ./samples
 
-fn stops_of(frets: Str) -> List<Stop> {
-  frets.bytes.map(byte => match byte {
-    'x' => Stop.muted
-    '0' => :open
-    else => :fretted(Int(byte - '0'))
-  })
-}
-
 fn fingers(frets: Str) -> Text? {
-  fingering = try easiest_fingering(stops_of(frets))
+  fingering = try easiest_fingering(samples.stops(frets))
   samples.fingers(fingering.strings)
 }
 
@@ -40,7 +32,7 @@ test "a fifth finger is never used, and nor is a barre over an open or a muted s
 }
 
 fn allowed(frets: Str) -> Text {
-  allowed_fingerings(stops_of(frets))
+  allowed_fingerings(samples.stops(frets))
     .map(found => "{samples.fingers(found.strings)} {found.effort}")
     .sorted()
     .join(", ")
@@ -99,17 +91,19 @@ test "six strings get their easiest fingering, with a wider stretch" (places: [P
 }
 
 test "a barre's allowed fingerings are all found, on six strings and more" {
-  expect_fingerings(stops_of(each("133211", "x13331", "x35553", "131211", "310033", "1133311")))
+  expect_fingerings(
+    samples.stops(each("133211", "x13331", "x35553", "131211", "310033", "1133311"))
+  )
 }
 
 test "a barre of any length is weighed rightly, whatever is under it and beyond it" {
   // With a lower fret before it, the barre isn't the index finger's.
   before = each("", "1")
   barre = each("22", "222", "232", "2222", "2342", "23332", "23452")
-  expect_fingerings(stops_of(before + barre + each("", "x", "0", "1", "3", "x0")))
+  expect_fingerings(samples.stops(before + barre + each("", "x", "0", "1", "3", "x0")))
 }
 
 test "the middle finger is skipped when it would have to twist past a barre" {
   expect fingers("111xx1") == "111--3"
-  expect_fingerings(stops_of(each("111xx1", "111001", "1111xx1", "111xx12")))
+  expect_fingerings(samples.stops(each("111xx1", "111001", "1111xx1", "111xx12")))
 }

@@ -36,7 +36,7 @@ test "a name has to begin with a root" {
 }
 
 test "nothing in a name is skipped" {
-  name = each("Cdim", "CM", "C ", "C/", "C/H", "C/e", "C/Em", "C/E/G")
+  name = each("Cdim7", "CM", "C ", "C/", "C/H", "C/e", "C/Em", "C/E/G")
   expect parts(name) fails Problem.unknown_type(name)
 }
 

@@ -175,7 +175,7 @@ fn expect_plain_answer(guitar: Guitar, wanted: Chord) -> Int {
 
 test "every shape is found on a guitar's first frets, and a limit keeps just the best" {
   set_time_limit(120s)
-  name = each("C", "Bm7", "D/F#", "Am/G", "G13")
+  name = each("C", "Bm7", "D/F#", "Am/G", "G13rootless")
   expect expect_plain_answer(Guitar { ..standard(), last_fret: 4 }, chord(name)) > 0
 }
 

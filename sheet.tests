@@ -1,20 +1,8 @@
-import ./chords { Chart, Pitch }
+import ./chords { Pitch }
 import ./exhaustive
 import ./plain
 import ./problem { Fault }
-import ./samples { frets, pin, standard, tuned }
-
-// The samples have all of the demo's other types that these songs use.
-fn chart_for(guitar: Guitar) -> Chart {
-  Chart(
-    guitar,
-    samples.spellings() + [
-      Spelling { suffix: "dim", required: [0, 3, 6], optional: [] },
-      Spelling { suffix: "aug", required: [0, 4, 8], optional: [] },
-      Spelling { suffix: "m7b5", required: [0, 3, 6, 10], optional: [] },
-    ],
-  )
-}
+import ./samples { chart_for, frets, pin, standard, tuned }
 
 fn sheet_of(
   song: Str,
@@ -27,9 +15,8 @@ fn sheet_of(
 // Prints each entry's name, frets, fingers, penalty and mark.
 fn printed(sheet: Sheet) -> List<Text> {
   sheet.entries.map(entry => {
-    shape = entry.shape
     mark = if entry.is_marked { " marked" } else { "" }
-    "{entry.name} {frets(shape)} {samples.fingers(shape.strings)} ({shape.penalty}){mark}"
+    "{entry.name} {samples.shape_text(entry.shape)}{mark}"
   })
 }
 
@@ -265,9 +252,11 @@ test "a refusal doesn't blame a chord that can be played at a higher capo" {
   mended = sheet_of("Eb Ab Cm Bb", SheetOptions { ..slipped, pins: [eb, pin("Ab", "466544")] })
   expect mended.capo == 3 and totals(mended) == (59, 24)
 
-  // F# needs capo 1 here, and no capo will do for F13.
+  // F# needs capo 1 here, and no capo will do for the thirteenth.
   cramped = Guitar { ..standard(), reach: 1, last_fret: 2 }
-  expect sheet_of("F# F13", SheetOptions { highest_capo: 2 }, cramped) fails :unplayable("F13")
+  expect sheet_of("F# F13rootless", SheetOptions { highest_capo: 2 }, cramped) fails :unplayable(
+    "F13rootless"
+  )
 }
 
 test "a refusal says what's wrong with a pin, at the chart's capo" {
@@ -527,7 +516,7 @@ test "any frets at all are either played, or refused for a true reason" (
   }
 
   written = places.map(place => if place < 0 { "x" } else { "{place}" }).join("")
-  for name in ["Em", "G5", "Am/F#", "D13/F#"] {
+  for name in ["Em", "G5", "Am/F#", "D13rootless/F#"] {
     expect_best_sheet(guitar, [name], SheetOptions {
       highest_capo: capo + 1,
       pins: [pin(name, written)],
