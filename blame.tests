@@ -1,4 +1,4 @@
-import ./chords { Guitar, SheetOptions }
+import ./chords { Fault, Guitar, SheetOptions }
 import ./sample_sheets { printed, refusal_of, sheet_of, totals }
 import ./samples { pin, standard }
 
@@ -80,6 +80,28 @@ test "a refusal says what's wrong with a pin, at the chart's capo" {
       }
     }
   }
+}
+
+test "a pin that's meant for a capo that isn't tried is judged at the chart's" {
+  options = SheetOptions { highest_capo: 3, pins: [pin("Eb", "x65040")] }
+  sheet = sheet_of("Eb", options)
+  expect sheet.capo == 3 and printed(sheet) == ["Eb x65040 -32-1- (14)"]
+  expect sheet_of("Eb", SheetOptions { ..options, highest_capo: 2 }) fails :unplayable_as_pinned(
+    "Eb",
+    :missing_note,
+  )
+}
+
+// Any true reason would keep the rules. This is here so that the choice doesn't change unnoticed.
+test "a pin with several faults is refused for the capo, then the neck, and then the reach" {
+  (shape, fault) =
+    each(("x2555c", Fault.not_above_capo), ("x3555c", :past_neck), ("x35558", :too_wide))
+  guitar = Guitar { ..standard(), capo: 2, last_fret: 9 }
+  expect sheet_of(
+    "C",
+    SheetOptions { pins: [pin("C", shape)] },
+    guitar,
+  ) fails :unplayable_as_pinned("C", fault)
 }
 
 test "a pinned chord is blamed by the name that the song first gave it" {

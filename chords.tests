@@ -47,6 +47,15 @@ test "an instrument may have any number of strings" {
   expect chart_for(zither).shapes("C5", 1).map(frets) == ["0".repeat(200)]
 }
 
+test "with the capo on the last fret, only the open strings can be played" {
+  chart = chart_for(Guitar { ..samples.tuned([38, 45, 50, 54, 57, 62]), capo: 12, last_fret: 12 })
+  listed = chart.shapes("D", Int.max_value())
+  expect listed.size == 21
+  expect written(listed[..3]) == "000000 ------ (0), xx0000 ------ (6), 00000x ------ (9)"
+  expect chart.shapes("G", 1).is_empty()
+  expect chart.sheet(["D", "G"], SheetOptions { highest_capo: 20 }) fails :unplayable("G")
+}
+
 fn route_of(chords: [Text], choices: Int, smoothness: Smoothness) -> List<Shape> {
   chart_for(standard()).progression(chords, choices, smoothness)
 }

@@ -1,4 +1,4 @@
-import ./chords { SheetOptions }
+import ./chords { Chart, SheetOptions }
 import ./sample_sheets { c, d, g, high_em, printed, sheet_of, totals }
 import ./samples { chart_for, chord, frets, pin, spellings, standard, stops, tuned }
 
@@ -64,6 +64,26 @@ test "a pin applies by any name, and the entry has the song's" {
     "E 022100 -231-- (10)",
     "B x21402 -214-3 (25)",
   ]
+}
+
+test "two types with the same notes are two chords, and each may have a pin" {
+  maj = Spelling { suffix: "maj", required: [0, 4, 7], optional: [] }
+  options = SheetOptions { pins: [pin("C", "x32010"), pin("Cmaj", "x35553")] }
+  sheet = Chart(standard(), spellings() + [maj]).sheet(["C", "Cmaj", "C"], options)
+  expect printed(sheet) == [c, "Cmaj x35553 -12341 (27)"]
+  expect sheet.places == [0, 1, 0] and totals(sheet) == (55, 36)
+}
+
+test "a pin may leave out the root if that's optional, but not a note that's also required" {
+  chart = Chart(standard(), [
+    Spelling { suffix: "9", required: [4, 10, 14], optional: [0, 7] },
+    Spelling { suffix: "", required: [0, 4, 7], optional: [7] },
+  ])
+
+  options = SheetOptions { pins: [pin("C9", "xx2333"), pin("C", "x32x10")] }
+  expect printed(chart.sheet(["C9"], options)) == ["C9 xx2333 --1234 (34)"]
+  expect sheet_of("C9", options) fails :unplayable_as_pinned("C9", :missing_note)
+  expect chart.sheet(["C"], options) fails :unplayable_as_pinned("C", :missing_note)
 }
 
 test "the capo is chosen around a pin, and never reaches its frets" {

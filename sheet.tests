@@ -46,6 +46,15 @@ test "the capo goes where the song is easiest" {
   ]
 }
 
+test "at smoothness 0, a higher capo wins if it's as easy and has less movement" {
+  low = sheet_of("C G Am", SheetOptions { smoothness: 0, highest_capo: 4 })
+  expect low.capo == 0 and totals(low) == (38, 25)
+
+  high = sheet_of("C G Am", SheetOptions { smoothness: 0, highest_capo: 5 })
+  expect high.capo == 5 and totals(high) == (38, 16)
+  expect printed(high) == ["C 870008 21---3 (12)", "G xx0787 ---132 (18)", "Am 077000 -12--- (8)"]
+}
+
 test "a shape that can't be strummed doesn't use up a choice" {
   dadgad = tuned([38, 45, 50, 55, 57, 62])
   expect chart_for(dadgad).shapes("G", 1).map(frets) == ["xxx020"]

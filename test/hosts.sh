@@ -18,6 +18,15 @@ build memory_tests
 dist/memory_tests
 
 build demo
+dist/demo 40,45,50,55,59,64 0 4 Am > dist/demo.txt
+diff - dist/demo.txt <<'END'
+Am      frets  x  o  2  2  1  o   fingers - - 2 3 1 -
+Am      frets  x  x  x  2  1  o   fingers - - - 2 1 -
+Am      frets  x  o  2  2  1  x   fingers - - 2 3 1 -
+Am      frets  o  o  2  2  1  o   fingers - - 2 3 1 -
+Am      frets  x  o  7  5  5  o   fingers - - 4 1 2 -
+END
+
 dist/demo 40,45,50,55,59,64 0 4 Am F > dist/demo.txt
 diff - dist/demo.txt <<'END'
 Am      frets  x  o  2  2  1  o   fingers - - 2 3 1 -
@@ -70,6 +79,14 @@ refuses 'the pin for "Em" has the wrong number of strings' \
   --sheet --pin Em 02200 40,45,50,55,59,64 0 4 G D
 refuses "\"y\" isn't a number" --sheet --pin Em 02200y 40,45,50,55,59,64 0 4 G D
 refuses '--pin needs a name and frets' --sheet --pin Em
+refuses "there's no shape for C" 40,45 0 4 C
+refuses "\"--loud\" isn't an option" --sheet --loud 40,45 0 4
+
+# With no chord, it prints its usage.
+status=0
+dist/demo 40,45 0 4 2> dist/demo.txt || status=$?
+test "$status" = 2
+grep -q '^usage: demo ' dist/demo.txt
 
 # However long a name is, it doesn't run into the next word.
 dist/demo 40,45,50,55,59,64 0 4 Cmaj7/G Bbmaj7/F F#m7b5/Bb > dist/demo.txt
