@@ -1,18 +1,12 @@
 // Tests what a call leaves behind when memory runs out. It's a program of its own, since the
 // allocator is replaced for the whole process.
-#include <cstdio>
 #include <cstdlib>
 
 #include "chords.hpp"
+#include "samples.hpp"
 
 using chords::Chart;
 using chords::Error;
-
-#define EXPECT(condition) \
-  ((condition) ? void() : (std::printf("line %d: %s\n", __LINE__, #condition), std::exit(1)))
-
-static const chords::Guitar standard{{40, 45, 50, 55, 59, 64}};
-static const std::vector<chords::Spelling> spellings{{"", {0, 4, 7}}, {"7", {0, 4, 10}, {7}}};
 
 static int64_t live_blocks = 0, allocations_left = INT64_MAX;
 
@@ -64,18 +58,21 @@ static void test_every_call_wherever_it_stops() {
 
   Chart chart(standard, spellings), two_strings({{40, 45}}, spellings);
   expect_no_leak([&] { chart.shapes("C7", 100); });
-  expect_no_leak([&] { chart.shapes("Cdim"); });
+  expect_no_leak([&] { chart.shapes("Cdim7"); });
   expect_no_leak([&] { chart.progression({"C", "G7", "C"}); });
   expect_no_leak([&] { chart.progression({"C", "G7", "H"}); });
   expect_no_leak([&] { two_strings.progression({"C"}); });
-  expect_no_leak([&] { chart.sheet({"C", "G7", "C"}, {2, 2, 4, true, 1}); });
+
+  // Each allocation takes another call, so these sheets are kept small.
+  auto small = [] { return Options().choices(2).repeats().highest_capo(1); };
+  expect_no_leak([&] { chart.sheet({"C", "G7", "C"}, small()); });
   expect_no_leak([&] { two_strings.sheet({"C"}); });
 
   chords::Pin c{"C", {-1, 3, 2, 0, 1, 0}};
-  expect_no_leak([&] { chart.sheet({"C", "G7", "C"}, {2, 2, 4, true, 1, {c}}); });
-  expect_no_leak([&] { chart.sheet({"C"}, {2, 2, 6, true, 1, {c}}); });
-  expect_no_leak([&] { chart.sheet({"C"}, {2, 2, 4, true, 1, {c, c}}); });
-  expect_no_leak([&] { chart.sheet({"G7"}, {2, 2, 4, true, 1, {{"G7", c.frets}}}); });
+  expect_no_leak([&] { chart.sheet({"C", "G7", "C"}, small().pins({c})); });
+  expect_no_leak([&] { chart.sheet({"C"}, small().strum(6).pins({c})); });
+  expect_no_leak([&] { chart.sheet({"C"}, small().pins({c, c})); });
+  expect_no_leak([&] { chart.sheet({"G7"}, small().pins({{"G7", c.frets}})); });
   EXPECT(chart.shapes("C")[0].penalty == 14);
 }
 

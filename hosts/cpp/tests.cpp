@@ -11,6 +11,7 @@
 #include <sstream>
 
 #include "chords.hpp"
+#include "samples.hpp"
 
 using chords::Chart;
 using chords::Error;
@@ -22,15 +23,49 @@ using chords::SheetOptions;
 using chords::Spelling;
 using chords::Touch;
 
-#define EXPECT(condition) \
-  ((condition) ? void() : (std::printf("line %d: %s\n", __LINE__, #condition), std::exit(1)))
-
-static const Guitar standard{{40, 45, 50, 55, 59, 64}};
-static const std::vector<Spelling> spellings{
-    {"", {0, 4, 7}},         {"m", {0, 3, 7}},          {"7", {0, 4, 10}, {7}},
-    {"m7", {0, 3, 10}, {7}}, {"6/9", {0, 4, 9, 14}, {7}}, {"13", {4, 10, 21}, {0, 7, 14}},
-};
 static const std::string notes[] = {"C", "Db", "D", "Eb", "E", "F", "F#", "G", "G#", "A", "Bb", "B"};
+
+// A chord, as these tests know it. `bass` is -1 if none is named.
+struct Chord {
+  int root;
+  Spelling spelling;
+  int bass = -1;
+
+  std::string name() const {
+    return notes[root] + spelling.suffix + (bass < 0 ? "" : "/" + notes[bass]);
+  }
+};
+
+// A long song goes round 60 different chords, with its roots in the circle of fifths.
+static Chord long_song_chord(int place) { return {place * 7 % 12, spellings[place % 5]}; }
+
+static std::vector<std::string> long_song(int length) {
+  std::vector<std::string> names;
+  for (int place = 0; place < length; place++) names.push_back(long_song_chord(place).name());
+  return names;
+}
+
+// Draws the same inputs on every run.
+class Dice {
+ public:
+  explicit Dice(int seed) : random_(seed) {}
+
+  int below(size_t limit) { return int(random_() % limit); }
+
+  Guitar guitar() {
+    Guitar drawn;
+    drawn.capo = below(6);
+    drawn.reach = 1 + below(6);
+    drawn.last_fret = 8 + below(17);
+    for (int count = 3 + below(6); count > 0; count--) drawn.tuning.push_back(36 + below(30));
+    return drawn;
+  }
+
+  Chord chord() { return {below(12), spellings[below(6)], below(2) ? below(12) : -1}; }
+
+ private:
+  std::mt19937 random_;
+};
 
 // Gives each string's fret, with its finger in brackets.
 static std::string text_of(const Shape &shape) {
@@ -52,9 +87,8 @@ template <class Call> static bool is_refused(Error::Kind kind, const char *reaso
   return false;
 }
 
-// `bass` is -1 if none was named.
-static void expect_right_notes(const Guitar &guitar, const Shape &shape, int root,
-                               const Spelling &spelling, int bass) {
+static void expect_right_notes(const Guitar &guitar, const Shape &shape, const Chord &chord) {
+  const auto &[root, spelling, bass] = chord;
   EXPECT(shape.strings.size() == guitar.tuning.size());
   std::set<int64_t> pitches, sounded, allowed;
   for (size_t s = 0; s < shape.strings.size(); s++) {
@@ -113,6 +147,7 @@ static void test_every_value_is_passed_on() {
   };
 
   // The last fret, the capo and the reach, each on both sides of the only shape that needs it.
+  // Each guitar is its tuning, capo, reach and last fret.
   EXPECT(fifths({{40, 47}, 12, 1, 19}, "C5") == "");
   EXPECT(fifths({{40, 47}, 12, 1, 20}, "C5") == "20[1]20[1] ");
   EXPECT(fifths({{40, 47}, 20, 1, 24}, "C5") == "oo ");
@@ -144,7 +179,7 @@ static void test_refusals() {
   EXPECT(is_refused(Error::bad_spelling, "\"b5\"", [] { Chart(standard, {{"b5", {0}}}); }));
 
   Chart chart(standard, spellings);
-  EXPECT(is_refused(Error::bad_name, "\"Cdim\" isn't a known", [&] { chart.shapes("Cdim"); }));
+  EXPECT(is_refused(Error::bad_name, "\"Cdim7\" isn't a known", [&] { chart.shapes("Cdim7"); }));
   EXPECT(is_refused(Error::bad_name, "doesn't begin with a note", [&] { chart.shapes({}); }));
   EXPECT(is_refused(Error::stopped, "isn't of its type", [&] { chart.shapes("C\xff"); }));
   EXPECT(is_refused(Error::stopped, "limit >= 1", [&] { chart.shapes("C", 0); }));
@@ -168,18 +203,13 @@ static void test_progression() {
 }
 
 static void test_rules_in_random_tunings() {
-  std::mt19937 random(1);
-  auto below = [&](size_t n) { return int(random() % n); };
+  Dice dice(1);
   size_t total = 0;
   for (int round = 0; round < 1000; round++) {
-    Guitar guitar{{}, below(6), 1 + below(6), 8 + below(17)};
-    for (int count = 3 + below(6); count > 0; count--) guitar.tuning.push_back(36 + below(30));
-    const Spelling &spelling = spellings[below(spellings.size())];
-    int root = below(12), bass = below(2) ? below(12) : -1;
-    std::string name = notes[root] + spelling.suffix + (bass < 0 ? "" : "/" + notes[bass]);
-
-    for (const Shape &shape : Chart(guitar, spellings).shapes(name, 200)) {
-      expect_right_notes(guitar, shape, root, spelling, bass);
+    Guitar guitar = dice.guitar();
+    Chord chord = dice.chord();
+    for (const Shape &shape : Chart(guitar, spellings).shapes(chord.name(), 200)) {
+      expect_right_notes(guitar, shape, chord);
       expect_playable(guitar, shape);
       total++;
     }
@@ -193,37 +223,33 @@ static bool have_same_frets(const Shape &a, const Shape &b) {
 }
 
 static void test_progressions_in_random_tunings() {
-  std::mt19937 random(2);
-  auto below = [&](size_t n) { return int(random() % n); };
-  struct Chord { int root, type, bass; std::vector<Shape> listed; };
+  Dice dice(2);
   size_t made_harder = 0;
   for (int round = 0; round < 500; round++) {
-    Guitar guitar{{}, below(6), 1 + below(6), 8 + below(17)};
-    for (int count = 3 + below(6); count > 0; count--) guitar.tuning.push_back(36 + below(30));
+    Guitar guitar = dice.guitar();
     Chart chart(guitar, spellings);
-    int choices = 1 + below(20);
+    int choices = 1 + dice.below(20);
 
     std::vector<Chord> song;
     std::vector<std::string> names;
     for (int i = 0; i < 8; i++) {
-      int root = below(12), type = below(spellings.size()), bass = below(2) ? below(12) : -1;
-      std::string name = notes[root] + spellings[type].suffix + (bass < 0 ? "" : "/" + notes[bass]);
-      std::vector<Shape> listed = chart.shapes(name, choices);
-      if (listed.empty()) continue;
-      song.push_back({root, type, bass, listed});
-      names.push_back(name);
+      Chord chord = dice.chord();
+      if (chart.shapes(chord.name(), choices).empty()) continue;
+      song.push_back(chord);
+      names.push_back(chord.name());
     }
 
-    std::vector<Shape> route = chart.progression(names, choices, below(2) ? below(4) : 1000000);
+    int smoothness = dice.below(2) ? dice.below(4) : 1000000;
+    std::vector<Shape> route = chart.progression(names, choices, smoothness);
     EXPECT(route.size() == song.size());
     for (size_t i = 0; i < song.size(); i++) {
-      const Chord &chord = song[i];
-      expect_right_notes(guitar, route[i], chord.root, spellings[chord.type], chord.bass);
+      expect_right_notes(guitar, route[i], song[i]);
       expect_playable(guitar, route[i]);
 
-      auto listed = std::find_if(chord.listed.begin(), chord.listed.end(),
+      std::vector<Shape> list = chart.shapes(names[i], choices);
+      auto listed = std::find_if(list.begin(), list.end(),
                                  [&](const Shape &one) { return have_same_frets(one, route[i]); });
-      EXPECT(listed != chord.listed.end());
+      EXPECT(listed != list.end());
       EXPECT(listed->penalty <= route[i].penalty && route[i].penalty <= listed->penalty + 2);
       made_harder += route[i].penalty > listed->penalty;
     }
@@ -233,8 +259,7 @@ static void test_progressions_in_random_tunings() {
 
 // This counts the processor's time, so that a busy machine doesn't fail it.
 static void test_a_song_takes_under_half_a_second() {
-  std::vector<std::string> names;
-  for (int i = 0; i < 200; i++) names.push_back(notes[i * 7 % 12] + spellings[i % 5].suffix);
+  std::vector<std::string> names = long_song(200);
   Chart chart(standard, spellings);
   std::clock_t start = std::clock();
   EXPECT(chart.progression(names).size() == 200);
@@ -253,17 +278,24 @@ static void test_sheet() {
   EXPECT(sheet.entries[3].shape.penalty == 14);
 
   EXPECT(text_of(chart.sheet({"Am", "F", "C"}).entries[1].shape) == "xx3[3]2[2]1[1]1[1]");
-  EXPECT(chart.sheet({"Am", "F", "C"}, {1, 2}).entries[1].shape.penalty == 18);
-  EXPECT(chart.sheet({"Am", "F", "C"}, {20, 0}).entries[1].shape.penalty == 18);
-  EXPECT(chart.sheet(song, {20, 2, 0}).penalty == 128);
-  EXPECT(chart.sheet(song, {20, 2, 7}).entries[0].is_marked);
+  EXPECT(chart.sheet({"Am", "F", "C"}, Options().choices(1)).entries[1].shape.penalty == 18);
+  EXPECT(chart.sheet({"Am", "F", "C"}, Options().smoothness(0)).entries[1].shape.penalty == 18);
+  EXPECT(chart.sheet(song, Options().strum(0)).penalty == 128);
+  EXPECT(chart.sheet(song, Options().strum(7)).entries[0].is_marked);
   EXPECT(chart.sheet({"Em", "C", "G", "D"}).movement == 20);
-  EXPECT(chart.sheet({"Em", "C", "G", "D"}, {20, 2, 4, true}).movement == 24);
+  EXPECT(chart.sheet({"Em", "C", "G", "D"}, Options().repeats()).movement == 24);
   EXPECT(chart.sheet({"Eb", "Ab", "Cm", "Bb"}).capo == 0);
-  EXPECT(chart.sheet({"Eb", "Ab", "Cm", "Bb"}, {20, 2, 4, false, 7}).capo == 3);
+  EXPECT(chart.sheet({"Eb", "Ab", "Cm", "Bb"}, Options().highest_capo(7)).capo == 3);
 
   Sheet empty = Chart({standard.tuning, 2}, spellings).sheet({});
   EXPECT(empty.capo == 2 && empty.entries.empty() && empty.places.empty());
+}
+
+// A caller may give the options as a row, so their order is part of the interface.
+static void test_the_order_of_a_sheets_options() {
+  SheetOptions row{10, 3, 5, true, 7, {{"Em", {}}}};
+  EXPECT(row.choices == 10 && row.smoothness == 3 && row.strum == 5 && row.repeats);
+  EXPECT(row.highest_capo == 7 && row.pins.at(0).name == "Em");
 }
 
 static void test_sheet_refusals() {
@@ -272,30 +304,31 @@ static void test_sheet_refusals() {
   EXPECT(is_refused(Error::bad_name, "\"H\"", [&] { chart.sheet({"F", "H"}); }));
 
   auto with = [&](SheetOptions options) { return [=] { chart.sheet({}, options); }; };
-  EXPECT(is_refused(Error::stopped, "choices >= 1", with({0})));
-  EXPECT(is_refused(Error::stopped, "Smoothness", with({20, -1})));
-  EXPECT(is_refused(Error::stopped, "strum >= 0", with({20, 2, -1})));
-  EXPECT(is_refused(Error::stopped, "highest_capo", with({20, 2, 4, false, 1})));
-  EXPECT(is_refused(Error::stopped, "highest_capo", with({20, 2, 4, false, 0})));
-  EXPECT(chart.sheet({"F#m"}, {20, 2, 4, false, 2}).capo == 2);
-  EXPECT(chart.sheet({"F#m"}, {20, 2, 4, false, INT64_MAX}).capo == 2);
+  EXPECT(is_refused(Error::stopped, "choices >= 1", with(Options().choices(0))));
+  EXPECT(is_refused(Error::stopped, "Smoothness", with(Options().smoothness(-1))));
+  EXPECT(is_refused(Error::stopped, "strum >= 0", with(Options().strum(-1))));
+  EXPECT(is_refused(Error::stopped, "highest_capo", with(Options().highest_capo(1))));
+  EXPECT(is_refused(Error::stopped, "highest_capo", with(Options().highest_capo(0))));
+  EXPECT(chart.sheet({"F#m"}, Options().highest_capo(2)).capo == 2);
+  EXPECT(chart.sheet({"F#m"}, Options().highest_capo(INT64_MAX)).capo == 2);
 }
-
-static SheetOptions pinning(std::vector<Pin> pins) { return {20, 2, 4, false, {}, pins}; }
 
 static void test_pins() {
   Chart chart(standard, spellings);
   std::vector<std::string> song{"G", "D", "Em", "C", "G", "D", "C"};
   Pin em{"Em", {Pin::open, 2, 2, 0, 0, 0}}, c_sharp{"Dbm", {Pin::muted, 4, 6, 6, 5, 4}};
-  Sheet sheet = chart.sheet(song, pinning({c_sharp, em}));
+  Sheet sheet = chart.sheet(song, Options().pins({c_sharp, em}));
   EXPECT(text_of(sheet.entries[2].shape) == "o2[2]2[3]ooo");
   EXPECT(sheet.penalty == 100 && sheet.movement == 46);
 
-  sheet = chart.sheet({"C#m", "A", "E", "B"}, pinning({c_sharp, em}));
+  sheet = chart.sheet({"C#m", "A", "E", "B"}, Options().pins({c_sharp, em}));
   EXPECT(text_of(sheet.entries[0].shape) == "x4[1]6[3]6[4]5[2]4[1]");
   EXPECT(sheet.entries[0].name == "C#m" && sheet.penalty == 73 && sheet.movement == 35);
 
-  auto with = [&](std::vector<Pin> pins) { return [=] { chart.sheet(song, pinning(pins)); }; };
+  auto with = [&](std::vector<Pin> pins) {
+    return [=] { chart.sheet(song, Options().pins(pins)); };
+  };
+
   EXPECT(is_refused(Error::bad_pin, "\"Em\" has the wrong", with({{"Em", {0, 2, 2, 0, 0}}})));
   EXPECT(is_refused(Error::bad_pin, "\"Em\" has the wrong", with({{"Em", {}}})));
   EXPECT(is_refused(Error::bad_pin, "\"Dbm\" is a second", with({{"C#m", em.frets}, c_sharp})));
@@ -311,7 +344,7 @@ static void test_what_a_refusal_blames() {
   Pin eb{"Eb", {Pin::muted, 6, 5, 0, 4, 0}}, ab{"Ab", {4, 6, 6, 5, 4, 5}};
   Pin em{"Em", {0, 2, 2, 0, 0, 0}};
   auto with = [&](std::vector<std::string> song) {
-    return [=] { chart.sheet(song, {20, 2, 4, false, 7, {eb, ab, em}}); };
+    return [=] { chart.sheet(song, Options().highest_capo(7).pins({eb, ab, em})); };
   };
 
   EXPECT(is_refused(Error::unplayable,
@@ -331,20 +364,16 @@ static Pin pin_of(const std::string &name, const Shape &shape) {
 // Every chord has a pin, from the end of its list, and the song uses 60 of them.
 static void test_many_pins() {
   Chart chart(standard, spellings);
-  SheetOptions options{20, 2, 0, true, INT64_MAX};
-  std::vector<std::string> names;
+  std::vector<std::string> names = long_song(100000);
   std::vector<Shape> wanted;
+  std::vector<Pin> pins;
   for (int i = 0; i < 60; i++) {
-    names.push_back(notes[i * 7 % 12] + spellings[i % 5].suffix);
     wanted.push_back(chart.shapes(names[i], INT64_MAX).back());
-    options.pins.push_back(pin_of(names[i], wanted[i]));
-    for (const std::string &bass : notes) {
-      options.pins.push_back(pin_of(names[i] + "/" + bass, wanted[i]));
-    }
+    pins.push_back(pin_of(names[i], wanted[i]));
+    for (const std::string &bass : notes) pins.push_back(pin_of(names[i] + "/" + bass, wanted[i]));
   }
-  for (int i = 60; i < 100000; i++) names.push_back(names[i % 60]);
 
-  Sheet sheet = chart.sheet(names, options);
+  Sheet sheet = chart.sheet(names, Options().strum(0).repeats().highest_capo(INT64_MAX).pins(pins));
   EXPECT(sheet.entries.size() == 60 && sheet.places.size() == names.size());
   for (int i = 0; i < 60; i++) EXPECT(have_same_frets(sheet.entries[i].shape, wanted[i]));
 }
@@ -363,44 +392,31 @@ static Sheet sheet_within(int seconds, const Chart &chart, const std::vector<std
 }
 
 static void test_a_sheet_takes_under_two_seconds() {
-  std::vector<Spelling> more = spellings;
-  more.insert(more.end(), {{"maj7", {0, 4, 11}, {7}}, {"m7b5", {0, 3, 6, 10}}, {"dim", {0, 3, 6}},
-                           {"aug", {0, 4, 8}}, {"5", {0, 7}}, {"6", {0, 4, 9}, {7}}});
-
   // In a random order, each chord is next to every other. The open strings can sound all of the
   // last song's chords.
   const std::pair<Guitar, const char *> songs[] = {
       {standard, "G D Em C Am Bm D7 B7"},
-      {standard, "Eb Abmaj7 Cm7 Bb13 Fm7 G7 Db6/9 Gm7b5"},
+      {standard, "Eb Abmaj7 Cm7 Bb13rootless Fm7 G7 Db6/9 Gm7b5"},
       {{{38, 45, 50, 54, 57, 62}}, "D G A Bm Em F#m E7 C"},
       {standard, "Em7/E Em7/A Em7/D G/D G/A G6 G6/D G6/A"},
   };
 
-  std::mt19937 random(3);
+  Dice dice(3);
   for (const auto &[guitar, text] : songs) {
     std::vector<std::string> different = words_of(text), song;
-    for (int i = 0; i < 200; i++) song.push_back(different[random() % 8]);
-    Sheet sheet = sheet_within(2, Chart(guitar, more), song, {20, 2, 4, false, 7});
+    for (int i = 0; i < 200; i++) song.push_back(different[dice.below(8)]);
+    Sheet sheet = sheet_within(2, Chart(guitar, spellings), song, Options().highest_capo(7));
     EXPECT(sheet.entries.size() == 8 && sheet.places.size() == 200);
   }
 
   std::vector<std::string> jazz = words_of(
       "Fm7 Bbm7 Eb7 Abmaj7 Dbmaj7 Dm7 G7 Cmaj7 Cm7 Fm7 Bb7 Ebmaj7 Abmaj7 Am7 D7 Gmaj7 F#m7 B7 "
       "Emaj7 Caug Fm7 Bbm7 Eb7 Abmaj7 Dbmaj7 Dbm7 Cm7 Bdim Bbm7 Eb7 Abmaj7 Gm7b5 C7");
-  Sheet sheet = sheet_within(2, Chart(standard, more), jazz, {20, 2, 4, true});
+  Sheet sheet = sheet_within(2, Chart(standard, spellings), jazz, Options().repeats());
   EXPECT(sheet.entries.size() == 22 && sheet.penalty + 2 * sheet.movement == 1032);
-  sheet = sheet_within(2, Chart(standard, more), jazz, {20, 2, 4, true, 7});
+  sheet = sheet_within(2, Chart(standard, spellings), jazz, Options().repeats().highest_capo(7));
   EXPECT(sheet.penalty + 2 * sheet.movement <= 1032);
 }
-
-// The open strings can sound many chords of these types.
-static const std::vector<Spelling> airy_spellings{
-    {"", {0, 4, 7}},                 {"m", {0, 3, 7}},            {"5", {0, 7}},
-    {"sus2", {0, 2, 7}},             {"sus4", {0, 5, 7}},         {"6", {0, 4, 9}, {7}},
-    {"m7", {0, 3, 10}, {7}},         {"maj7", {0, 4, 11}, {7}},   {"add9", {0, 4, 14}, {7}},
-    {"6/9", {0, 4, 9, 14}, {7}},     {"m9", {0, 3, 10, 14}, {7}}, {"7sus4", {0, 5, 10}, {7}},
-    {"m11", {0, 3, 10, 17}, {7, 14}},
-};
 
 // Plays four sections in the order of a song with verses and choruses.
 static std::vector<std::string> song_of(const std::vector<std::string> &sections) {
@@ -417,8 +433,9 @@ static void test_a_song_with_200_choices_takes_under_ten_seconds() {
       "Fm Bb7sus4 Ebsus4 Bb5 Bbsus2 Ab6/9 C7sus4",
   });
 
-  Chart chart({standard.tuning, 0, 3, 22}, airy_spellings);
-  Sheet sheet = sheet_within(10, chart, song, {200, 5, 0, false, 7});
+  Chart chart({standard.tuning, 0, 3, 22}, spellings);
+  SheetOptions options = Options().choices(200).smoothness(5).strum(0).highest_capo(7);
+  Sheet sheet = sheet_within(10, chart, song, options);
   EXPECT(sheet.places.size() == 73 && sheet.capo == 6);
   EXPECT(sheet.penalty + 5 * sheet.movement == 2693);
 }
@@ -433,59 +450,60 @@ static void test_songs_full_of_open_chords_take_seconds() {
       {7, "add9"},  {7, "6/9"},   {4, "m"},      {4, "m7"},   {4, "m11"},
   };
 
-  Chart chart({standard.tuning, 0, 3, 22}, airy_spellings);
-  std::mt19937 random(4);
-  auto below = [&](size_t n) { return int(random() % n); };
+  Chart chart({standard.tuning, 0, 3, 22}, spellings);
+  Dice dice(4);
   for (int64_t smoothness : {2, 5, 20, 1000000}) {
-    int open_capo = below(8);
+    int open_capo = dice.below(8);
     std::vector<std::string> sections(4);
     for (int i = 0; i < 28; i++) {
-      auto [root, suffix] = open_chords[below(std::size(open_chords))];
-      if (i % 2 == 0) root = below(12);
+      auto [root, suffix] = open_chords[dice.below(std::size(open_chords))];
+      if (i % 2 == 0) root = dice.below(12);
       sections[i / 7] += notes[(root + open_capo) % 12] + suffix + " ";
     }
 
-    SheetOptions options{200, smoothness, 0, below(2) == 0, 7};
+    bool repeats = dice.below(2) == 0;
+    SheetOptions options =
+        Options().choices(200).smoothness(smoothness).strum(0).repeats(repeats).highest_capo(7);
     EXPECT(sheet_within(20, chart, song_of(sections), options).places.size() == 70);
   }
 }
 
 static void test_a_large_sheet() {
-  std::vector<std::string> names;
-  for (int i = 0; i < 100000; i++) names.push_back(notes[i * 7 % 12] + spellings[i % 5].suffix);
-  Sheet sheet = Chart(standard, spellings).sheet(names, {20, 1000000, 4, true, INT64_MAX});
+  std::vector<std::string> names = long_song(100000);
+  SheetOptions options = Options().smoothness(1000000).repeats().highest_capo(INT64_MAX);
+  Sheet sheet = Chart(standard, spellings).sheet(names, options);
   EXPECT(sheet.entries.size() == 60 && sheet.places.size() == names.size());
 
   Guitar at_capo{standard.tuning, sheet.capo};
   for (int i = 0; i < 100000; i++) EXPECT(sheet.places[i] == size_t(i % 60));
   for (int i = 0; i < 60; i++) {
-    expect_right_notes(at_capo, sheet.entries[i].shape, i * 7 % 12, spellings[i % 5], -1);
+    expect_right_notes(at_capo, sheet.entries[i].shape, long_song_chord(i));
     expect_playable(at_capo, sheet.entries[i].shape);
   }
 }
 
 static void test_large_inputs() {
-  const Spelling &thirteenth = spellings.back();
+  Chord thirteenth{1, spellings[5], 5};
+  EXPECT(thirteenth.name() == "Db13rootless/F");
   Guitar twelve_strings{{52, 40, 57, 45, 62, 50, 67, 55, 59, 59, 64, 64}, 0, 5, 24};
   Guitar longest_neck{{0, 5, 10, 15, 19, 127}, 0, INT64_MAX, 127};
   for (const Guitar &guitar : {twelve_strings, longest_neck}) {
-    std::vector<Shape> shapes = Chart(guitar, spellings).shapes("Db13/F", 1000);
+    std::vector<Shape> shapes = Chart(guitar, spellings).shapes(thirteenth.name(), 1000);
     EXPECT(shapes.size() == 1000);
     for (const Shape &shape : shapes) {
-      expect_right_notes(guitar, shape, 1, thirteenth, 5);
+      expect_right_notes(guitar, shape, thirteenth);
       expect_playable(guitar, shape);
     }
   }
 
   Chart chart(standard, spellings);
-  EXPECT(chart.shapes("C13", INT64_MAX).size() > 1000);
+  EXPECT(chart.shapes("C13rootless", INT64_MAX).size() > 1000);
 
-  std::vector<std::string> names;
-  for (int i = 0; i < 5000; i++) names.push_back(notes[i * 7 % 12] + spellings[i % 5].suffix);
+  std::vector<std::string> names = long_song(5000);
   std::vector<Shape> route = chart.progression(names, 20, 1000000);
   EXPECT(route.size() == names.size());
   for (int i = 0; i < 5000; i++) {
-    expect_right_notes(standard, route[i], i * 7 % 12, spellings[i % 5], -1);
+    expect_right_notes(standard, route[i], long_song_chord(i));
     expect_playable(standard, route[i]);
   }
 }
@@ -525,6 +543,7 @@ int main() {
   test_progressions_in_random_tunings();
   test_a_song_takes_under_half_a_second();
   test_sheet();
+  test_the_order_of_a_sheets_options();
   test_sheet_refusals();
   test_pins();
   test_what_a_refusal_blames();
