@@ -56,7 +56,7 @@ export fn Chart.shapes(self, name: Str, limit: Int) -> List<Shape> fails Problem
     every found in result { @plays(name, found) }
   }
 
-  claim (succeeds and result.size > 0) == @is_playable(name)
+  claim (succeeds and result.size > 0) == @has_shape(name)
   claim every chord: Chord {
     if @means(name, chord) {
       succeeds and ranking.are_best(@guitar, chord, 0, result, limit)
@@ -82,10 +82,10 @@ export fn Chart.progression(
 ) -> List<Shape> fails Problem {
   require choices >= 1
 
-  claim succeeds == every name in chords { @is_playable(name) }
+  claim succeeds == every name in chords { @has_shape(name) }
   claim if fails problem {
     any at in 0..chords.size {
-      @is_refusal(chords[at], choices, problem) and every i in 0..at { @is_playable(chords[i]) }
+      @is_refusal(chords[at], choices, problem) and every i in 0..at { @has_shape(chords[i]) }
     }
   }
 
@@ -113,27 +113,27 @@ export fn Chart.progression(
     }
   }
 
-  var options = List<List<Shape>>()
+  var allowed = List<List<Shape>>()
   for at, name in chords {
-    invariant options.size == at
-    invariant every i in 0..at { @is_playable(chords[i]) }
+    invariant allowed.size == at
+    invariant every i in 0..at { @has_shape(chords[i]) }
     invariant every i in 0..at {
-      options[i].size > 0
-        and every shape: Shape { options[i].has(shape) == @allows(chords[i], choices, shape) }
+      allowed[i].size > 0
+        and every shape: Shape { allowed[i].has(shape) == @allows(chords[i], choices, shape) }
     }
 
     invariant every i in 0..at {
-      every found in options[i] {
+      every found in allowed[i] {
         @plays_as_fingered(chords[i], found) and @is_nearly_as_easy(chords[i], choices, found)
       }
     }
 
     listed = @shapes(name, choices)
     if listed.is_empty() { fail :unplayable(name) }
-    options.push(refinger.with_allowed_fingers(@guitar, names.read_chord(@spellings, name), listed))
+    allowed.push(refinger.with_allowed_fingers(@guitar, names.read_chord(@spellings, name), listed))
   }
 
-  route.smoothest(options, smoothness)
+  route.smoothest(allowed, smoothness)
 }
 
 // Returns a place for the capo, and one shape for each of a song's different chords. It has the
@@ -188,7 +188,7 @@ spec fn Chart.means(self, name: Str, chord: Chord) -> Bool {
 }
 
 // Whether a name is known, and any shape at all meets the rules for it.
-spec fn Chart.is_playable(self, name: Str) -> Bool {
+spec fn Chart.has_shape(self, name: Str) -> Bool {
   any chord: Chord {
     @means(name, chord) and any strings: List<Touch> { rules.is_right(@guitar, chord, strings) }
   }

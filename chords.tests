@@ -262,36 +262,36 @@ test "no other route is better in an open tuning, wherever its open chords fall"
 // their allowed fingerings.
 fn expect_best_route(guitar: Guitar, chords: [Text], smoothness: Smoothness) {
   chart = chart_for(guitar)
-  options = chords.map(name => {
+  candidates = chords.map(name => {
     chord = samples.chord(name)
     chart.shapes(name, 4).flat_map(listed => exhaustive.allowed_shapes(guitar, chord, listed))
   })
 
   found = chart.progression(chords, 4, smoothness)
   expect found.size == chords.size and chart.progression(chords, 4, smoothness) == found
-  for at, each_found in found { expect options[at].has(each_found) }
-  expect_none_better(found, options, smoothness, [])
+  for at, each_found in found { expect candidates[at].has(each_found) }
+  expect_none_better(found, candidates, smoothness, [])
 }
 
 // Tries each route that begins with `start`, unless it would lose even if the rest of it had the
 // easiest shapes and no movement.
 fn expect_none_better(
   found: [Shape],
-  options: [List<Shape>],
+  candidates: [List<Shape>],
   smoothness: Smoothness,
   start: [Shape],
 ) {
-  rest = options[start.size..].sum(shapes => shapes.map(one => one.penalty).min() else 0)
+  rest = candidates[start.size..].sum(shapes => shapes.map(one => one.penalty).min() else 0)
   saved_penalty = found.sum(one => one.penalty) - start.sum(one => one.penalty) - rest
   saved_movement = plain.movement(found) - plain.movement(start)
   may_be_better =
     saved_penalty + smoothness * saved_movement > 0 or (saved_penalty >= 0 and saved_movement > 0)
 
-  if start.size == options.size {
+  if start.size == candidates.size {
     expect not may_be_better
   } else if may_be_better {
-    for next in options[start.size] {
-      expect_none_better(found, options, smoothness, start + [next])
+    for next in candidates[start.size] {
+      expect_none_better(found, candidates, smoothness, start + [next])
     }
   }
 }

@@ -12,7 +12,7 @@ import ./shape { Guitar, Press, Shape, Touch }
 // Every way of handing out the fingers that meets the rules, whatever the notes are.
 pub fn all_fingerings(stops: [Stop], done: [Touch]) -> List<List<Touch>> {
   if done.size == stops.size {
-    return if is_playable(done) { [copy done] } else { [] }
+    return if fits_hand(done) { [copy done] } else { [] }
   }
 
   touches: List<Touch> = match stops[done.size] {
@@ -24,7 +24,7 @@ pub fn all_fingerings(stops: [Stop], done: [Touch]) -> List<List<Touch>> {
   touches.flat_map(touch => all_fingerings(stops, done + [touch]))
 }
 
-fn is_playable(strings: [Touch]) -> Bool {
+fn fits_hand(strings: [Touch]) -> Bool {
   any_notes = Spelling { suffix: "", required: [], optional: List.filled_by(12, i => i) }
   guitar = Guitar { ..samples.tuned(List.filled(strings.size, 40)), reach: 15 }
   passes_check(guitar, Chord { root: 0, spelling: any_notes, bass: none }, strings)
@@ -43,7 +43,7 @@ pub fn keep_allowed(all: [List<Touch>]) -> List<List<Touch>> {
   in_order.filter(strings => plain.effort(strings) <= least + 2)
 }
 
-// Each way that a progression may play a shape's frets.
+// Each way that a progression or a sheet may play a shape's frets.
 pub fn allowed_shapes(guitar: Guitar, chord: Chord, listed: Shape) -> List<Shape> {
   stops = listed.strings.map(touch => match touch {
     :muted => Stop.muted
@@ -85,20 +85,20 @@ pub fn all_faults(guitar: Guitar, chord: Chord, stops: [Stop]) -> List<Fault> {
   })
 }
 
-// Tries every way to give each chord one of its options, where the first few have `start`.
+// Tries every way to give each chord one of its candidates, where the first few have `start`.
 pub fn least_song_cost(
-  options: [List<Shape>],
+  candidates: [List<Shape>],
   places: [Size],
   repeats: Bool,
   smoothness: Int,
   start: [Shape],
 ) -> (Int, Int) {
-  if start.size == options.size {
+  if start.size == candidates.size {
     return plain.song_cost(places.map(chord => start[chord]), repeats, smoothness)
   }
 
-  options[start.size]
-      .map(next => least_song_cost(options, places, repeats, smoothness, start + [next]))
+  candidates[start.size]
+      .map(next => least_song_cost(candidates, places, repeats, smoothness, start + [next]))
       .min()
-    else panic("each chord has an option")
+    else panic("each chord has a candidate")
 }

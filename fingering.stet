@@ -13,7 +13,7 @@ pub data Fingering { strings: List<Touch>, effort: Int }
 // The least that one finger adds to the effort. The search relies on that to skip hard shapes.
 pub const finger_effort = 2
 
-// How much harder than its easiest a shape's fingering may be, when a progression chooses it.
+// How much harder than its easiest a shape's fingering may be, in a progression or on a sheet.
 const extra_effort = 2
 
 data Spot { string: Size, fret: Fret }
@@ -66,7 +66,7 @@ pub fn easiest_fingering(stops: [Stop]) -> Fingering? {
   place_fingers(stops, spots, plan)
 }
 
-// Returns the easiest fingering, and then each other one that a progression may use.
+// Returns the easiest fingering, and then each other one that a progression or a sheet may use.
 pub fn allowed_fingerings(stops: [Stop]) -> List<Fingering> {
   claim result.first() == easiest_fingering(stops)
   claim every found in result {

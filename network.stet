@@ -318,16 +318,16 @@ fn Branch.guess(self, network: Network) -> List<Size> {
   claim @has(result)
 
   var picks = List<Size>()
-  for node, options in @live {
+  for node, live in @live {
     var costs = copy @extras[node]
     for at, link in network.links {
       if link.ends[1] != node { continue }
-      for option in options {
+      for option in live {
         costs[option] += link.left(@moved[at], 1, option, picks[link.ends[0]])
       }
     }
 
-    picks.push(options.min_by(option => costs[option]) else panic("a node has an option"))
+    picks.push(live.min_by(option => costs[option]) else panic("a node has an option"))
   }
 
   picks
@@ -336,7 +336,7 @@ fn Branch.guess(self, network: Network) -> List<Size> {
 // The undecided node that's linked to the most others. Returns none if they're all decided.
 fn Branch.busiest_node(self, network: Network) -> Size? {
   claim if result is none {
-    every options in @live { options.size <= 1 }
+    every live in @live { live.size <= 1 }
   }
 
   undecided = List.filled_by(@live.size, node => Size(node)).filter(node => @is_undecided(node))

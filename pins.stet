@@ -45,7 +45,7 @@ pub fn read_pins(guitar: Guitar, spellings: [Spelling], pins: [Pin]) -> Pinned f
 pub fn fault_in(guitar: Guitar, chord: Chord, frets: [Stop]) -> Fault? {
   require frets.size == guitar.tuning.size
 
-  claim (result is none) == ranking.can_play(guitar, chord, 0, frets)
+  claim (result is none) == ranking.can_play_frets(guitar, chord, 0, frets)
   claim if result is some(fault) { promises.has_fault(guitar, chord, frets, fault) }
 
   pressed = frets.filter_map(stop => if stop is :fretted(fret) { fret } else { none })

@@ -305,8 +305,8 @@ pub spec fn marks_needed(guitar: Guitar, chords: [Chord], pinned: Pinned, strum:
 
 // **Marks.** A pinned chord goes by its own frets, whatever its other shapes are.
 pub spec fn needs_mark(guitar: Guitar, chord: Chord, pin: List<Stop>?, strum: Int) -> Bool {
-  frets = pin else return not can_play(guitar, chord, strum)
-  not ranking.can_play(guitar, chord, strum, frets)
+  frets = pin else return not can_play_chord(guitar, chord, strum)
+  not ranking.can_play_frets(guitar, chord, strum, frets)
 }
 
 pub spec fn are_candidates(
@@ -337,7 +337,7 @@ pub spec fn is_candidate(
   }
 
   if options.choices < 1 or options.strum < 0 { return false }
-  strum = if can_play(guitar, chord, options.strum) { options.strum } else { 0 }
+  strum = if can_play_chord(guitar, chord, options.strum) { options.strum } else { 0 }
   any listed in search.best_shapes(guitar, chord, options.choices, strum) {
     refinger.is_fingering_of(listed, shape)
   }
@@ -345,12 +345,12 @@ pub spec fn is_candidate(
 
 // A pin's frets have to meet the rules. Strumming has no say in whether a chord can be played.
 pub spec fn has_candidates(guitar: Guitar, chord: Chord, pin: List<Stop>?) -> Bool {
-  frets = pin else return can_play(guitar, chord, 0)
-  ranking.can_play(guitar, chord, 0, frets)
+  frets = pin else return can_play_chord(guitar, chord, 0)
+  ranking.can_play_frets(guitar, chord, 0, frets)
 }
 
 // Whether any shape at all meets the rules for a chord, and suits `strum`.
-pub spec fn can_play(guitar: Guitar, chord: Chord, strum: Int) -> Bool {
+pub spec fn can_play_chord(guitar: Guitar, chord: Chord, strum: Int) -> Bool {
   any strings: List<Touch> {
     rules.is_right(guitar, chord, strings) and rules.suits_strum(strings, strum)
   }

@@ -44,7 +44,7 @@ pub spec fn are_best(
   limit: Int,
 ) -> Bool {
   every stops: List<Stop> {
-    if can_play(guitar, chord, strum, stops) {
+    if can_play_frets(guitar, chord, strum, stops) {
       (any shape in shapes { has_stops(shape.strings, stops) })
         or (shapes.size == limit
           and every shape in shapes { costs_at_least(guitar, chord, stops, shape.penalty) })
@@ -64,7 +64,7 @@ pub spec fn differ(a: [Touch], b: [Touch]) -> Bool {
 }
 
 // Whether a set of frets meets the rules with any fingers at all.
-pub spec fn can_play(guitar: Guitar, chord: Chord, strum: Int, stops: [Stop]) -> Bool {
+pub spec fn can_play_frets(guitar: Guitar, chord: Chord, strum: Int, stops: [Stop]) -> Bool {
   any strings: List<Touch> {
     has_stops(strings, stops)
       and rules.is_right(guitar, chord, strings)

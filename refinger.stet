@@ -1,4 +1,4 @@
-// Gives a progression the other ways to finger each of a chord's shapes.
+// Gives progressions and sheets the other ways to finger each of a chord's shapes.
 
 import ./fingering { Stop, allowed_fingerings, easiest_fingering, has_stops }
 import ./names { Chord }

@@ -13,8 +13,8 @@ pub type Smoothness = Int where 0 <= it <= 1_000_000
 data Way { pick: Size, hand: Hand, cost: Int, next: Size }
 
 // Whether a route has one shape from each list.
-pub spec fn is_route(options: [List<Shape>], route: [Shape]) -> Bool {
-  route.size == options.size and every at in 0..options.size { options[at].has(route[at]) }
+pub spec fn is_route(candidates: [List<Shape>], route: [Shape]) -> Bool {
+  route.size == candidates.size and every at in 0..candidates.size { candidates[at].has(route[at]) }
 }
 
 // The penalties and the weighted movement of a route, from one of its shapes to the end.
@@ -70,12 +70,12 @@ pub proof fn no_slide_is_free(route: [Shape], from: Size, to: Size) {
 }
 
 // Returns one shape from each list, with the least total of penalties and weighted movement.
-pub fn smoothest(options: [List<Shape>], smoothness: Smoothness) -> List<Shape> {
-  require every shapes in options { shapes.size > 0 }
+pub fn smoothest(candidates: [List<Shape>], smoothness: Smoothness) -> List<Shape> {
+  require every shapes in candidates { shapes.size > 0 }
 
-  claim is_route(options, result)
+  claim is_route(candidates, result)
   claim every other: List<Shape> {
-    if is_route(options, other) {
+    if is_route(candidates, other) {
       cost_from(result, 0, smoothness) <= cost_from(other, 0, smoothness)
         and not beats(other, result)
     }
@@ -83,10 +83,10 @@ pub fn smoothest(options: [List<Shape>], smoothness: Smoothness) -> List<Shape> 
 
   // When movement costs nothing, it still has to decide between shapes that are equally easy.
   if smoothness == 0 {
-    easiest = options.map(easiest_of)
+    easiest = candidates.map(easiest_of)
     route = cheapest(easiest, 1)
     prove every other: List<Shape> {
-      if is_route(options, other) {
+      if is_route(candidates, other) {
         cost_from(route, 0, 0) <= cost_from(other, 0, 0) and not beats(other, route)
       }
     } by {
@@ -99,7 +99,7 @@ pub fn smoothest(options: [List<Shape>], smoothness: Smoothness) -> List<Shape> 
   }
 
   // A route that was as easy with less movement would cost less.
-  cheapest(options, smoothness)
+  cheapest(candidates, smoothness)
 }
 
 // The shapes that have the least penalty.
@@ -117,28 +117,28 @@ pub fn easiest_of(shapes: List<Shape>) -> List<Shape> {
   shapes.filter(shape => shape.penalty == best.penalty)
 }
 
-fn cheapest(options: [List<Shape>], smoothness: Smoothness) -> List<Shape> {
-  require every shapes in options { shapes.size > 0 }
+fn cheapest(candidates: [List<Shape>], smoothness: Smoothness) -> List<Shape> {
+  require every shapes in candidates { shapes.size > 0 }
 
-  claim is_route(options, result)
+  claim is_route(candidates, result)
   claim every other: List<Shape> {
-    if is_route(options, other) {
+    if is_route(candidates, other) {
       cost_from(result, 0, smoothness) <= cost_from(other, 0, smoothness)
     }
   }
 
-  ways = best_ways(options, smoothness)
+  ways = best_ways(candidates, smoothness)
   first = ways.first() else return []
 
   start = first.find_min_by(way => way.cost) else panic("each chord has a shape")
   steps = follow(ways, start)
-  route = List.filled_by(options.size, at => options[at][ways[at][steps[at]].pick])
+  route = List.filled_by(candidates.size, at => candidates[at][ways[at][steps[at]].pick])
 
-  proof costs_its_way(options, ways, smoothness, steps, route, 0)
+  proof costs_its_way(candidates, ways, smoothness, steps, route, 0)
   prove every other: List<Shape> {
-    if is_route(options, other) { first[start].cost <= cost_from(other, 0, smoothness) }
+    if is_route(candidates, other) { first[start].cost <= cost_from(other, 0, smoothness) }
   } by {
-    no_route_beats_ways(options, ways, smoothness, other, 0)
+    no_route_beats_ways(candidates, ways, smoothness, other, 0)
   }
 
   route
@@ -165,18 +165,18 @@ fn follow(ways: [List<Way>], start: Size) -> List<Size> {
 
 // Works back from the last chord, and returns the cheapest way onward for each hand that could
 // play each chord. A shape of open strings has a hand for each place that might be needed next.
-fn best_ways(options: [List<Shape>], smoothness: Smoothness) -> List<List<Way>> {
-  claim are_best_from(options, result, smoothness, 0)
+fn best_ways(candidates: [List<Shape>], smoothness: Smoothness) -> List<List<Way>> {
+  claim are_best_from(candidates, result, smoothness, 0)
 
-  var ways = List.filled(options.size, List<Way>())
-  for at in reverse 0..options.size {
+  var ways = List.filled(candidates.size, List<Way>())
+  for at in reverse 0..candidates.size {
     // The later chords already have their best ways.
-    invariant are_best_from(options, ways, smoothness, at)
+    invariant are_best_from(candidates, ways, smoothness, at)
 
-    ways[at] = if at == options.size - 1 {
-      List.filled_by(options[at].size, pick => last_way(options[at], pick))
+    ways[at] = if at == candidates.size - 1 {
+      List.filled_by(candidates[at].size, pick => last_way(candidates[at], pick))
     } else {
-      ways_from(options[at], ways[at + 1], smoothness)
+      ways_from(candidates[at], ways[at + 1], smoothness)
     }
   }
 
@@ -274,16 +274,16 @@ spec fn are_last_ways(ways: [Way], shapes: [Shape]) -> Bool {
 }
 
 spec fn are_best_from(
-  options: [List<Shape>],
+  candidates: [List<Shape>],
   ways: [List<Way>],
   smoothness: Int,
   start: Size,
 ) -> Bool {
-  ways.size == options.size and every at in start..options.size {
-    if at == options.size - 1 {
-      are_last_ways(ways[at], options[at])
+  ways.size == candidates.size and every at in start..candidates.size {
+    if at == candidates.size - 1 {
+      are_last_ways(ways[at], candidates[at])
     } else {
-      are_best_ways(ways[at], options[at], ways[at + 1], smoothness)
+      are_best_ways(ways[at], candidates[at], ways[at + 1], smoothness)
     }
   }
 }
@@ -296,41 +296,43 @@ spec fn is_followed(ways: [List<Way>], steps: [Size]) -> Bool {
 
 // The route that follows the ways costs what they say.
 proof fn costs_its_way(
-  options: [List<Shape>],
+  candidates: [List<Shape>],
   ways: [List<Way>],
   smoothness: Int,
   steps: [Size],
   route: [Shape],
   at: Size,
 ) {
-  require are_best_from(options, ways, smoothness, 0), is_followed(ways, steps)
-  require at < route.size == options.size
-  require every i in 0..route.size { route[i] == options[i][ways[i][steps[i]].pick] }
+  require are_best_from(candidates, ways, smoothness, 0), is_followed(ways, steps)
+  require at < route.size == candidates.size
+  require every i in 0..route.size { route[i] == candidates[i][ways[i][steps[i]].pick] }
   decreases route.size - at
 
   claim cost_from(route, at, smoothness) == ways[at][steps[at]].cost
   claim hand_at(route, at) == ways[at][steps[at]].hand
 
   if at + 1 < route.size {
-    costs_its_way(options, ways, smoothness, steps, route, at + 1)
+    costs_its_way(candidates, ways, smoothness, steps, route, at + 1)
   }
 }
 
 // No route costs less from one of its shapes than the way that has the same hand there.
 proof fn no_route_beats_ways(
-  options: [List<Shape>],
+  candidates: [List<Shape>],
   ways: [List<Way>],
   smoothness: Int,
   route: [Shape],
   at: Size,
 ) {
-  require are_best_from(options, ways, smoothness, 0), is_route(options, route), at < route.size
+  require are_best_from(candidates, ways, smoothness, 0),
+    is_route(candidates, route),
+    at < route.size
   decreases route.size - at
 
   claim has_way(ways[at], hand_at(route, at), cost_from(route, at, smoothness))
 
   if at + 1 < route.size {
-    no_route_beats_ways(options, ways, smoothness, route, at + 1)
+    no_route_beats_ways(candidates, ways, smoothness, route, at + 1)
   }
 }
 

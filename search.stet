@@ -100,7 +100,7 @@ pub fn best_shapes(guitar: Guitar, chord: Chord, limit: Int, strum: Int = 0) -> 
 
   proof stays_covered(goal, untrimmed, shortlist)
   prove every wanted: List<Stop> {
-    if ranking.can_play(guitar, chord, strum, wanted) { shortlist.covers(goal, wanted) }
+    if ranking.can_play_frets(guitar, chord, strum, wanted) { shortlist.covers(goal, wanted) }
   } by {
     prove every strings: List<Touch> {
       if has_stops(strings, wanted)
@@ -109,7 +109,7 @@ pub fn best_shapes(guitar: Guitar, chord: Chord, limit: Int, strum: Int = 0) -> 
         leads_to(goal, [], wanted)
       }
     } by {
-      right_is_playable(goal, strings, wanted)
+      right_meets_goal(goal, strings, wanted)
     }
   }
 
@@ -129,7 +129,7 @@ pub fn best_shapes(guitar: Guitar, chord: Chord, limit: Int, strum: Int = 0) -> 
 pub fn shape_with(guitar: Guitar, chord: Chord, stops: [Stop], strum: Int = 0) -> Shape? {
   require stops.size == guitar.tuning.size, strum >= 0
 
-  claim (result is not none) == ranking.can_play(guitar, chord, strum, stops)
+  claim (result is not none) == ranking.can_play_frets(guitar, chord, strum, stops)
   claim if result is some(shape) {
     has_stops(shape.strings, stops)
       and rules.is_right(guitar, chord, shape.strings)
@@ -140,7 +140,7 @@ pub fn shape_with(guitar: Guitar, chord: Chord, stops: [Stop], strum: Int = 0) -
   if strum > guitar.tuning.size { return none }
 
   goal = goal_for(guitar, chord, strum)
-  spec is_right = ranking.can_play(guitar, chord, strum, stops)
+  spec is_right = ranking.can_play_frets(guitar, chord, strum, stops)
   prove if is_right { leads_to(goal, [], stops) } by {
     prove every strings: List<Touch> {
       if has_stops(strings, stops)
@@ -149,7 +149,7 @@ pub fn shape_with(guitar: Guitar, chord: Chord, stops: [Stop], strum: Int = 0) -
         leads_to(goal, [], stops)
       }
     } by {
-      right_is_playable(goal, strings, stops)
+      right_meets_goal(goal, strings, stops)
     }
   }
 
@@ -179,7 +179,7 @@ pub fn shape_with(guitar: Guitar, chord: Chord, stops: [Stop], strum: Int = 0) -
   // So the panic below can't happen.
   prove fewest_fingers(stops) <= 4
   easiest = easiest_fingering(stops) else panic("the draft was counted at four fingers or fewer")
-  proof playable_is_right(goal, stops, easiest.strings)
+  proof met_goal_is_right(goal, stops, easiest.strings)
   Shape { strings: easiest.strings, penalty: penalty + easiest.effort }
 }
 
@@ -331,7 +331,7 @@ fn explore(goal: Goal, draft: Draft, edit stops: List<Stop>, edit shortlist: Sho
     prove fewest_fingers(stops) <= 4
     easiest = easiest_fingering(stops) else panic("the draft was counted at four fingers or fewer")
     shape = Shape { strings: easiest.strings, penalty: penalty + easiest.effort }
-    proof playable_is_right(goal, stops, shape.strings)
+    proof met_goal_is_right(goal, stops, shape.strings)
     prove every other in shortlist.shapes {
       ranking.differ(other.strings, shape.strings) and ranking.differ(shape.strings, other.strings)
     }

@@ -137,11 +137,13 @@ fn pattern(strings: [Touch]) -> List<Int> {
 
 // Tries every fret on every string, with nothing skipped.
 fn all_patterns(guitar: Guitar, wanted: Chord) -> List<List<Int>> {
-  var options: List<Stop> = [:muted, :open], found = List<List<Int>>()
-  for fret in guitar.capo + 1..=guitar.last_fret { options.push(:fretted(fret)) }
-  for number in 0..options.size.pow(guitar.tuning.size) {
-    stops =
-      List.filled_by(guitar.tuning.size, s => options[number / options.size.pow(s) % options.size])
+  var all_stops: List<Stop> = [:muted, :open], found = List<List<Int>>()
+  for fret in guitar.capo + 1..=guitar.last_fret { all_stops.push(:fretted(fret)) }
+  for number in 0..all_stops.size.pow(guitar.tuning.size) {
+    stops = List.filled_by(
+      guitar.tuning.size,
+      s => all_stops[number / all_stops.size.pow(s) % all_stops.size],
+    )
     fingering = easiest_fingering(stops) else continue
     if rules.passes_check(guitar, wanted, fingering.strings) {
       found.push(pattern(fingering.strings))
@@ -186,10 +188,10 @@ test "a set of frets gets just the shape that it has on the chord's list" {
   all = best_shapes(guitar, wanted, Int.max_value(), strum)
 
   // These run from the nut to past the end of the neck.
-  options: List<Stop> = [Stop.muted, :open] + List.filled_by(10, fret => Stop.fretted(fret))
+  all_stops: List<Stop> = [Stop.muted, :open] + List.filled_by(10, fret => Stop.fretted(fret))
   var found = List<Shape>()
-  for number in 0..options.size.pow(4) {
-    stops = List.filled_by(4, s => options[number / options.size.pow(s) % options.size])
+  for number in 0..all_stops.size.pow(4) {
+    stops = List.filled_by(4, s => all_stops[number / all_stops.size.pow(s) % all_stops.size])
     shape = shape_with(guitar, wanted, stops, strum) else continue
     expect samples.stops(frets(shape)) == stops
     found.push(shape)

@@ -102,7 +102,7 @@ fn refusal(guitar: Guitar, reading: Reading, pinned: Pinned, options: SheetOptio
     return :unplayable_as_pinned(reading.names[at], fault)
   }
 
-  at = reading.chords.find_where(chord => not is_playable(guitar, chord, pinned))
+  at = reading.chords.find_where(chord => not has_candidates(guitar, chord, pinned))
     else panic("the guitar's own capo was tried")
   :no_common_capo(reading.names[at])
 }
@@ -112,7 +112,7 @@ fn is_ever_playable(guitar: Guitar, chord: Chord, pinned: Pinned, options: Sheet
   claim result == has_capo(guitar, chord, pinned, options)
 
   for capo in guitar.capo..highest_capo(guitar, options) + 1 {
-    if is_playable(Guitar { ..copy guitar, capo }, chord, pinned) { return true }
+    if has_candidates(Guitar { ..copy guitar, capo }, chord, pinned) { return true }
   }
 
   false
@@ -122,7 +122,7 @@ fn highest_capo(guitar: Guitar, options: SheetOptions) -> Int {
   min(options.highest_capo else guitar.capo, guitar.last_fret)
 }
 
-fn is_playable(guitar: Guitar, chord: Chord, pinned: Pinned) -> Bool {
+fn has_candidates(guitar: Guitar, chord: Chord, pinned: Pinned) -> Bool {
   claim result == promises.has_candidates(guitar, chord, pinned.get(chord))
 
   frets = pinned.get(chord) else return not search.best_shapes(guitar, chord, 1).is_empty()
@@ -297,12 +297,12 @@ fn sheet_at(
 fn candidates(guitar: Guitar, chord: Chord, options: SheetOptions) -> Candidates? {
   require options.choices >= 1, options.strum >= 0
 
-  claim (result is not none) == promises.can_play(guitar, chord, 0)
+  claim (result is not none) == promises.can_play_chord(guitar, chord, 0)
   claim if result is some(found) { found.are_for(guitar, chord, none, options) }
 
   var listed = search.best_shapes(guitar, chord, options.choices, options.strum)
   is_marked = listed.is_empty()
-  prove is_marked == not promises.can_play(guitar, chord, options.strum)
+  prove is_marked == not promises.can_play_chord(guitar, chord, options.strum)
   if is_marked { listed = search.best_shapes(guitar, chord, options.choices) }
   if listed.is_empty() { return none }
 

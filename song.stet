@@ -99,21 +99,21 @@ fn Song.tour(self) -> List<Size> {
   if @repeats { @places + @places } else { @places }
 }
 
-// Returns one shape from each chord's options, with the least total of penalties and weighted
+// Returns one shape from each chord's candidates, with the least total of penalties and weighted
 // movement. If that's at least `ceiling`, it may give up early and return none.
 pub fn Song.arrange(
   self,
-  options: [List<Shape>],
+  candidates: [List<Shape>],
   smoothness: Smoothness,
   ceiling: Int?,
 ) -> List<Shape>? {
-  require every chord in @places { chord < options.size }
-  require every shapes in options { shapes.size > 0 }
+  require every chord in @places { chord < candidates.size }
+  require every shapes in candidates { shapes.size > 0 }
 
-  claim if result is some(shapes) { route.is_route(options, shapes) }
+  claim if result is some(shapes) { route.is_route(candidates, shapes) }
   claim if ceiling is none { result is not none }
   claim every other: List<Shape> {
-    if route.is_route(options, other) {
+    if route.is_route(candidates, other) {
       match result {
         some(shapes) => @is_no_worse(shapes, other, smoothness)
         none => ceiling is some(least) and least <= @cost_of(other, smoothness)
@@ -123,10 +123,10 @@ pub fn Song.arrange(
 
   // When movement costs nothing, it still has to decide between shapes that are equally easy.
   if smoothness == 0 {
-    easiest = options.map(route.easiest_of)
+    easiest = candidates.map(route.easiest_of)
     shapes = try @cheapest(easiest, 1, none)
     prove every other: List<Shape> {
-      if route.is_route(options, other) { @is_no_worse(shapes, other, 0) }
+      if route.is_route(candidates, other) { @is_no_worse(shapes, other, 0) }
     } by {
       easiest_suffice(self, easiest, shapes, other)
     }
@@ -134,21 +134,21 @@ pub fn Song.arrange(
     return shapes
   }
 
-  @cheapest(options, smoothness, ceiling)
+  @cheapest(candidates, smoothness, ceiling)
 }
 
 fn Song.cheapest(
   self,
-  options: [List<Shape>],
+  candidates: [List<Shape>],
   smoothness: Smoothness,
   ceiling: Int?,
 ) -> List<Shape>? {
-  proved require every chord in @places { chord < options.size }
+  proved require every chord in @places { chord < candidates.size }
 
-  claim if result is some(shapes) { route.is_route(options, shapes) }
+  claim if result is some(shapes) { route.is_route(candidates, shapes) }
   claim if ceiling is none { result is not none }
   claim every other: List<Shape> {
-    if route.is_route(options, other) {
+    if route.is_route(candidates, other) {
       match result {
         some(shapes) => @cost_of(shapes, smoothness) <= @cost_of(other, smoothness)
         none => ceiling is some(least) and least <= @cost_of(other, smoothness)
@@ -157,42 +157,42 @@ fn Song.cheapest(
   }
 
   var best = Best { shapes: none, cost: ceiling else Int.max_value() }
-  @improve(options, smoothness, edit best)
+  @improve(candidates, smoothness, edit best)
   if best.shapes is none and ceiling is none { panic("each chord has a shape") }
   best.shapes
 }
 
-// Replaces `best` with the cheapest choice among the options, if that costs less.
+// Replaces `best` with the cheapest choice among the candidates, if that costs less.
 //
 // A slide across open strings depends on three chords or more, and a network only links pairs. So
 // it leaves out the slides across a chord that may or may not be played open. If its answer does
 // play such a chord open, the two kinds of shape are tried separately.
-fn Song.improve(self, options: [List<Shape>], smoothness: Smoothness, edit best: Best) {
-  proved require every chord in @places { chord < options.size }
+fn Song.improve(self, candidates: [List<Shape>], smoothness: Smoothness, edit best: Best) {
+  proved require every chord in @places { chord < candidates.size }
 
   claim best == old best
     or (best.shapes is some(now)
-      and route.is_route(options, now)
+      and route.is_route(candidates, now)
       and best.cost == @cost_of(now, smoothness))
   claim best.cost <= old best.cost
   claim every other: List<Shape> {
-    if route.is_route(options, other) { best.cost <= @cost_of(other, smoothness) }
+    if route.is_route(candidates, other) { best.cost <= @cost_of(other, smoothness) }
   }
 
-  if options.any(shapes => shapes.is_empty()) { return }
+  if candidates.any(shapes => shapes.is_empty()) { return }
 
-  costs = @network_for(options, smoothness)
+  costs = @network_for(candidates, smoothness)
   answer = network.cheapest(costs, best.cost)
   spec least = answer?.cost else best.cost
   prove every other: List<Shape> {
-    if route.is_route(options, other) { least <= @cost_of(other, smoothness) }
+    if route.is_route(candidates, other) { least <= @cost_of(other, smoothness) }
   } by {
-    no_shapes_beat_network(self, options, smoothness, costs, least, other)
+    no_shapes_beat_network(self, candidates, smoothness, costs, least, other)
   }
 
   found = answer else return
-  shapes = List.filled_by(options.size, chord => options[chord][found.picks[chord]])
-  chord = @chord_to_split(options, shapes) else {
+  shapes = List.filled_by(candidates.size, chord => candidates[chord][found.picks[chord]])
+  chord = @chord_to_split(candidates, shapes) else {
     best = Best { shapes, cost: found.cost }
     return
   }
@@ -201,7 +201,7 @@ fn Song.improve(self, options: [List<Shape>], smoothness: Smoothness, edit best:
   cost = @penalty(shapes) + smoothness * @movement(shapes)
   if cost < best.cost { best = Best { shapes, cost } }
   if best.cost <= found.cost { return }
-  left = @contenders(options, smoothness, costs, best.cost)
+  left = @contenders(candidates, smoothness, costs, best.cost)
 
   // Following the answer first lowers the cost to beat sooner.
   // allow(may-not-terminate): each level decides whether one more chord is played open.
@@ -211,66 +211,66 @@ fn Song.improve(self, options: [List<Shape>], smoothness: Smoothness, edit best:
 
 // Returns a chord that's played open but needn't be. The one that's played most may hide the most
 // slides, so deciding it first leaves far fewer splits to try.
-fn Song.chord_to_split(self, options: [List<Shape>], shapes: [Shape]) -> Size? {
-  require shapes.size == options.size
+fn Song.chord_to_split(self, candidates: [List<Shape>], shapes: [Shape]) -> Size? {
+  require shapes.size == candidates.size
 
-  claim if result is some(chord) { chord < options.size }
+  claim if result is some(chord) { chord < candidates.size }
   claim if result is none {
-    every chord in 0..options.size { not is_open(shapes[chord]) or are_open(options[chord]) }
+    every chord in 0..candidates.size { not is_open(shapes[chord]) or are_open(candidates[chord]) }
   }
 
   List
-    .filled_by(options.size, chord => Size(chord))
-    .filter(chord => is_open(shapes[chord]) and not are_open(options[chord]))
+    .filled_by(candidates.size, chord => Size(chord))
+    .filter(chord => is_open(shapes[chord]) and not are_open(candidates[chord]))
     .max_by(chord => @places.count(place => place == chord))
 }
 
 // Drops shapes that can't be part of a choice that costs less than `ceiling`.
 fn Song.contenders(
   self,
-  options: [List<Shape>],
+  candidates: [List<Shape>],
   smoothness: Smoothness,
   costs: Network,
   ceiling: Int,
 ) -> List<List<Shape>> {
-  proved require @is_bounded_by(costs, options, smoothness)
+  proved require @is_bounded_by(costs, candidates, smoothness)
   proved require every link in costs.links { link.is_never_negative() }
 
-  claim result.size == options.size
+  claim result.size == candidates.size
   claim every shapes: List<Shape> {
-    if route.is_route(result, shapes) { route.is_route(options, shapes) }
+    if route.is_route(result, shapes) { route.is_route(candidates, shapes) }
   }
 
   claim every shapes: List<Shape> {
-    if route.is_route(options, shapes) and @cost_of(shapes, smoothness) < ceiling {
+    if route.is_route(candidates, shapes) and @cost_of(shapes, smoothness) < ceiling {
       route.is_route(result, shapes)
     }
   }
 
   kept = network.contenders(costs, ceiling)
-  left = List.filled_by(options.size, chord => kept[chord].map(pick => options[chord][pick]))
+  left = List.filled_by(candidates.size, chord => kept[chord].map(pick => candidates[chord][pick]))
   prove every shapes: List<Shape> {
-    if route.is_route(options, shapes) and @cost_of(shapes, smoothness) < ceiling {
+    if route.is_route(candidates, shapes) and @cost_of(shapes, smoothness) < ceiling {
       route.is_route(left, shapes)
     }
   } by {
-    cheap_shapes_are_kept(self, options, smoothness, costs, ceiling, kept, shapes)
+    cheap_shapes_are_kept(self, candidates, smoothness, costs, ceiling, kept, shapes)
   }
 
   left
 }
 
 // Leaves one chord with just its open shapes, or with just the others.
-fn narrowed(options: [List<Shape>], chord: Size, open: Bool) -> List<List<Shape>> {
-  require chord < options.size
+fn narrowed(candidates: [List<Shape>], chord: Size, open: Bool) -> List<List<Shape>> {
+  require chord < candidates.size
 
-  claim result.size == options.size
+  claim result.size == candidates.size
   claim every shapes: List<Shape> {
     route.is_route(result, shapes)
-      == (route.is_route(options, shapes) and is_open(shapes[chord]) == open)
+      == (route.is_route(candidates, shapes) and is_open(shapes[chord]) == open)
   }
 
-  var fewer = copy options
+  var fewer = copy candidates
   fewer[chord].retain(shape => is_open(shape) == open)
   fewer
 }
@@ -280,28 +280,28 @@ fn is_open(shape: Shape) -> Bool { hand_of(shape).position is none }
 
 fn are_open(shapes: [Shape]) -> Bool { shapes.all(is_open) }
 
-fn Song.network_for(self, options: [List<Shape>], smoothness: Smoothness) -> Network {
-  proved require every chord in @places { chord < options.size }
+fn Song.network_for(self, candidates: [List<Shape>], smoothness: Smoothness) -> Network {
+  proved require every chord in @places { chord < candidates.size }
 
   claim every link in result.links { link.is_never_negative() }
-  claim @is_bounded_by(result, options, smoothness)
+  claim @is_bounded_by(result, candidates, smoothness)
 
-  costs = List.filled_by(options.size, chord => {
+  costs = List.filled_by(candidates.size, chord => {
     plays = @places.count(place => place == chord)
-    options[chord].map(shape => plays * shape.penalty)
+    candidates[chord].map(shape => plays * shape.penalty)
   })
 
-  is_always_open = options.map(are_open)
+  is_always_open = candidates.map(are_open)
   traffic = @traffic(is_always_open)
-  built = Network { costs, links: traffic.map(pair => pair.link(options, smoothness)) }
-  proof network_is_a_bound(self, options, smoothness, is_always_open, traffic, built)
+  built = Network { costs, links: traffic.map(pair => pair.link(candidates, smoothness)) }
+  proof network_is_a_bound(self, candidates, smoothness, is_always_open, traffic, built)
   built
 }
 
-fn Traffic.link(self, options: [List<Shape>], smoothness: Smoothness) -> Link {
-  claim result.is_never_negative() and @is_priced_by(result, options, smoothness)
+fn Traffic.link(self, candidates: [List<Shape>], smoothness: Smoothness) -> Link {
+  claim result.is_never_negative() and @is_priced_by(result, candidates, smoothness)
 
-  (firsts, seconds) = (options[@first].map(hand_of), options[@second].map(hand_of))
+  (firsts, seconds) = (candidates[@first].map(hand_of), candidates[@second].map(hand_of))
   costs = firsts.map(from => seconds.map(to => smoothness * @movement(from, to)))
   Link { ends: [@first, @second], costs }
 }

@@ -49,23 +49,23 @@ test "no other shapes cost less, or at smoothness 0 are as easy with less moveme
   seed: u64,
 ) {
   var rng = random.new(seed)
-  options = List.filled_by(5, _ => List.filled_by(1 + rng.below(4), _ => random_shape(edit rng)))
+  candidates = List.filled_by(5, _ => List.filled_by(1 + rng.below(4), _ => random_shape(edit rng)))
   song = Song { places: chords.map(chord => Size(chord)), repeats }
 
   for smoothness in [0, 1, 3, 1_000_000] {
-    found = song.arrange(options, smoothness, none) else []
-    expect found.size == options.size
-    for chord, one in found { expect options[chord].has(one) }
+    found = song.arrange(candidates, smoothness, none) else []
+    expect found.size == candidates.size
+    for chord, one in found { expect candidates[chord].has(one) }
 
     played = chords.map(chord => found[chord])
     expect song.penalty(found) == played.sum(one => one.penalty)
     expect song.movement(found) == plain.song_movement(played, repeats)
-    least = exhaustive.least_song_cost(options, song.places, repeats, smoothness, [])
+    least = exhaustive.least_song_cost(candidates, song.places, repeats, smoothness, [])
     expect plain.song_cost(played, repeats, smoothness) == least
 
     // A ceiling loses nothing that's below it, and stops the search if nothing is.
-    below = song.arrange(options, smoothness, least.0 + 1) else []
+    below = song.arrange(candidates, smoothness, least.0 + 1) else []
     expect plain.song_cost(chords.map(chord => below[chord]), repeats, smoothness) == least
-    if smoothness > 0 { expect song.arrange(options, smoothness, least.0) is none }
+    if smoothness > 0 { expect song.arrange(candidates, smoothness, least.0) is none }
   }
 }

@@ -280,7 +280,7 @@ proof fn shifting_stays_valid(
 proof fn decided_has_one(branch: Branch, picks: List<Size>) {
   require branch.has(picks)
 
-  claim if every options in branch.live { options.size <= 1 } {
+  claim if every live in branch.live { live.size <= 1 } {
     every other: List<Size> {
       if branch.has(other) { other == picks }
     }

@@ -14,7 +14,7 @@ spec fn Shortlist.covers(self, goal: Goal, stops: List<Stop>) -> Bool {
 spec fn leads_to(goal: Goal, stops: [Stop], wanted: [Stop]) -> Bool {
   opaque
 
-  is_playable(goal, wanted) and stops.size <= wanted.size and wanted[..stops.size] == stops
+  meets_goal(goal, wanted) and stops.size <= wanted.size and wanted[..stops.size] == stops
 }
 
 // A cutoff is only set once there are enough shapes that are at least that good.
@@ -59,7 +59,7 @@ proof fn stays_covered(goal: Goal, before: Shortlist, after: Shortlist) {
   }
 }
 
-proof fn right_is_playable(goal: Goal, strings: [Touch], stops: [Stop]) {
+proof fn right_meets_goal(goal: Goal, strings: [Touch], stops: [Stop]) {
   require rules.is_right(goal.guitar, goal.chord, strings), has_stops(strings, stops)
   require goal.is_valid(), rules.suits_strum(strings, goal.strum)
 
@@ -106,7 +106,7 @@ proof fn next_stop_is_tried(goal: Goal, stops: [Stop], wanted: [Stop]) {
 
 // An outlook allows for whatever its string and the later ones sound.
 proof fn outlook_allows(goal: Goal, wanted: [Stop], start: Int) {
-  require goal.is_valid(), is_playable(goal, wanted), 0 <= start <= wanted.size
+  require goal.is_valid(), meets_goal(goal, wanted), 0 <= start <= wanted.size
   decreases wanted.size - start
 
   claim every s in start..wanted.size {
@@ -173,7 +173,7 @@ proof fn least_penalty_is_a_bound(goal: Goal, draft: Draft, stops: List<Stop>, w
 
   guitar = goal.guitar
   outlook = goal.outlooks[stops.size]
-  prove is_playable(goal, wanted) and wanted[..stops.size] == stops
+  prove meets_goal(goal, wanted) and wanted[..stops.size] == stops
   notes_are_foreseen(goal, draft, stops, wanted)
 
   // The later strings can supply the required notes.

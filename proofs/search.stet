@@ -175,7 +175,7 @@ proof fn mutes_decide_strum(strings: [Touch], stops: [Stop], strum: Int) {
 }
 
 // The rules, in the search's terms.
-spec fn is_playable(goal: Goal, stops: [Stop]) -> Bool {
+spec fn meets_goal(goal: Goal, stops: [Stop]) -> Bool {
   stops.size == goal.guitar.tuning.size
     and can_begin(goal, stops)
     and (every n in 0..12 {
@@ -254,7 +254,7 @@ proof fn last_penalty_is_exact(goal: Goal, draft: Draft, stops: [Stop]) {
   require stops.size == goal.guitar.tuning.size
 
   claim if least_penalty(goal, draft, goal.outlooks[stops.size], 0) is some(penalty) {
-    is_playable(goal, stops) and penalty == ranking.frets_penalty(goal.guitar, goal.chord, stops)
+    meets_goal(goal, stops) and penalty == ranking.frets_penalty(goal.guitar, goal.chord, stops)
   }
 
   missing = goal.required & ~draft.notes
@@ -266,8 +266,8 @@ proof fn last_penalty_is_exact(goal: Goal, draft: Draft, stops: [Stop]) {
   prove omitted.count_ones() == ranking.omitted_notes(goal.guitar, goal.chord, stops)
 }
 
-proof fn playable_is_right(goal: Goal, stops: [Stop], strings: [Touch]) {
-  require goal.is_valid(), is_playable(goal, stops)
+proof fn met_goal_is_right(goal: Goal, stops: [Stop], strings: [Touch]) {
+  require goal.is_valid(), meets_goal(goal, stops)
   require has_stops(strings, stops), rules.fits_four_fingers(strings)
 
   claim rules.is_right(goal.guitar, goal.chord, strings) and rules.suits_strum(strings, goal.strum)

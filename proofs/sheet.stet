@@ -176,7 +176,7 @@ proof fn strum_goes_by_frets(
   strings: [Touch],
   strum: Int,
 ) {
-  require ranking.can_play(guitar, chord, strum, frets), has_stops(strings, frets)
+  require ranking.can_play_frets(guitar, chord, strum, frets), has_stops(strings, frets)
 
   claim rules.suits_strum(strings, strum)
 }

@@ -210,33 +210,38 @@ proof fn estimate_is_a_bound(
 
 // The network.
 
-spec fn are_picked(options: [List<Shape>], picks: [Size], shapes: [Shape]) -> Bool {
-  picks.size == options.size == shapes.size and every chord in 0..options.size {
-    picks[chord] < options[chord].size and shapes[chord] == options[chord][picks[chord]]
+spec fn are_picked(candidates: [List<Shape>], picks: [Size], shapes: [Shape]) -> Bool {
+  picks.size == candidates.size == shapes.size and every chord in 0..candidates.size {
+    picks[chord] < candidates[chord].size and shapes[chord] == candidates[chord][picks[chord]]
   }
 }
 
-spec fn Traffic.is_priced_by(self, link: Link, options: [List<Shape>], smoothness: Int) -> Bool {
+spec fn Traffic.is_priced_by(self, link: Link, candidates: [List<Shape>], smoothness: Int) -> Bool {
   link.ends[0] == @first
     and link.ends[1] == @second
-    and @first < options.size
-    and @second < options.size
-    and every i, from in options[@first] {
-      every j, to in options[@second] {
+    and @first < candidates.size
+    and @second < candidates.size
+    and every i, from in candidates[@first] {
+      every j, to in candidates[@second] {
         network.cell(link.costs, i, j) == smoothness * @movement_of(hand_of(from), hand_of(to))
       }
     }
 }
 
-spec fn Song.is_bounded_by(self, costs: Network, options: [List<Shape>], smoothness: Int) -> Bool {
-  costs.costs.size == options.size
-    and (every chord in 0..options.size { costs.costs[chord].size == options[chord].size })
+spec fn Song.is_bounded_by(
+  self,
+  costs: Network,
+  candidates: [List<Shape>],
+  smoothness: Int,
+) -> Bool {
+  costs.costs.size == candidates.size
+    and (every chord in 0..candidates.size { costs.costs[chord].size == candidates[chord].size })
     and every picks: List<Size> {
       every shapes: List<Shape> {
-        if are_picked(options, picks, shapes) {
+        if are_picked(candidates, picks, shapes) {
           costs.cost(picks) <= @cost_of(shapes, smoothness)
-            and if every chord in 0..options.size {
-              is_open(shapes[chord]) == are_open(options[chord])
+            and if every chord in 0..candidates.size {
+              is_open(shapes[chord]) == are_open(candidates[chord])
             } {
               costs.cost(picks) == @cost_of(shapes, smoothness)
             }
@@ -288,30 +293,31 @@ proof fn links_add_up(
 
 proof fn network_is_a_bound(
   song: Song,
-  options: [List<Shape>],
+  candidates: [List<Shape>],
   smoothness: Smoothness,
   is_always_open: [Bool],
   traffic: [Traffic],
   built: Network,
 ) {
-  require every chord in song.places { chord < options.size }
-  require built.costs.size == options.size == is_always_open.size, built.links.size == traffic.size
-  require every chord in 0..options.size {
-    is_always_open[chord] == are_open(options[chord])
-      and built.costs[chord].size == options[chord].size
-      and every i, shape in options[chord] {
+  require every chord in song.places { chord < candidates.size }
+  require built.costs.size == candidates.size == is_always_open.size,
+    built.links.size == traffic.size
+  require every chord in 0..candidates.size {
+    is_always_open[chord] == are_open(candidates[chord])
+      and built.costs[chord].size == candidates[chord].size
+      and every i, shape in candidates[chord] {
         built.costs[chord][i] == song.places.count(place => place == chord) * shape.penalty
       }
   }
 
-  require every at, pair in traffic { pair.is_priced_by(built.links[at], options, smoothness) }
+  require every at, pair in traffic { pair.is_priced_by(built.links[at], candidates, smoothness) }
   require every shapes: List<Shape> { song.is_counted_by(traffic, is_always_open, shapes) }
 
-  claim song.is_bounded_by(built, options, smoothness)
+  claim song.is_bounded_by(built, candidates, smoothness)
 
   prove every picks: List<Size> {
     every shapes: List<Shape> {
-      if are_picked(options, picks, shapes) {
+      if are_picked(candidates, picks, shapes) {
         built.cost(picks) == song.penalty_of(shapes) + smoothness * traffic_total(traffic, shapes)
           and are_open_where_said(is_always_open, shapes)
           and song.is_counted_by(traffic, is_always_open, shapes)
@@ -319,7 +325,7 @@ proof fn network_is_a_bound(
     }
   } by {
     plays_add_up(song.places, shapes)
-    prove every chord in 0..options.size {
+    prove every chord in 0..candidates.size {
       network.cell(built.costs, chord, network.pick_at(picks, chord))
         == song.places.count(place => place == chord) * shape_for(shapes, chord).penalty
     }
@@ -331,13 +337,13 @@ proof fn network_is_a_bound(
 
 proof fn no_shapes_beat_network(
   song: Song,
-  options: [List<Shape>],
+  candidates: [List<Shape>],
   smoothness: Int,
   costs: Network,
   least: Int,
   shapes: List<Shape>,
 ) {
-  require song.is_bounded_by(costs, options, smoothness), route.is_route(options, shapes)
+  require song.is_bounded_by(costs, candidates, smoothness), route.is_route(candidates, shapes)
   require every picks: List<Size> {
     if costs.allows(picks) { least <= costs.cost(picks) }
   }
@@ -345,21 +351,21 @@ proof fn no_shapes_beat_network(
   claim least <= song.cost_of(shapes, smoothness)
 
   picks: List<Size> =
-    List.filled_by(options.size, chord => Size(options[chord].find(shapes[chord]) else 0))
-  prove are_picked(options, picks, shapes) and costs.allows(picks)
+    List.filled_by(candidates.size, chord => Size(candidates[chord].find(shapes[chord]) else 0))
+  prove are_picked(candidates, picks, shapes) and costs.allows(picks)
 }
 
 proof fn cheap_shapes_are_kept(
   song: Song,
-  options: [List<Shape>],
+  candidates: [List<Shape>],
   smoothness: Int,
   costs: Network,
   ceiling: Int,
   kept: [List<Size>],
   shapes: List<Shape>,
 ) {
-  require song.is_bounded_by(costs, options, smoothness), route.is_route(options, shapes)
-  require song.cost_of(shapes, smoothness) < ceiling, kept.size == options.size
+  require song.is_bounded_by(costs, candidates, smoothness), route.is_route(candidates, shapes)
+  require song.cost_of(shapes, smoothness) < ceiling, kept.size == candidates.size
   require every picks: List<Size> {
     if costs.allows(picks) and costs.cost(picks) < ceiling {
       every node, pick in picks { kept[node].has(pick) }
@@ -367,12 +373,14 @@ proof fn cheap_shapes_are_kept(
   }
 
   claim every chord, shape in shapes {
-    any pick in kept[chord] { pick < options[chord].size and options[chord][pick] == shape }
+    any pick in kept[chord] {
+      pick < candidates[chord].size and candidates[chord][pick] == shape
+    }
   }
 
   picks: List<Size> =
-    List.filled_by(options.size, chord => Size(options[chord].find(shapes[chord]) else 0))
-  prove are_picked(options, picks, shapes) and costs.allows(picks)
+    List.filled_by(candidates.size, chord => Size(candidates[chord].find(shapes[chord]) else 0))
+  prove are_picked(candidates, picks, shapes) and costs.allows(picks)
 }
 
 // Smoothness 0.
