@@ -40,8 +40,8 @@ pub fn read_pins(guitar: Guitar, spellings: [Spelling], pins: [Pin]) -> Pinned f
   pinned
 }
 
-// Returns one thing that's wrong with a pin's frets, or none if they can be played. The hand is
-// judged before the notes, since frets that can't be held sound nothing.
+// Returns one thing that's wrong with a pin's frets, or none if they can be played. Nothing else
+// decides that. The hand is judged before the notes, since frets that can't be held sound nothing.
 pub fn fault_in(guitar: Guitar, chord: Chord, frets: [Stop]) -> Fault? {
   require frets.size == guitar.tuning.size
 

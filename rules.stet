@@ -134,6 +134,14 @@ pub fn check_bass(guitar: Guitar, chord: Chord, strings: [Touch]) -> Bool {
   false
 }
 
+pub fn check_strum(strings: [Touch], strum: Int) -> Bool {
+  claim result == suits_strum(strings, strum)
+
+  if strum == 0 { return true }
+  first = strings.find_where(touch => touch is not :muted) else strings.size
+  strings.count(touch => touch is not :muted) >= strum and not strings[first..].has(:muted)
+}
+
 fn sounded_pitch(guitar: Guitar, strings: [Touch], s: Size) -> Int? {
   require s < strings.size == guitar.tuning.size
 

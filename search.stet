@@ -102,15 +102,7 @@ pub fn best_shapes(guitar: Guitar, chord: Chord, limit: Int, strum: Int = 0) -> 
   prove every wanted: List<Stop> {
     if ranking.can_play_frets(guitar, chord, strum, wanted) { shortlist.covers(goal, wanted) }
   } by {
-    prove every strings: List<Touch> {
-      if has_stops(strings, wanted)
-          and rules.is_right(guitar, chord, strings)
-          and rules.suits_strum(strings, strum) {
-        leads_to(goal, [], wanted)
-      }
-    } by {
-      right_meets_goal(goal, strings, wanted)
-    }
+    playable_frets_are_reached(goal, wanted)
   }
 
   proof ranking.playable_is_offered(guitar, chord, strum, shortlist.shapes, limit)
@@ -124,63 +116,60 @@ pub fn best_shapes(guitar: Guitar, chord: Chord, limit: Int, strum: Int = 0) -> 
   shortlist.shapes
 }
 
-// Returns the shape on a chord's list that has these frets, however far down it is, or none if it
-// isn't there. This follows just one branch of the search.
-pub fn shape_with(guitar: Guitar, chord: Chord, stops: [Stop], strum: Int = 0) -> Shape? {
-  require stops.size == guitar.tuning.size, strum >= 0
+// Returns the shape on a chord's list that has these frets, however far down it is. It only scores
+// them, by following their branch of the search. `pins.fault_in` decides if they can be played.
+pub fn shape_with(guitar: Guitar, chord: Chord, stops: [Stop]) -> Shape {
+  proved require ranking.can_play_frets(guitar, chord, 0, stops)
 
-  claim (result is not none) == ranking.can_play_frets(guitar, chord, strum, stops)
-  claim if result is some(shape) {
-    has_stops(shape.strings, stops)
-      and rules.is_right(guitar, chord, shape.strings)
-      and rules.suits_strum(shape.strings, strum)
-      and ranking.is_scored(guitar, chord, shape)
-  }
+  claim has_stops(result.strings, stops)
+    and rules.is_right(guitar, chord, result.strings)
+    and ranking.is_scored(guitar, chord, result)
 
-  if strum > guitar.tuning.size { return none }
-
-  goal = goal_for(guitar, chord, strum)
-  spec is_right = ranking.can_play_frets(guitar, chord, strum, stops)
-  prove if is_right { leads_to(goal, [], stops) } by {
-    prove every strings: List<Touch> {
-      if has_stops(strings, stops)
-          and rules.is_right(guitar, chord, strings)
-          and rules.suits_strum(strings, strum) {
-        leads_to(goal, [], stops)
-      }
-    } by {
-      right_meets_goal(goal, strings, stops)
-    }
-  }
+  goal = goal_for(guitar, chord, 0)
+  proof playable_frets_are_reached(goal, stops)
 
   var draft = Draft {}
   for string, stop in stops {
     invariant draft.sums_up(goal, stops[..string]) and can_begin(goal, stops[..string])
 
-    prove if is_right { can_begin(goal, stops[..string] + [stop]) } by {
-      start_can_begin(goal, stops[..string] + [stop], stops)
-    }
-
+    proof start_can_begin(goal, stops[..string] + [stop], stops)
     if stop is :muted {
       proof muting_is_summed(goal, draft, stops[..string])
-      if not draft.can_mute(goal, stops.size - string) { return none }
       draft = draft.muted()
-    } else {
-      choice = try goal.outlooks[string].choices.first_where(one => one.stop == stop)
-      proof sounding_is_summed(goal, draft, stops[..string], choice)
-      draft = try draft.sounding(goal, stops[..string], choice)
+      continue
     }
+
+    pitch = guitar.tuning[string] + if stop is :fretted(fret) { fret } else { guitar.capo }
+    choice = Choice { stop, pitch, note: pitch % 12 }
+    proof sounding_is_summed(goal, draft, stops[..string], choice)
+    next = draft.sounding(goal, stops[..string], choice)
+
+    // So the panic below can't happen.
+    prove next is not none
+    draft = next else panic("the frets can be played")
   }
 
+  proof least_penalty_is_a_bound(goal, draft, stops, stops)
   proof last_penalty_is_exact(goal, draft, stops)
-  proof if is_right { least_penalty_is_a_bound(goal, draft, stops, stops) }
-  penalty = try least_penalty(goal, draft, goal.outlooks[stops.size], 0)
+  penalty = least_penalty(goal, draft, goal.outlooks[stops.size], 0)
+
+  // Nor can this one.
+  prove penalty is not none
+  finished_shape(proof_only(goal), stops, penalty else panic("the frets can be played"))
+}
+
+// Gives a whole set of frets its easiest fingers, and adds their effort to the frets' penalty.
+fn finished_shape(goal: ProofOnly<Goal>, stops: [Stop], frets_penalty: Int) -> Shape {
+  proved require goal.is_valid() and meets_goal(goal, stops)
+  proved require frets_penalty == ranking.frets_penalty(goal.guitar, goal.chord, stops)
+
+  claim has_stops(result.strings, stops) and is_ranked(goal, result)
 
   // So the panic below can't happen.
   prove fewest_fingers(stops) <= 4
   easiest = easiest_fingering(stops) else panic("the draft was counted at four fingers or fewer")
   proof met_goal_is_right(goal, stops, easiest.strings)
-  Shape { strings: easiest.strings, penalty: penalty + easiest.effort }
+  Shape { strings: easiest.strings, penalty: frets_penalty + easiest.effort }
 }
 
 fn goal_for(guitar: Guitar, chord: Chord, strum: Int) -> Goal {
@@ -326,12 +315,7 @@ fn explore(goal: Goal, draft: Draft, edit stops: List<Stop>, edit shortlist: Sho
 
   if strings_left == 0 {
     proof last_penalty_is_exact(goal, draft, stops)
-
-    // So the panic below can't happen.
-    prove fewest_fingers(stops) <= 4
-    easiest = easiest_fingering(stops) else panic("the draft was counted at four fingers or fewer")
-    shape = Shape { strings: easiest.strings, penalty: penalty + easiest.effort }
-    proof met_goal_is_right(goal, stops, shape.strings)
+    shape = finished_shape(proof_only(goal), stops, penalty)
     prove every other in shortlist.shapes {
       ranking.differ(other.strings, shape.strings) and ranking.differ(shape.strings, other.strings)
     }

@@ -1,4 +1,5 @@
 import ./names { Spelling }
+import ./pins
 import ./plain
 import ./samples { chord, frets, standard, tuned }
 import ./shape { Pitch, Press, Touch }
@@ -99,8 +100,15 @@ test "a strum passes over shapes that are too thin, or that mute a string in its
   expect strummed == all.filter(shape => plain.can_strum(shape.strings, 1))
 }
 
+// The shape that a pin with these frets gets, if it can be played and suits `strum`.
+fn pinned_shape(guitar: Guitar, wanted: Chord, stops: [Stop], strum: Int) -> Shape? {
+  if pins.fault_in(guitar, wanted, stops) is not none { return none }
+  shape = shape_with(guitar, wanted, stops)
+  if rules.check_strum(shape.strings, strum) { shape } else { none }
+}
+
 fn penalty_with(capo: Fret, name: Str, wanted: Str, strum: Int) -> Int? {
-  shape_with(Guitar { ..standard(), capo }, chord(name), samples.stops(wanted), strum)?.penalty
+  pinned_shape(Guitar { ..standard(), capo }, chord(name), samples.stops(wanted), strum)?.penalty
 }
 
 test penalty_with {
@@ -192,7 +200,7 @@ test "a set of frets gets just the shape that it has on the chord's list" {
   var found = List<Shape>()
   for number in 0..all_stops.size.pow(4) {
     stops = List.filled_by(4, s => all_stops[number / all_stops.size.pow(s) % all_stops.size])
-    shape = shape_with(guitar, wanted, stops, strum) else continue
+    shape = pinned_shape(guitar, wanted, stops, strum) else continue
     expect samples.stops(frets(shape)) == stops
     found.push(shape)
   }

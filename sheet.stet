@@ -332,8 +332,13 @@ fn pinned_candidates(
   claim (result is not none) == promises.has_candidates(guitar, chord, frets)
   claim if result is some(found) { found.are_for(guitar, chord, frets, options) }
 
-  listed = try search.shape_with(guitar, chord, frets)
-  is_marked = search.shape_with(guitar, chord, frets, options.strum) is none
+  if fault_in(guitar, chord, frets) is not none { return none }
+
+  listed = search.shape_with(guitar, chord, frets)
+  is_marked = not rules.check_strum(listed.strings, options.strum)
+  proof if ranking.can_play_frets(guitar, chord, options.strum, frets) {
+    strum_goes_by_frets(guitar, chord, frets, listed.strings, options.strum)
+  }
 
   spec easiest = listed
   shapes = refinger.with_allowed_fingers(guitar, chord, [listed])

@@ -77,6 +77,22 @@ proof fn right_meets_goal(goal: Goal, strings: [Touch], stops: [Stop]) {
   prove if ranking.fret_range(stops) is some((low, high)) { high - low < guitar.reach }
 }
 
+proof fn playable_frets_are_reached(goal: Goal, stops: [Stop]) {
+  require goal.is_valid(), ranking.can_play_frets(goal.guitar, goal.chord, goal.strum, stops)
+
+  claim leads_to(goal, [], stops)
+
+  prove every strings: List<Touch> {
+    if has_stops(strings, stops)
+        and rules.is_right(goal.guitar, goal.chord, strings)
+        and rules.suits_strum(strings, goal.strum) {
+      leads_to(goal, [], stops)
+    }
+  } by {
+    right_meets_goal(goal, strings, stops)
+  }
+}
+
 // More strings never take away a finger, or lessen the penalty for muting.
 proof fn costs_only_grow(stops: [Stop], end: Int) {
   require 0 <= end <= stops.size
