@@ -14,8 +14,9 @@ import ./rules
 import ./search
 import ./shape
 import ./sheet
+import ./sheet_types
 
-pub type Entry = sheet.Entry
+pub type Entry = sheet_types.Entry
 pub type Fault = problem.Fault
 pub type Finger = shape.Finger
 pub type Fret = shape.Fret
@@ -26,15 +27,14 @@ pub type Pitch = shape.Pitch
 pub type Press = shape.Press
 pub type Problem = problem.Problem
 pub type Shape = shape.Shape
-pub type Sheet = sheet.Sheet
-pub type SheetOptions = sheet.SheetOptions
+pub type Sheet = sheet_types.Sheet
+pub type SheetOptions = sheet_types.SheetOptions
 pub type Smoothness = route.Smoothness
 pub type Spelling = names.Spelling
 pub type Stop = fingering.Stop
 pub type Touch = shape.Touch
 
-// A guitar and the chord types that its player uses. It never changes, so make another when she
-// retunes or moves the capo.
+// A guitar and the chord types that its player uses. It never changes, so retuning needs another.
 pub type Chart { guitar: Guitar, spellings: List<Spelling> }
   claim names.are_valid(@spellings)
 

@@ -9,7 +9,7 @@ import ./refinger
 import ./rules
 import ./search
 import ./shape { Guitar, Shape, Touch }
-import ./sheet { Entry, Sheet, SheetOptions }
+import ./sheet_types { Entry, Sheet, SheetOptions }
 import ./song { Song }
 
 // **When there's a sheet.** The pins are good, and some capo that may be tried can play every name.

@@ -8,49 +8,14 @@ import ./pins { Pin, Pinned, fault_in, read_pins }
 import ./problem { Problem }
 import ./promises
 import ./ranking
+import ./reading { Reading, read_song }
 import ./refinger
 import ./route { Smoothness }
 import ./rules
 import ./search
 import ./shape { Fret, Guitar, Shape, Touch }
+import ./sheet_types { Entry, Sheet, SheetOptions, last_capo }
 import ./song { Song }
-
-pub data SheetOptions {
-  // How many sets of frets are considered for each chord.
-  choices: Int = 20,
-  smoothness: Smoothness = 2,
-  // How many strings have to sound. 0 turns strumming off.
-  strum: Int = 4,
-  // Whether the song goes round again.
-  repeats: Bool = false,
-  // With none, only the guitar's own capo is tried.
-  highest_capo: Int? = none,
-  // The frets that some chords have to keep. They needn't all be in the song.
-  pins: List<Pin> = [],
-}
-
-pub data Entry {
-  // As it was first written.
-  name: Text,
-  shape: Shape,
-  // Whether it's marked "pick this", because none of the chord's candidates can be strummed.
-  is_marked: Bool,
-}
-
-pub data Sheet {
-  capo: Fret,
-  // One for each different chord, in order of first appearance.
-  entries: List<Entry>,
-  // Which entry is played at each place in the song.
-  places: List<Size>,
-  // Each chord counts every time that it's played.
-  penalty: Int,
-  // If the song repeats, this is what each further time round adds.
-  movement: Int,
-}
-
-// A song's different chords, the name that each was first given, and which one is at each place.
-data Reading { chords: List<Chord> = [], names: List<Text> = [], places: List<Size> = [] }
 
 // The shapes that a chord may have on a sheet.
 data Candidates { shapes: List<Shape>, is_marked: Bool }
@@ -94,7 +59,7 @@ fn refusal(guitar: Guitar, reading: Reading, pinned: Pinned, options: SheetOptio
   proved require not plays_all(guitar, reading.chords, pinned)
   proved require (options.highest_capo else guitar.capo) >= guitar.capo
 
-  claim reading.is_refused_by(guitar, pinned, options, result)
+  claim explains(guitar, reading, pinned, options, result)
 
   // The first chord that can't be played at the guitar's own capo.
   var first: Size? = none
@@ -147,15 +112,11 @@ fn has_higher_capo(
 
   claim result == has_capo(guitar, chord, pinned, options)
 
-  for capo in guitar.capo + 1..highest_capo(guitar, options) + 1 {
+  for capo in guitar.capo + 1..last_capo(guitar, options) + 1 {
     if problem_with(Guitar { ..copy guitar, capo }, chord, name, pinned) is none { return true }
   }
 
   false
-}
-
-fn highest_capo(guitar: Guitar, options: SheetOptions) -> Int {
-  min(options.highest_capo else guitar.capo, guitar.last_fret)
 }
 
 // Returns none if no capo can play the song.
@@ -175,7 +136,7 @@ fn try_capos(guitar: Guitar, reading: Reading, pinned: Pinned, options: SheetOpt
   }
 
   var best: Sheet? = none
-  for capo in guitar.capo..highest_capo(guitar, options) + 1 {
+  for capo in guitar.capo..last_capo(guitar, options) + 1 {
     invariant (best is not none) == any tried in guitar.capo..capo {
       plays_all(promises.with_capo(guitar, tried), reading.chords, pinned)
     }
@@ -206,30 +167,6 @@ fn try_capos(guitar: Guitar, reading: Reading, pinned: Pinned, options: SheetOpt
   }
 
   best
-}
-
-fn read_song(spellings: [Spelling], written: [Text]) -> Reading fails Problem {
-  proved require names.are_valid(spellings)
-
-  claim succeeds == every name in written { promises.is_known(spellings, name) }
-  claim if fails problem { promises.is_first_unknown(spellings, written, problem) }
-  claim if succeeds { result.reads(spellings, written) }
-
-  var reading = Reading {}
-  for at, name in written {
-    invariant reading.reads(spellings, written[..at])
-
-    chord = names.read_chord(spellings, name)
-    place = reading.chords.find(chord) else reading.chords.size
-    if place == reading.chords.size {
-      reading.chords.push(chord)
-      reading.names.push(name)
-    }
-
-    reading.places.push(place)
-  }
-
-  reading
 }
 
 // The lower of two ranks is the better sheet.

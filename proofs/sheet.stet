@@ -2,23 +2,6 @@
 
 part of sheet
 
-spec fn Reading.reads(self, spellings: [Spelling], written: [Text]) -> Bool {
-  @names.size == @chords.size
-    and promises.are_places(spellings, written, @chords, @places)
-    and (every index, name in @names { promises.is_first_name(written, @places, index, name) })
-    and every at, place in @places {
-      every chord: Chord {
-        if names.is_name_of(spellings, written[at], chord) { chord == @chords[place] }
-      }
-    }
-}
-
-spec fn Reading.is_shown_by(self, sheet: Sheet) -> Bool {
-  sheet.places == @places
-    and sheet.entries.size == @names.size
-    and every index, entry in sheet.entries { entry.name == @names[index] }
-}
-
 spec fn plays_all(guitar: Guitar, chords: [Chord], pinned: Pinned) -> Bool {
   every chord in chords { promises.has_candidates(guitar, chord, pinned.get(chord)) }
 }
@@ -50,23 +33,29 @@ spec fn has_capo(guitar: Guitar, chord: Chord, pinned: Pinned, options: SheetOpt
 }
 
 // `promises.is_refusal`, in terms of a song's different chords.
-spec fn Reading.is_refused_by(
-  self,
+spec fn explains(
   guitar: Guitar,
+  reading: Reading,
   pinned: Pinned,
   options: SheetOptions,
   problem: Problem,
 ) -> Bool {
-  any at in 0..min(@chords.size, @names.size) {
+  any at in 0..min(reading.chords.size, reading.names.size) {
     if problem is :no_common_capo(named) {
-      named == @names[at]
-        and (every chord in @chords { has_capo(guitar, chord, pinned, options) })
-        and plays_all(guitar, @chords[..at], pinned)
-        and not promises.has_candidates(guitar, @chords[at], pinned.get(@chords[at]))
+      named == reading.names[at]
+        and (every chord in reading.chords { has_capo(guitar, chord, pinned, options) })
+        and plays_all(guitar, reading.chords[..at], pinned)
+        and not promises.has_candidates(guitar, reading.chords[at], pinned.get(reading.chords[at]))
     } else {
-      promises.blames(guitar, @chords[at], pinned.get(@chords[at]), @names[at], problem)
-        and (every earlier in 0..at { has_capo(guitar, @chords[earlier], pinned, options) })
-        and not has_capo(guitar, @chords[at], pinned, options)
+      promises.blames(
+        guitar,
+        reading.chords[at],
+        pinned.get(reading.chords[at]),
+        reading.names[at],
+        problem,
+      )
+        and (every earlier in 0..at { has_capo(guitar, reading.chords[earlier], pinned, options) })
+        and not has_capo(guitar, reading.chords[at], pinned, options)
     }
   }
 }
@@ -80,7 +69,7 @@ proof fn refusal_goes_by_names(
   pinned: Pinned,
   problem: Problem,
 ) {
-  require reading.reads(spellings, written), reading.is_refused_by(guitar, pinned, options, problem)
+  require reading.reads(spellings, written), explains(guitar, reading, pinned, options, problem)
   require promises.are_good_pins(guitar, spellings, options.pins)
   require promises.lists_pins(spellings, options.pins, pinned)
 
