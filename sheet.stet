@@ -2,23 +2,17 @@
 
 part proofs/sheet
 
-import ./fingering { Stop, has_stops }
+import ./candidates { plays_all }
 import ./names { Chord, Spelling }
 import ./pins { Pin, Pinned, fault_in, read_pins }
 import ./problem { Problem }
 import ./promises
-import ./ranking
 import ./reading { Reading, read_song }
-import ./refinger
-import ./route { Smoothness }
-import ./rules
+import ./route
 import ./search
-import ./shape { Fret, Guitar, Shape, Touch }
+import ./shape { Guitar, Shape }
 import ./sheet_types { Entry, Sheet, SheetOptions, last_capo }
 import ./song { Song }
-
-// The shapes that a chord may have on a sheet.
-data Candidates { shapes: List<Shape>, is_marked: Bool }
 
 pub fn best_sheet(
   guitar: Guitar,
@@ -205,23 +199,8 @@ fn sheet_at(
       and promises.is_unbeaten_at(guitar, reading.chords, pinned, options, sheet)
   }
 
-  var all = List<Candidates>()
-  for at, chord in reading.chords {
-    invariant all.size == at and every done in 0..at {
-      all[done].are_for(guitar, reading.chords[done], pinned.get(reading.chords[done]), options)
-    }
-
-    found = match pinned.get(chord) {
-      some(frets) => pinned_candidates(guitar, chord, frets, options)
-      none => candidates(guitar, chord, options)
-    }
-
-    all.push(try found)
-  }
-
+  all = try candidates.for_song(guitar, reading.chords, pinned, options)
   marks = all.count(one => one.is_marked)
-  prove marks == promises.marks_needed(guitar, reading.chords, pinned, options.strum)
-
   var ceiling: Int? = none
   if rival is some(known) {
     (its_marks, its_cost, _) = rank(known, options)
@@ -257,68 +236,4 @@ fn sheet_at(
   }
 
   sheet
-}
-
-// Returns none if the chord can't be played.
-fn candidates(guitar: Guitar, chord: Chord, options: SheetOptions) -> Candidates? {
-  require options.choices >= 1, options.strum >= 0
-
-  claim (result is not none) == promises.can_play_chord(guitar, chord, 0)
-  claim if result is some(found) { found.are_for(guitar, chord, none, options) }
-
-  var listed = search.best_shapes(guitar, chord, options.choices, options.strum)
-  is_marked = listed.is_empty()
-  prove is_marked == not promises.can_play_chord(guitar, chord, options.strum)
-  if is_marked { listed = search.best_shapes(guitar, chord, options.choices) }
-  if listed.is_empty() { return none }
-
-  shapes = refinger.with_allowed_fingers(guitar, chord, listed)
-  prove every shape in shapes { is_marked or rules.suits_strum(shape.strings, options.strum) } by {
-    prove every one in listed {
-      if refinger.is_nearly_as_easy(one, shape) and not is_marked {
-        rules.suits_strum(shape.strings, options.strum)
-      }
-    } by {
-      fingers_leave_strum_alone(one.strings, shape.strings, options.strum)
-    }
-  }
-
-  Candidates { shapes, is_marked }
-}
-
-// Returns none if the frets break a rule.
-fn pinned_candidates(
-  guitar: Guitar,
-  chord: Chord,
-  frets: List<Stop>,
-  options: SheetOptions,
-) -> Candidates? {
-  require frets.size == guitar.tuning.size, options.strum >= 0
-
-  claim (result is not none) == promises.has_candidates(guitar, chord, frets)
-  claim if result is some(found) { found.are_for(guitar, chord, frets, options) }
-
-  if fault_in(guitar, chord, frets) is not none { return none }
-
-  listed = search.shape_with(guitar, chord, frets)
-  is_marked = not rules.check_strum(listed.strings, options.strum)
-  proof if ranking.can_play_frets(guitar, chord, options.strum, frets) {
-    strum_goes_by_frets(guitar, chord, frets, listed.strings, options.strum)
-  }
-
-  spec easiest = listed
-  shapes = refinger.with_allowed_fingers(guitar, chord, [listed])
-  prove every shape: Shape {
-    shapes.has(shape) == promises.is_candidate(guitar, chord, frets, options, shape)
-  } by {
-    same_frets_are_refingered(guitar, chord, frets, easiest, shape)
-  }
-
-  prove every shape in shapes { is_marked or rules.suits_strum(shape.strings, options.strum) } by {
-    if not is_marked {
-      strum_goes_by_frets(guitar, chord, frets, shape.strings, options.strum)
-    }
-  }
-
-  Candidates { shapes, is_marked }
 }
