@@ -1,4 +1,4 @@
-import ./chords { Fault, Guitar, SheetOptions }
+import ./problem { Fault }
 import ./sample_sheets { printed, refusal_of, sheet_of, totals }
 import ./samples { pin, standard }
 
