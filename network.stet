@@ -33,6 +33,11 @@ data Branch {
   moved: List<[List<Int>; 2]>,
 }
 
+// Sweeps raise the floor less and less, so the search branches once it would take this many more
+// rounds to reach the ceiling. It only trades one kind of work for the other, and in trials
+// anything from 2 to 32 was about as fast. Changing it changes which of two tied sheets is given.
+const rounds_per_branching = 8
+
 // Whether there's a pick for each node, from among its options.
 pub spec fn Network.allows(self, picks: [Size]) -> Bool {
   picks.size == @costs.size and every node in 0..picks.size { picks[node] < @costs[node].size }
@@ -79,10 +84,10 @@ pub fn cheapest(network: Network, ceiling: Int) -> Solution? {
     if network.allows(other) { (result?.cost else ceiling) <= network.cost(other) }
   }
 
-  // Until it finds picks below the ceiling, the search takes the ceiling as the cost to beat.
-  var best = solution_for(network, List.filled(network.costs.size, Size(0)))
-  best.cost = min(best.cost, ceiling)
-  explore(network, Branch(network), edit best)
+  // Any picks at all may lower the ceiling before the search begins.
+  first = solution_for(network, List.filled(network.costs.size, Size(0)))
+  var lowered = min(ceiling, first.cost)
+  best = explore(network, Branch(network), edit lowered) else first
   if best.cost < ceiling { best } else { none }
 }
 
@@ -106,10 +111,8 @@ pub fn contenders(network: Network, ceiling: Int) -> List<List<Size>> {
   loop {
     invariant branch.is_valid(network) and branch.keeps(start, network, ceiling)
 
-    before = branch.floor
-    branch.sweep(network, 0, ceiling)
-    branch.sweep(network, 1, ceiling)
-    if branch.floor >= ceiling or not branch.is_closing_fast(before, ceiling) { return branch.live }
+    rise = branch.tighten(network, ceiling)
+    if branch.floor >= ceiling or not branch.is_closing_fast(rise, ceiling) { return branch.live }
   }
 }
 
@@ -167,33 +170,36 @@ fn Branch.new(network: Network) -> Branch {
   branch
 }
 
-// Replaces `best` with the branch's cheapest picks, if they cost less.
-fn explore(network: Network, take start: Branch, edit best: Solution) {
+// Returns the branch's cheapest picks if they cost less than `ceiling`, and lowers it to their
+// cost.
+fn explore(network: Network, take start: Branch, edit ceiling: Int) -> Solution? {
   proved require start.is_valid(network)
 
-  claim best == old best or (best.is_true(network) and best.cost < old best.cost)
+  claim has_lowered(result, network, old ceiling, ceiling)
   claim every picks: List<Size> {
-    if (old start).has(picks) { best.cost <= network.cost(picks) }
+    if (old start).has(picks) { ceiling <= network.cost(picks) }
   }
 
-  var branch = start
+  var branch = start, best: Solution? = none
   loop {
-    invariant branch.keeps(old start, network, best.cost)
+    invariant branch.keeps(old start, network, ceiling)
+    invariant has_lowered(best, network, old ceiling, ceiling)
 
-    before = branch.floor
-    branch.sweep(network, 0, best.cost)
-    branch.sweep(network, 1, best.cost)
+    rise = branch.tighten(network, ceiling)
     proof floor_is_a_bound(network, branch)
-    if branch.floor >= best.cost { return }
+    if branch.floor >= ceiling { return best }
 
     guess = solution_for(network, branch.guess(network))
-    if guess.cost < best.cost { best = guess }
-    if branch.floor >= best.cost { return }
+    if guess.cost < ceiling {
+      best = guess
+      ceiling = guess.cost
+    }
 
-    if branch.is_closing_fast(before, best.cost) { continue }
+    if branch.floor >= ceiling { return best }
+    if branch.is_closing_fast(rise, ceiling) { continue }
 
     proof decided_has_one(branch, guess.picks)
-    node = branch.busiest_node(network) else return
+    node = branch.busiest_node(network) else return best
     pick = guess.picks[node]
     var narrowed = branch
     narrowed.live[node] = [pick]
@@ -202,15 +208,27 @@ fn explore(network: Network, take start: Branch, edit best: Solution) {
     spec tried = narrowed
 
     // allow(may-not-terminate): each level decides one more node.
-    explore(network, narrowed, edit best)
+    best = explore(network, narrowed, edit ceiling) else best
     branch.live[node].retain(option => option != pick)
     proof split_loses_none(whole, tried, branch, node, pick)
   }
 }
 
-// Sweeping again is cheaper than branching, for as long as it closes the gap quickly.
-fn Branch.is_closing_fast(self, earlier_floor: Int, ceiling: Int) -> Bool {
-  @floor - earlier_floor > (ceiling - @floor) / 8
+// Sweeps there and back, and returns how far that raised the floor.
+fn Branch.tighten(edit self, network: Network, ceiling: Int) -> Int {
+  proved require @is_valid(network)
+
+  claim @is_valid(network) and @keeps(old self, network, ceiling)
+
+  before = @floor
+  @sweep(network, 0, ceiling)
+  @sweep(network, 1, ceiling)
+  @floor - before
+}
+
+// Whether the floor would soon reach the ceiling, if each round of sweeps raised it by `rise`.
+fn Branch.is_closing_fast(self, rise: Int, ceiling: Int) -> Bool {
+  rise > (ceiling - @floor) / rounds_per_branching
 }
 
 // Visits the nodes in order, or in reverse from side 1, and passes each one's extras on to those

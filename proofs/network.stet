@@ -7,6 +7,12 @@ spec fn Solution.is_true(self, network: Network) -> Bool {
   network.allows(@picks) and @cost == network.cost(@picks)
 }
 
+// Whether a ceiling has come down to the cost of what was found, or else is where it was.
+spec fn has_lowered(found: Solution?, network: Network, before: Int, after: Int) -> Bool {
+  solution = found else return after == before
+  solution.is_true(network) and solution.cost == after < before
+}
+
 spec fn Branch.has(self, picks: [Size]) -> Bool {
   picks.size == @live.size and every node in 0..picks.size { @is_live(node, picks[node]) }
 }
