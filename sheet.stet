@@ -12,7 +12,7 @@ import ./reading { Reading, read_song }
 import ./route
 import ./shape { Guitar, Shape }
 import ./sheet_types { Entry, Sheet, SheetOptions, last_capo }
-import ./song { Song }
+import ./song { Song, no_ceiling }
 
 pub fn best_sheet(
   guitar: Guitar,
@@ -136,7 +136,7 @@ fn sheet_at(
 
   all = try candidates.for_song(guitar, reading.chords, pinned, options)
   marks = all.count(one => one.is_marked)
-  var ceiling: Int? = none
+  var ceiling = no_ceiling
   if rival is some(known) {
     (its_marks, its_cost, _) = rank(known, options)
     if marks > its_marks { return none }

@@ -10,8 +10,8 @@ import ./shape { Shape }
 // `places` says which of the different chords is played at each place in the song.
 pub data Song { places: List<Size>, repeats: Bool }
 
-// The cost to beat over the whole song and, once they're found, the shapes that have that cost.
-data Best { shapes: List<Shape>?, cost: Int }
+// A ceiling is the cost to beat, so only what costs less is wanted. This one rules nothing out.
+pub const no_ceiling = Int.max_value()
 
 // How often the hand goes between two chords, in either direction. A change is from one straight to
 // the other, and a crossing has chords of open strings in between.
@@ -100,113 +100,137 @@ fn Song.tour(self) -> List<Size> {
 }
 
 // Returns one shape from each chord's candidates, with the least total of penalties and weighted
-// movement. If that's at least `ceiling`, it may give up early and return none.
+// movement. Returns none if that's at least `ceiling`, which is often far quicker to find out.
 pub fn Song.arrange(
   self,
   candidates: [List<Shape>],
   smoothness: Smoothness,
-  ceiling: Int?,
+  ceiling: Int,
 ) -> List<Shape>? {
   require every chord in @places { chord < candidates.size }
   require every shapes in candidates { shapes.size > 0 }
 
   claim if result is some(shapes) { route.is_route(candidates, shapes) }
-  claim if ceiling is none { result is not none }
+  claim if ceiling == no_ceiling { result is not none }
   claim every other: List<Shape> {
     if route.is_route(candidates, other) {
       match result {
         some(shapes) => @is_no_worse(shapes, other, smoothness)
-        none => ceiling is some(least) and least <= @cost_of(other, smoothness)
+        none => ceiling <= @cost_of(other, smoothness)
       }
     }
   }
 
-  // When movement costs nothing, it still has to decide between shapes that are equally easy.
-  if smoothness == 0 {
-    easiest = candidates.map(route.easiest_of)
-    shapes = try @cheapest(easiest, 1, none)
+  if smoothness > 0 { return @cheapest(candidates, smoothness, ceiling) }
+
+  // Movement costs nothing, so any choice among the easiest shapes has the least cost.
+  easiest = candidates.map(route.easiest_of)
+  firsts = easiest.map(shapes => shapes[0])
+  if ceiling != no_ceiling and @penalty(firsts) >= ceiling {
     prove every other: List<Shape> {
-      if route.is_route(candidates, other) { @is_no_worse(shapes, other, 0) }
+      if route.is_route(candidates, other) { ceiling <= @cost_of(other, 0) }
     } by {
-      easiest_suffice(self, easiest, shapes, other)
+      penalties_compare(@places, firsts, other)
     }
 
-    return shapes
+    return none
   }
 
-  @cheapest(candidates, smoothness, ceiling)
+  // Movement still decides among them. This search counts it as a cost, and the ceiling doesn't, so
+  // the ceiling can't be passed on.
+  shapes = try @cheapest(easiest, 1, no_ceiling)
+  prove every other: List<Shape> {
+    if route.is_route(candidates, other) { @is_no_worse(shapes, other, 0) }
+  } by {
+    easiest_suffice(self, easiest, shapes, other)
+  }
+
+  shapes
 }
 
 fn Song.cheapest(
   self,
   candidates: [List<Shape>],
   smoothness: Smoothness,
-  ceiling: Int?,
+  ceiling: Int,
 ) -> List<Shape>? {
   proved require every chord in @places { chord < candidates.size }
 
   claim if result is some(shapes) { route.is_route(candidates, shapes) }
-  claim if ceiling is none { result is not none }
+  claim if ceiling == no_ceiling { result is not none }
   claim every other: List<Shape> {
     if route.is_route(candidates, other) {
       match result {
         some(shapes) => @cost_of(shapes, smoothness) <= @cost_of(other, smoothness)
-        none => ceiling is some(least) and least <= @cost_of(other, smoothness)
+        none => ceiling <= @cost_of(other, smoothness)
       }
     }
   }
 
-  var best = Best { shapes: none, cost: ceiling else Int.max_value() }
-  @improve(candidates, smoothness, edit best)
-  if best.shapes is none and ceiling is none { panic("each chord has a shape") }
-  best.shapes
+  var lowered = ceiling
+  best = @explore(candidates, smoothness, edit lowered)
+  if best is none and ceiling == no_ceiling { panic("each chord has a shape") }
+  best
 }
 
-// Replaces `best` with the cheapest choice among the candidates, if that costs less.
+// Returns the cheapest choice among the candidates if it costs less than `ceiling`, which it lowers
+// to that cost.
 //
 // A slide across open strings depends on three chords or more, and a network only links pairs. So
 // it leaves out the slides across a chord that may or may not be played open. If its answer does
 // play such a chord open, the two kinds of shape are tried separately.
-fn Song.improve(self, candidates: [List<Shape>], smoothness: Smoothness, edit best: Best) {
+fn Song.explore(
+  self,
+  candidates: [List<Shape>],
+  smoothness: Smoothness,
+  edit ceiling: Int,
+) -> List<Shape>? {
   proved require every chord in @places { chord < candidates.size }
 
-  claim best == old best
-    or (best.shapes is some(now)
-      and route.is_route(candidates, now)
-      and best.cost == @cost_of(now, smoothness))
-  claim best.cost <= old best.cost
-  claim every other: List<Shape> {
-    if route.is_route(candidates, other) { best.cost <= @cost_of(other, smoothness) }
+  claim match result {
+    some(shapes) =>
+      route.is_route(candidates, shapes) and @cost_of(shapes, smoothness) == ceiling < old ceiling
+    none => ceiling == old ceiling
   }
 
-  if candidates.any(shapes => shapes.is_empty()) { return }
+  claim every other: List<Shape> {
+    if route.is_route(candidates, other) { ceiling <= @cost_of(other, smoothness) }
+  }
+
+  if candidates.any(shapes => shapes.is_empty()) { return none }
 
   costs = @network_for(candidates, smoothness)
-  answer = network.cheapest(costs, best.cost)
-  spec least = answer?.cost else best.cost
+  answer = network.cheapest(costs, ceiling)
+  spec least = answer?.cost else ceiling
   prove every other: List<Shape> {
     if route.is_route(candidates, other) { least <= @cost_of(other, smoothness) }
   } by {
     no_shapes_beat_network(self, candidates, smoothness, costs, least, other)
   }
 
-  found = answer else return
+  found = try answer
   shapes = List.filled_by(candidates.size, chord => candidates[chord][found.picks[chord]])
   chord = @chord_to_split(candidates, shapes) else {
-    best = Best { shapes, cost: found.cost }
-    return
+    ceiling = found.cost
+    return shapes
   }
 
-  // With its slides counted, the answer is still a cost to beat, and that rules out many shapes.
+  // With its slides counted, the answer may still lower the ceiling, and that rules out many
+  // shapes.
   cost = @penalty(shapes) + smoothness * @movement(shapes)
-  if cost < best.cost { best = Best { shapes, cost } }
-  if best.cost <= found.cost { return }
-  left = @contenders(candidates, smoothness, costs, best.cost)
+  var best: List<Shape>? = none
+  if cost < ceiling {
+    best = shapes
+    ceiling = cost
+  }
 
-  // Following the answer first lowers the cost to beat sooner.
+  if ceiling <= found.cost { return best }
+  left = @contenders(candidates, smoothness, costs, ceiling)
+
+  // Following the answer first lowers the ceiling sooner.
   // allow(may-not-terminate): each level decides whether one more chord is played open.
-  @improve(narrowed(left, chord, open: true), smoothness, edit best)
-  @improve(narrowed(left, chord, open: false), smoothness, edit best)
+  best = @explore(narrowed(left, chord, open: true), smoothness, edit ceiling) else best
+  @explore(narrowed(left, chord, open: false), smoothness, edit ceiling) else best
 }
 
 // Returns a chord that's played open but needn't be. The one that's played most may hide the most

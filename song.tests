@@ -24,7 +24,7 @@ test "an open chord doesn't hide a slide from one chord to another" {
   song = Song { places: [0, 1, 2], repeats: false }
   far_or_near: List<Shape> = [barre(10, 1), barre(2, 9)]
   open_or_not: List<Shape> = each([open(0)], [barre(12, 0), open(0)])
-  found = song.arrange([[barre(1, 0)], open_or_not, far_or_near], 1, none) else []
+  found = song.arrange([[barre(1, 0)], open_or_not, far_or_near], 1, no_ceiling) else []
   expect found.map(frets) == ["111111", "000000", "222222"]
 }
 
@@ -53,7 +53,7 @@ test "no other shapes cost less, or at smoothness 0 are as easy with less moveme
   song = Song { places: chords.map(chord => Size(chord)), repeats }
 
   for smoothness in [0, 1, 3, 1_000_000] {
-    found = song.arrange(candidates, smoothness, none) else []
+    found = song.arrange(candidates, smoothness, no_ceiling) else []
     expect found.size == candidates.size
     for chord, one in found { expect candidates[chord].has(one) }
 
@@ -66,6 +66,6 @@ test "no other shapes cost less, or at smoothness 0 are as easy with less moveme
     // A ceiling loses nothing that's below it, and stops the search if nothing is.
     below = song.arrange(candidates, smoothness, least.0 + 1) else []
     expect plain.song_cost(chords.map(chord => below[chord]), repeats, smoothness) == least
-    if smoothness > 0 { expect song.arrange(candidates, smoothness, least.0) is none }
+    expect song.arrange(candidates, smoothness, least.0) is none
   }
 }
