@@ -3,7 +3,7 @@
 part proofs/sheet
 
 import ./blame
-import ./candidates { plays_all }
+import ./candidates { Candidates, plays_all }
 import ./names { Chord, Spelling }
 import ./pins { Pinned, read_pins }
 import ./problem { Problem }
@@ -81,7 +81,24 @@ fn try_capos(guitar: Guitar, reading: Reading, pinned: Pinned, options: SheetOpt
     }
 
     moved = Guitar { ..copy guitar, capo }
-    next = sheet_at(moved, reading, pinned, options, best) else continue
+    all = candidates.for_song(moved, reading.chords, pinned, options) else continue
+
+    // Fewer marks win at any cost.
+    marks = all.count(one => one.is_marked)
+    if best is some(known) and marks > marks_on(known) {
+      proof fewer_marks_are_unbeaten(moved, reading.chords, pinned, options, known)
+      continue
+    }
+
+    ceiling = ceiling_for(marks, best, options)
+    next = sheet_below(ceiling, moved, reading, proof_only(pinned), all, options) else {
+      proof if best is some(known) {
+        cheaper_is_unbeaten(moved, reading.chords, pinned, options, known, ceiling)
+      }
+
+      continue
+    }
+
     prove promises.is_right(guitar, reading.chords, pinned, options, next)
     if best is some(known) and rank(known, options) <= rank(next, options) {
       proof better_is_unbeaten(moved, reading.chords, pinned, options, next, known)
@@ -101,30 +118,47 @@ fn try_capos(guitar: Guitar, reading: Reading, pinned: Pinned, options: SheetOpt
 // The lower of two ranks is the better sheet.
 fn rank(sheet: Sheet, options: SheetOptions) -> (Int, Int, Int) {
   (
-    sheet.entries.count(entry => entry.is_marked),
-    sheet.penalty + options.smoothness * sheet.movement,
+    marks_on(sheet),
+    cost_of(sheet, options),
     if options.smoothness == 0 { sheet.movement } else { 0 },
   )
 }
 
-// Returns the best sheet with the guitar's capo where it is, or none if a chord can't be played. It
-// also gives up once it knows that `rival` is better, which is far quicker than finding the best.
-fn sheet_at(
+fn marks_on(sheet: Sheet) -> Int { sheet.entries.count(entry => entry.is_marked) }
+
+fn cost_of(sheet: Sheet, options: SheetOptions) -> Int {
+  sheet.penalty + options.smoothness * sheet.movement
+}
+
+// The ceiling for a sheet that has no more marks than the best so far.
+fn ceiling_for(marks: Int, best: Sheet?, options: SheetOptions) -> Int {
+  known = best else return no_ceiling
+  if marks < marks_on(known) { return no_ceiling }
+
+  // The same cost is let through for `rank` to settle, since at smoothness 0 it can still win by
+  // its movement. The ceiling also steers the search, so a tighter one could give another of two
+  // tied sheets.
+  cost_of(known, options) + 1
+}
+
+// Returns the best sheet with the guitar's capo where it is, or none if it would cost at least
+// `ceiling`.
+fn sheet_below(
+  ceiling: Int,
   guitar: Guitar,
   reading: Reading,
-  pinned: Pinned,
+  pinned: ProofOnly<Pinned>,
+  all: [Candidates],
   options: SheetOptions,
-  rival: Sheet?,
 ) -> Sheet? {
-  require options.choices >= 1, options.strum >= 0, reading.names.size == reading.chords.size
-  proved require if rival is some(known) { reading.is_shown_by(known) }
+  require reading.names.size == reading.chords.size
+  proved require candidates.are_for_song(all, guitar, reading.chords, pinned, options)
+  proved require all.count(one => one.is_marked)
+    == promises.marks_needed(guitar, reading.chords, pinned, options.strum)
 
-  claim if result is not none { plays_all(guitar, reading.chords, pinned) }
   claim if result is none {
-    match rival {
-      some(known) => promises.is_unbeaten_at(guitar, reading.chords, pinned, options, known)
-      none => not plays_all(guitar, reading.chords, pinned)
-    }
+    ceiling != no_ceiling
+      and all_cost_at_least(guitar, reading.chords, reading.places, pinned, options, ceiling)
   }
 
   claim if result is some(sheet) {
@@ -132,17 +166,6 @@ fn sheet_at(
       and reading.is_shown_by(sheet)
       and promises.is_right_at(guitar, reading.chords, pinned, options, sheet)
       and promises.is_unbeaten_at(guitar, reading.chords, pinned, options, sheet)
-  }
-
-  all = try candidates.for_song(guitar, reading.chords, pinned, options)
-  marks = all.count(one => one.is_marked)
-  var ceiling = no_ceiling
-  if rival is some(known) {
-    (its_marks, its_cost, _) = rank(known, options)
-    if marks > its_marks { return none }
-
-    // At smoothness 0, the same cost can still win by its movement.
-    if marks == its_marks { ceiling = its_cost + 1 }
   }
 
   played = Song { places: reading.places, repeats: options.repeats }
@@ -156,11 +179,7 @@ fn sheet_at(
   shapes = try played.arrange(lists, options.smoothness, ceiling)
   sheet = Sheet {
     capo: guitar.capo,
-    entries: List.filled_by(all.size, at => Entry {
-      name: reading.names[at],
-      shape: shapes[at],
-      is_marked: all[at].is_marked,
-    }),
+    entries: entries_for(reading.names, all, shapes),
     places: reading.places,
     penalty: played.penalty(shapes),
     movement: played.movement(shapes),
@@ -171,4 +190,12 @@ fn sheet_at(
   }
 
   sheet
+}
+
+fn entries_for(written: [Text], all: [Candidates], shapes: [Shape]) -> List<Entry> {
+  List.filled_by(all.size, at => Entry {
+    name: written[at],
+    shape: shapes[at],
+    is_marked: all[at].is_marked,
+  })
 }

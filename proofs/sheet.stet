@@ -26,6 +26,52 @@ proof fn better_is_unbeaten(
   claim promises.is_unbeaten_at(guitar, chords, pinned, options, better)
 }
 
+proof fn fewer_marks_are_unbeaten(
+  guitar: Guitar,
+  chords: [Chord],
+  pinned: Pinned,
+  options: SheetOptions,
+  sheet: Sheet,
+) {
+  require sheet.entries.count(entry => entry.is_marked)
+    < promises.marks_needed(guitar, chords, pinned, options.strum)
+
+  claim promises.is_unbeaten_at(guitar, chords, pinned, options, sheet)
+}
+
+// Whether no choice of candidates costs less than `ceiling`.
+spec fn all_cost_at_least(
+  guitar: Guitar,
+  chords: [Chord],
+  places: List<Size>,
+  pinned: Pinned,
+  options: SheetOptions,
+  ceiling: Int,
+) -> Bool {
+  played = Song { places, repeats: options.repeats }
+  every other: List<Shape> {
+    if promises.are_candidates(guitar, chords, pinned, options, other) {
+      ceiling <= played.cost_of(other, options.smoothness)
+    }
+  }
+}
+
+proof fn cheaper_is_unbeaten(
+  guitar: Guitar,
+  chords: [Chord],
+  pinned: Pinned,
+  options: SheetOptions,
+  sheet: Sheet,
+  ceiling: Int,
+) {
+  require sheet.entries.count(entry => entry.is_marked)
+    == promises.marks_needed(guitar, chords, pinned, options.strum)
+  require sheet.penalty + options.smoothness * sheet.movement < ceiling
+  require all_cost_at_least(guitar, chords, sheet.places, pinned, options, ceiling)
+
+  claim promises.is_unbeaten_at(guitar, chords, pinned, options, sheet)
+}
+
 // Whether no capo below `end` has a better sheet.
 spec fn is_best_below(
   guitar: Guitar,
