@@ -148,6 +148,12 @@ pub fn extends_barre(earlier: [Stop], fret: Fret) -> Bool {
 }
 
 // Shares `spots` among `finger` and those after it. `last` is the nearest finger that's down.
+//
+// This and `plans_within` take the same shares, by `longest_share` and `share_effort`. They're
+// apart for speed, since this runs for every set of frets that the search finishes. It keeps no
+// list, and only weighs a share once the rest of the spots have fingers. `plans_within` has to
+// weigh it first, to keep to its limit. With one walk for both, a twelve-string's list took a
+// quarter longer.
 fn easiest_plan(stops: [Stop], spots: [Spot], finger: Int, last: (Finger, Spot)?) -> Plan? {
   require 1 <= finger <= 5
   proved require are_in_order(spots)
@@ -163,24 +169,17 @@ fn easiest_plan(stops: [Stop], spots: [Spot], finger: Int, last: (Finger, Spot)?
   if spots.is_empty() { return Plan { counts: [0; 4], effort: 0 } }
   if finger == 5 { return none }
 
-  first = spots[0]
-  landing = landing_effort(last, finger, first)
-
   var best = easiest_plan(stops, spots, finger + 1, last)
-  for index, spot in spots {
-    invariant count_starts(stops, spots[..index]) == Int(index > 0 and starts_finger(stops, first))
-    invariant if index > 0
+  longest = longest_share(stops, spots)
+  for count in 1..longest + 1 {
+    invariant if count > longest
         and are_chained(stops, spots)
-        and (index == spots.size or starts_finger(stops, spots[index]))
-        and count_starts(stops, spots[index..]) <= 4 - finger {
+        and count_starts(stops, spots[longest..]) <= 4 - finger {
       best is not none
     }
 
-    if index > 0 and not joins_barre(stops, first, spot) { break }
-
-    var plan = easiest_plan(stops, spots[index + 1..], finger + 1, (finger, first)) else continue
-    plan.counts[finger - 1] = index + 1
-    plan.effort += landing + barre_effort(stops, finger, first, spot)
+    rest = easiest_plan(stops, spots[count..], finger + 1, (finger, spots[0])) else continue
+    plan = rest.with_share(finger, count, share_effort(stops, spots[..count], finger, last))
 
     // A tie goes to the later plan, which uses earlier fingers and fewer of them.
     if best is not some(known) or plan.effort <= known.effort { best = plan }
@@ -208,32 +207,55 @@ fn plans_within(
   if spots.is_empty() { return [Plan { counts: [0; 4], effort: 0 }] }
   if finger == 5 { return [] }
 
-  first = spots[0]
-  landing = landing_effort(last, finger, first)
-
   var plans = plans_within(stops, spots, finger + 1, last, limit)
-  for index, spot in spots {
-    invariant count_starts(stops, spots[..index]) == Int(index > 0 and starts_finger(stops, first))
+  for count in 1..longest_share(stops, spots) + 1 {
     invariant every plan in plans { is_plan(stops, spots, finger, plan) and plan.effort <= limit }
 
-    if index > 0 and not joins_barre(stops, first, spot) { break }
-
-    effort = landing + barre_effort(stops, finger, first, spot)
-    rests = plans_within(stops, spots[index + 1..], finger + 1, (finger, first), limit - effort)
-    for rest in rests {
-      var plan = rest
-      plan.counts[finger - 1] = index + 1
-      plan.effort += effort
-      plans.push(plan)
-    }
+    effort = share_effort(stops, spots[..count], finger, last)
+    rests = plans_within(stops, spots[count..], finger + 1, (finger, spots[0]), limit - effort)
+    for rest in rests { plans.push(rest.with_share(finger, count, effort)) }
   }
 
   plans
 }
 
-// Whether a finger that lies from `first` to the spot before this one can take this one too.
-fn joins_barre(stops: [Stop], first: Spot, spot: Spot) -> Bool {
-  spot.fret == first.fret and extends_barre(stops[..spot.string], spot.fret)
+// How many of the first spots one finger can take, by lying across them.
+fn longest_share(stops: [Stop], spots: [Spot]) -> Size {
+  require not spots.is_empty()
+
+  claim 1 <= result <= spots.size
+  claim every i in 1..result {
+    spots[i].fret == spots[0].fret and not starts_finger(stops, spots[i])
+  }
+
+  claim every count in 1..=result {
+    count_starts(stops, spots[..count]) == Int(starts_finger(stops, spots[0]))
+  }
+
+  claim if result < spots.size and are_chained(stops, spots) { starts_finger(stops, spots[result]) }
+
+  for at in 1..spots.size {
+    spot = spots[at]
+    if spot.fret != spots[0].fret or not extends_barre(stops[..spot.string], spot.fret) {
+      return at
+    }
+  }
+
+  spots.size
+}
+
+// Adds a finger that takes `count` spots to a plan for the spots after them.
+fn Plan.with_share(self, finger: Finger, count: Size, effort: Int) -> Plan {
+  var plan = self
+  plan.counts[finger - 1] = count
+  plan.effort += effort
+  plan
+}
+
+// What it takes for one finger to press these spots.
+fn share_effort(stops: [Stop], share: [Spot], finger: Finger, last: (Finger, Spot)?) -> Int {
+  landing_effort(last, finger, share[0])
+    + barre_effort(stops, finger, share[0], share[share.size - 1])
 }
 
 // What it takes to put a finger on its first spot.
