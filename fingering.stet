@@ -13,6 +13,22 @@ pub data Fingering { strings: List<Touch>, effort: Int }
 // The least that one finger adds to the effort. The search relies on that to skip hard shapes.
 pub const finger_effort = 2
 
+// What else adds to the effort. plain.tests has its own copy of these.
+const little_finger_effort = 1
+const spread_effort = 3  // For each fret that two fingers are further apart than when relaxed.
+const cramp_effort = 1   // For each fret that they're closer.
+const twist_effort = 3   // For each string that the middle finger goes past `easy_twist`.
+const easy_twist = 2     // In strings from the index finger, on the same fret.
+
+// A barre costs 1 for each string that it lies across, counting both ends.
+const max_index_barre_effort = 3
+const other_barre_effort = 4  // More, for any finger but the index.
+
+// For a barre that has to bend. Few hands can do that across `long_barre` strings or more.
+const bend_effort = 6
+const long_bend_effort = 18
+const long_barre = 4
+
 // How much harder than its easiest a shape's fingering may be, in a progression or on a sheet.
 const extra_effort = 2
 
@@ -261,7 +277,7 @@ fn share_effort(stops: [Stop], share: [Spot], finger: Finger, last: (Finger, Spo
 // What it takes to put a finger on its first spot.
 fn landing_effort(last: (Finger, Spot)?, finger: Finger, to: Spot) -> Int {
   reaching = if last is some((other, from)) { stretch_effort(other, from, finger, to) } else { 0 }
-  pressing = if finger == 4 { finger_effort + 1 } else { finger_effort }
+  pressing = if finger == 4 { finger_effort + little_finger_effort } else { finger_effort }
   reaching + pressing
 }
 
@@ -269,26 +285,30 @@ fn landing_effort(last: (Finger, Spot)?, finger: Finger, to: Spot) -> Int {
 fn stretch_effort(one: Finger, from: Spot, other: Finger, to: Spot) -> Int {
   frets = to.fret - from.fret
   fingers = other - one
-  spread = 3 * max(frets - fingers, 0)
-  cramp = max(fingers - 1 - frets, 0)
+  spread = spread_effort * max(frets - fingers, 0)
+  cramp = cramp_effort * max(fingers - 1 - frets, 0)
 
   // The middle finger can't go far toward the treble while the index stays on a bass string.
-  twist = if other == 2 and frets == 0 { 3 * max(to.string - from.string - 2, 0) } else { 0 }
+  strings = to.string - from.string
+  twist = if other == 2 and frets == 0 { twist_effort * max(strings - easy_twist, 0) } else { 0 }
   spread + cramp + twist
 }
 
 fn barre_effort(stops: [Stop], finger: Finger, from: Spot, to: Spot) -> Int {
-  width = to.string - from.string
-  if width == 0 { return 0 }
+  strings = to.string - from.string + 1
+  if strings == 1 { return 0 }
 
   // The finger has to bend backward to clear a string that rings beyond it from further back.
   must_bend = stops[to.string + 1..].any(stop => {
     stop is :open or (stop is :fretted(fret) and fret < to.fret)
   })
 
-  flat = if finger == 1 { min(width + 1, 3) } else { 5 + width }
-  if not must_bend { return flat }
+  flat = if finger == 1 {
+    min(strings, max_index_barre_effort)
+  } else {
+    strings + other_barre_effort
+  }
 
-  // Few hands can do that with a finger that lies across four strings or more.
-  flat + if width + 1 >= 4 { 18 } else { 6 }
+  if not must_bend { return flat }
+  flat + if strings >= long_barre { long_bend_effort } else { bend_effort }
 }
