@@ -236,7 +236,7 @@ fn plans_within(
 }
 
 // How many of the first spots one finger can take, by lying across them.
-fn longest_share(stops: [Stop], spots: [Spot]) -> Size {
+inline fn longest_share(stops: [Stop], spots: [Spot]) -> Size {
   require not spots.is_empty()
 
   claim 1 <= result <= spots.size
@@ -269,7 +269,7 @@ fn Plan.with_share(self, finger: Finger, count: Size, effort: Int) -> Plan {
 }
 
 // What it takes for one finger to press these spots.
-fn share_effort(stops: [Stop], share: [Spot], finger: Finger, last: (Finger, Spot)?) -> Int {
+inline fn share_effort(stops: [Stop], share: [Spot], finger: Finger, last: (Finger, Spot)?) -> Int {
   landing_effort(last, finger, share[0])
     + barre_effort(stops, finger, share[0], share[share.size - 1])
 }
