@@ -6,18 +6,26 @@ stet build --lib c chords.stet -o dist/c
 cc -O2 -c dist/c/chords_rt.c -o dist/chords_rt.o
 cc -O2 -c dist/c/chords_try.c -o dist/chords_try.o
 
+# Builds FILE.cpp as dist/FILE.
 build() {
-  c++ -std=c++17 -O2 -Wall -Wextra -Werror -iquote dist/c "hosts/cpp/$1.cpp" \
-    dist/chords_rt.o dist/chords_try.o dist/c/libchords.a -pthread -o "dist/$1"
+  c++ -std=c++17 -O2 -Wall -Wextra -Werror -iquote dist/c -iquote hosts/cpp "$1" \
+    dist/chords_rt.o dist/chords_try.o dist/c/libchords.a -pthread -o "dist/$(basename "$1" .cpp)"
 }
 
-build tests
+build hosts/cpp/tests.cpp
 dist/tests
 
-build memory_tests
+build hosts/cpp/memory_tests.cpp
 dist/memory_tests
 
-build demo
+# README.md's example prints what it says there.
+readme_block() { sed -n "/^\`\`\`$1\$/,/^\`\`\`\$/p" README.md | sed '1d;$d'; }
+readme_block cpp > dist/example.cpp
+build dist/example.cpp
+dist/example > dist/example.txt
+readme_block text | diff - dist/example.txt
+
+build hosts/cpp/demo.cpp
 dist/demo 40,45,50,55,59,64 0 4 Am > dist/demo.txt
 diff - dist/demo.txt <<'END'
 Am      frets  x  o  2  2  1  o   fingers - - 2 3 1 -
