@@ -103,11 +103,7 @@ fn pinned_candidates(
     same_frets_are_refingered(guitar, chord, frets, easiest, shape)
   }
 
-  prove every shape in shapes { is_marked or rules.suits_strum(shape.strings, options.strum) } by {
-    if not is_marked {
-      strum_goes_by_frets(guitar, chord, frets, shape.strings, options.strum)
-    }
-  }
+  prove every shape in shapes { is_marked or rules.suits_strum(shape.strings, options.strum) }
 
   Candidates { shapes, is_marked }
 }

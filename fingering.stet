@@ -186,14 +186,7 @@ fn easiest_plan(stops: [Stop], spots: [Spot], finger: Int, last: (Finger, Spot)?
   if finger == 5 { return none }
 
   var best = easiest_plan(stops, spots, finger + 1, last)
-  longest = longest_share(stops, spots)
-  for count in 1..longest + 1 {
-    invariant if count > longest
-        and are_chained(stops, spots)
-        and count_starts(stops, spots[longest..]) <= 4 - finger {
-      best is not none
-    }
-
+  for count in 1..longest_share(stops, spots) + 1 {
     rest = easiest_plan(stops, spots[count..], finger + 1, (finger, spots[0])) else continue
     plan = rest.with_share(finger, count, share_effort(stops, spots[..count], finger, last))
 

@@ -183,6 +183,8 @@ fn explore(network: Network, take start: Branch, edit ceiling: Int) -> Solution?
   var branch = start, best: Solution? = none
   loop {
     invariant branch.keeps(old start, network, ceiling)
+
+    // The ceiling only comes down to the cost of picks that were really found.
     invariant has_lowered(best, network, old ceiling, ceiling)
 
     rise = branch.tighten(network, ceiling)

@@ -129,8 +129,6 @@ pub fn Song.arrange(
   if ceiling != no_ceiling and @penalty(firsts) >= ceiling {
     prove every other: List<Shape> {
       if route.is_route(candidates, other) { ceiling <= @cost_of(other, 0) }
-    } by {
-      penalties_compare(@places, firsts, other)
     }
 
     return none
