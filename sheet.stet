@@ -14,6 +14,7 @@ import ./shape { Guitar, Shape }
 import ./sheet_types { Entry, Sheet, SheetOptions, last_capo }
 import ./song { Song, no_ceiling }
 
+// Reads the song and the pins, and tries each capo. If none can play the song, it says why.
 pub fn best_sheet(
   guitar: Guitar,
   spellings: [Spelling],
@@ -80,6 +81,7 @@ fn try_capos(guitar: Guitar, reading: Reading, pinned: Pinned, options: SheetOpt
       is_best_below(guitar, reading.chords, pinned, options, known, capo)
     }
 
+    // A capo where a chord can't be played is passed over.
     moved = Guitar { ..copy guitar, capo }
     all = candidates.for_song(moved, reading.chords, pinned, options) else continue
 
